@@ -1,0 +1,106 @@
+// How the fire engine moves, and its limits on braking and turning.
+import ./town { Square }
+
+pub const top_speed = 3
+
+// Squares a turn. A runaway engine never stands still.
+pub type Speed = Int where 1 <= it <= top_speed
+
+// These go clockwise.
+pub table Heading | east_step: Int | south_step: Int | arrow: Str {
+  east            | 1              | 0               | "→"
+  southeast       | 1              | 1               | "↘"
+  south           | 0              | 1               | "↓"
+  southwest       | -1             | 1               | "↙"
+  west            | -1             | 0               | "←"
+  northwest       | -1             | -1              | "↖"
+  north           | 0              | -1              | "↑"
+  northeast       | 1              | -1              | "↗"
+}
+
+// `steer` is in eighths of a circle, clockwise, and `pedal` is the change of speed.
+pub table Maneuver | steer: Int | pedal: Int | title: Str {
+  brake_left       | -1         | -1         | "brake, left"
+  brake            | 0          | -1         | "brake"
+  brake_right      | 1          | -1         | "brake, right"
+  left             | -1         | 0          | "left"
+  straight         | 0          | 0          | "straight on"
+  right            | 1          | 0          | "right"
+  rush_left        | -1         | 1          | "faster, left"
+  rush             | 0          | 1          | "faster"
+  rush_right       | 1          | 1          | "faster, right"
+}
+
+pub data Engine { at: Square, heading: Heading, speed: Speed }
+
+// The limits on one move, said without reference to maneuvers.
+pub spec fn obeys_limits(before: Engine, after: Engine) -> Bool {
+  // Two compass points are at most 45 degrees apart just when their dot product is positive.
+  alignment = before.heading.east_step * after.heading.east_step
+    + before.heading.south_step * after.heading.south_step
+
+  before.speed - 1 <= after.speed <= before.speed + 1
+    and alignment > 0
+    and (before.speed < 3 or after.heading == before.heading)
+    and after.at.column == before.at.column + after.speed * after.heading.east_step
+    and after.at.row == before.at.row + after.speed * after.heading.south_step
+}
+
+pub fn starting_on(row: Int) -> Engine {
+  Engine { at: Square { column: 0, row }, heading: :east, speed: 1 }
+}
+
+fn Heading.turned(self, eighths: Int) -> Heading { Heading.all[(Int(self) + eighths).floor_mod(8)] }
+
+fn Heading.travel(self, from: Square, steps: Int) -> Square {
+  Square { column: from.column + steps * @east_step, row: from.row + steps * @south_step }
+}
+
+// Returns the engine after a maneuver in empty country, or none if that's beyond its limits.
+pub fn Engine.steered(self, maneuver: Maneuver) -> Engine? {
+  claim if result is some(next) { obeys_limits(self, next) }
+
+  if @speed == top_speed and maneuver.steer != 0 { return none }
+  speed = try Speed.of(@speed + maneuver.pedal)
+  heading = @heading.turned(maneuver.steer)
+  Engine { at: heading.travel(@at, speed), heading, speed }
+}
+
+// Lists the squares that the engine entered on its latest move, from the last to the first.
+pub fn Engine.tracks(self) -> List<Square> {
+  claim result.size == @speed
+  claim every back, square in result {
+    square.column == @at.column - back * @heading.east_step
+      and square.row == @at.row - back * @heading.south_step
+  }
+
+  List.filled_by(@speed, back => @heading.travel(@at, -back))
+}
+
+// Returns the engine after a maneuver, or none if that's beyond its limits or the way is blocked.
+pub fn Engine.driven(self, maneuver: Maneuver, barriers: [Square]) -> Engine? {
+  claim if result is some(next) {
+    obeys_limits(self, next) and next.tracks().all(square => square.is_drivable(barriers))
+  }
+
+  next = try @steered(maneuver)
+  if next.tracks().all(square => square.is_drivable(barriers)) { next } else { none }
+}
+
+// Lists every state that the engine can be in after one more move.
+pub fn Engine.next_states(self, barriers: [Square]) -> List<Engine> {
+  claim every maneuver: Maneuver {
+    if @driven(maneuver, barriers) is some(next) { result.has(next) }
+  }
+
+  Maneuver.all.filter_map(maneuver => @driven(maneuver, barriers))
+}
+
+// An engine has crashed as soon as every move that's left to it would hit something.
+pub type Fate = running | escaped | caught | crashed
+
+pub fn Engine.fate(self, barriers: [Square]) -> Fate {
+  if @at.is_in_country() { return :escaped }
+  if barriers.has(@at) { return :caught }
+  if @next_states(barriers).is_empty() { :crashed } else { :running }
+}

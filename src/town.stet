@@ -1,0 +1,74 @@
+// The town: its squares, their names, and where the engine can drive.
+
+pub const width = 20
+pub const height = 11
+
+// North is up, and # is a house. Four rows run clear across, so three barriers can't close the
+// town.
+const plan: List<Text> = [
+  "....................",
+  "...##.......##......",
+  "...##...#...##...#..",
+  "........#........#..",
+  "....................",
+  "....##....###...##..",
+  "....................",
+  "........#...........",
+  "...##...#...##...#..",
+  "...##.......##...#..",
+  "....................",
+]
+
+// Columns count east and rows count south, both from 0. A square may lie outside the town.
+pub data Square { column: Int, row: Int }
+
+pub fn Square.is_in_town(self) -> Bool { 0 <= @column < width and 0 <= @row < height }
+
+pub fn Square.is_house(self) -> Bool { @is_in_town() and plan[@row][@column] == '#' }
+
+pub fn Square.is_street(self) -> Bool { @is_in_town() and not @is_house() }
+
+// The town is walled on three sides, and the open country lies to the east.
+pub fn Square.is_in_country(self) -> Bool { @column >= width }
+
+pub fn Square.is_drivable(self, barriers: [Square]) -> Bool {
+  (@is_street() or @is_in_country()) and not barriers.has(self)
+}
+
+// Counts the steps to another square as the crow flies, where a diagonal step counts as one.
+pub fn Square.distance(self, other: Square) -> Int {
+  max((@column - other.column).abs(), (@row - other.row).abs())
+}
+
+pub fn streets() -> List<Square> {
+  var found = List<Square>()
+  for row in 0..height {
+    for column in 0..width { found.push(Square { column, row }) }
+  }
+
+  found.filter(square => square.is_street())
+}
+
+pub fn column_letter(column: Int) -> Text {
+  require 0 <= column < width
+
+  "{Char(u8('a' + column))}"
+}
+
+// Returns a name such as "k3", as on a street map.
+pub fn Square.name(self) -> Text {
+  require @is_in_town()
+
+  "{column_letter(@column)}{@row + 1}"
+}
+
+// Reads a name such as "k3". Returns none unless it names a square of the town.
+pub fn parse_square(name: Str) -> Square? {
+  claim if result is some(square) { square.is_in_town() }
+
+  letter = try name.bytes.first()
+  number = try name.bytes[1..].parse_digits(10)
+  if number > height { return none }
+  square = Square { column: Int(letter) - 'a', row: Int(number) - 1 }
+  if square.is_in_town() { square } else { none }
+}
