@@ -1,0 +1,140 @@
+// All that the pursuers know and own: their posts, their barriers and their list of possibilities.
+// The true engine isn't here, so code that's given only a Pursuit can't peek at it.
+import ./engine { Engine, Fate }
+import ./siren { Pitch }
+import ./town { Square }
+
+pub const max_turns = 12  // Then the engine's clockwork has run down.
+pub const max_barriers = 3
+pub const walking_range = 2  // How far a post moves in one turn.
+pub const barrier_range = 3  // How far from a post a barrier can be set.
+
+pub type Post = x | y
+pub data Posts { x: Square, y: Square }
+
+pub fn Posts.at(self, post: Post) -> Square {
+  match post {
+    :x => @x
+    :y => @y
+  }
+}
+
+pub fn Posts.moved(self, post: Post, to: Square) -> Posts {
+  match post {
+    :x => Posts { x: to, y: @y }
+    :y => Posts { x: @x, y: to }
+  }
+}
+
+pub fn Posts.can_reach(self, square: Square) -> Bool {
+  @x.distance(square) <= barrier_range or @y.distance(square) <= barrier_range
+}
+
+pub data Sound { x: Pitch, y: Pitch }
+
+pub fn Posts.hear(self, source: Engine) -> Sound {
+  Sound { x: siren.pitch(source, @x), y: siren.pitch(source, @y) }
+}
+
+pub type Order = wait | move_post(Post, Square) | set_barrier(Square)
+
+pub table Refusal  | message: Str {
+  not_a_street     | "That square isn't a street."
+  too_far_to_walk  | "A post can move at most 2 squares in a turn."
+  post_there       | "There's a post there already."
+  no_barriers_left | "You have no barriers left."
+  out_of_reach     | "A barrier has to be within 3 squares of a post."
+  barrier_there    | "There's a barrier there already."
+}
+
+pub type Pursuit {
+  pub readonly turn: Int,  // How many moves the engine has made.
+  pub readonly posts: Posts,
+  pub readonly barriers: List<Square>,
+  pub readonly possible: Set<Engine>,
+}
+  claim @barriers.size <= 3
+
+pub fn Pursuit.new() -> Pursuit {
+  claim every row in 0..town.height { result.possible.has(engine.starting_on(row)) }
+
+  var possible = Set<Engine>()
+  for row in 0..town.height { possible.add(engine.starting_on(row)) }
+  posts = Posts { x: Square { column: 10, row: 2 }, y: Square { column: 10, row: 8 } }
+  Pursuit { turn: 0, posts, barriers: [], possible }
+}
+
+pub fn Pursuit.turns_left(self) -> Int { max_turns - @turn }
+
+pub fn Pursuit.barriers_left(self) -> Int { max_barriers - @barriers.size }
+
+// Returns every state that the engine may be in after its next move, whatever that sounds like.
+pub fn Pursuit.forecast(self) -> Set<Engine> {
+  claim every before in @possible {
+    every next in before.next_states(@barriers) { result.has(next) }
+  }
+
+  var ahead = Set<Engine>()
+  for before in @possible { ahead.extend(before.next_states(@barriers)) }
+  ahead
+}
+
+// The engine has moved. Keeps just the states that would have made this sound.
+pub fn Pursuit.listen(edit self, sound: Sound) {
+  claim every state: Engine {
+    @possible.has(state) == ((old self).forecast().has(state) and @posts.hear(state) == sound)
+  }
+
+  claim @turn == old @turn + 1 and @posts == old @posts and @barriers == old @barriers
+
+  @possible = @forecast().filter(next => @posts.hear(next) == sound)
+  @turn += 1
+}
+
+// The pursuers always know whether the chase is still on, and if not, how it ended.
+pub fn Pursuit.keep_fate(edit self, fate: Fate) {
+  claim every state: Engine {
+    @possible.has(state) == ((old @possible).has(state) and state.fate(@barriers) == fate)
+  }
+
+  @possible = @possible.filter(state => state.fate(@barriers) == fate)
+}
+
+pub fn Pursuit.refusal(self, order: Order) -> Refusal? {
+  match order {
+    :wait => none
+    :move_post(_, to) | :set_barrier(to) if not to.is_street() => :not_a_street
+    :move_post(post, to) if @posts.at(post).distance(to) > walking_range => :too_far_to_walk
+    :move_post(_, to) if to == @posts.x or to == @posts.y => :post_there
+    :set_barrier(_) if @barriers_left() == 0 => :no_barriers_left
+    :set_barrier(at) if not @posts.can_reach(at) => :out_of_reach
+    :set_barrier(at) if @barriers.has(at) => :barrier_there
+    :move_post(_, _) | :set_barrier(_) => none
+  }
+}
+
+spec fn is_within(a: Square, b: Square, steps: Int) -> Bool {
+  -steps <= a.column - b.column <= steps and -steps <= a.row - b.row <= steps
+}
+
+pub fn Pursuit.carry_out(edit self, order: Order) {
+  claim fails == ((old self).refusal(order) is not none)
+  claim if fails { identical(self, old self) }
+  claim identical(@possible, old @possible) and @turn == old @turn
+
+  // Only one thing changes: a post walks a short way, or a barrier is added near a post.
+  claim is_within(@posts.x, old @posts.x, 2) and is_within(@posts.y, old @posts.y, 2)
+  claim @posts.x == old @posts.x or @posts.y == old @posts.y
+  claim @barriers == old @barriers
+    or (order is :set_barrier(at)
+      and @barriers == old @barriers + [at]
+      and @posts == old @posts
+      and (is_within(at, @posts.x, 3) or is_within(at, @posts.y, 3)))
+
+  if @refusal(order) is some(reason) { fail reason }
+  match order {
+    :wait => {}
+    :move_post(post, to) => @posts = @posts.moved(post, to)
+    :set_barrier(at) => @barriers.push(at)
+  }
+}
