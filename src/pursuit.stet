@@ -1,6 +1,6 @@
 // All that the pursuers know and own: their posts, their barriers and their list of possibilities.
 // The true engine isn't here, so code that's given only a Pursuit can't peek at it.
-import ./engine { Engine, Fate }
+import ./engine { Engine, Fate, Maneuver }
 import ./siren { Pitch }
 import ./town { Square }
 
@@ -71,7 +71,9 @@ pub fn Pursuit.barriers_left(self) -> Int { max_barriers - @barriers.size }
 // Returns every state that the engine may be in after its next move, whatever that sounds like.
 pub fn Pursuit.forecast(self) -> Set<Engine> {
   claim every before in @possible {
-    every next in before.next_states(@barriers) { result.has(next) }
+    every maneuver: Maneuver {
+      if before.driven(maneuver, @barriers) is some(next) { result.has(next) }
+    }
   }
 
   var ahead = Set<Engine>()
