@@ -1,0 +1,75 @@
+// The driver's choices, and the computer's way of picking one. It keeps the same list as the
+// pursuers do, and hides in the part of it that's hardest to stop.
+import random
+import ./engine { Engine, Fate, Maneuver }
+import ./pursuit { Pursuit, Sound }
+import ./tactics { Routes }
+
+// A legal move, and what would come of it.
+pub data Choice {
+  maneuver: Maneuver,
+  engine: Engine,
+  fate: Fate,
+  sound: Sound,
+  cover: Int,  // How many squares the pursuers would think likely.
+  risk: F64,  // The best odds that they would see in a barrier that really stops the engine.
+  spare_turns: Int?,  // None if it would be too late to escape.
+}
+
+fn risk(state: Engine, likely: Set<Engine>, known: Pursuit) -> F64 {
+  if known.barriers_left() == 0 { return 0.0 }
+  stopping = tactics.stopping_squares(state, known.barriers)
+  var worst = 0.0
+  for square, chance in tactics.stopping_chances(likely, known.barriers) {
+    if stopping.has(square) and known.posts.can_reach(square) { worst = max(worst, chance) }
+  }
+
+  worst
+}
+
+pub fn choices(state: Engine, known: Pursuit) -> List<Choice> {
+  routes = Routes.new(known.barriers)
+  Maneuver.all.filter_map(maneuver => {
+    next = try state.driven(maneuver, known.barriers)
+    sound = known.posts.hear(next)
+    fate = next.fate(known.barriers)
+
+    var imagined = copy known
+    imagined.listen(sound)
+    imagined.keep_fate(fate)
+    likely = routes.likely(imagined.possible, imagined.turns_left())
+
+    Choice {
+      maneuver,
+      engine: next,
+      fate,
+      sound,
+      cover: tactics.squares_of(likely).size,
+      risk: risk(next, likely, known),
+      spare_turns: routes.spare_turns(next, imagined.turns_left()),
+    }
+  })
+}
+
+// Escaping comes first, then keeping an escape possible, and then not crashing.
+fn Choice.priority(self) -> Int {
+  if @fate == :escaped { return 3 }
+  if @spare_turns is not none { return 2 }
+  if @fate == :running { 1 } else { 0 }
+}
+
+// A turn or two in hand pays for a swerve around a barrier later on.
+fn Choice.appeal(self) -> F64 {
+  slack = if @spare_turns is some(turns) { min(turns, 2) } else { 0 }
+  F64(@cover).ln() - 3.0 * @risk + 0.3 * F64(slack)
+}
+
+// The noise keeps a pursuer from working out the route by knowing this code.
+pub fn choose(state: Engine, known: Pursuit, edit rng: random.Rng) -> Maneuver {
+  scored = choices(state, known).map(choice => {
+    (choice.maneuver, (choice.priority(), choice.appeal() + rng.float()))
+  })
+
+  (maneuver, _) = scored.max_by(((_, score)) => score) else panic("a running engine has a move")
+  maneuver
+}
