@@ -1,0 +1,67 @@
+// The computer as pursuer. It's given only a Pursuit, and never the true engine.
+import random
+import ./engine { Engine }
+import ./pursuit { Order, Post, Posts, Pursuit, Sound }
+import ./tactics { Routes }
+import ./town { Square }
+
+// Returns the likely square that's nearest to all the likely states, on average.
+pub fn best_guess(known: Pursuit) -> Square {
+  likely = Routes.new(known.barriers).likely(known.possible, known.turns_left()).keys()
+  central = likely.min_by(guess => likely.sum(other => guess.at.distance(other.at)))
+    else panic("the true state is always on the list")
+  central.at
+}
+
+// Barriers are few, so it holds out for good odds until the engine may be about to get away.
+fn odds_needed(known: Pursuit, likely: Set<Engine>, routes: Routes) -> F64 {
+  turns_left = known.turns_left()
+  most_spare = likely.filter_map(state => routes.spare_turns(state, turns_left)).max() else 0
+  spare_chances = turns_left - most_spare - known.barriers_left()
+  if spare_chances <= 0 { 0.0 } else if spare_chances <= 2 { 0.2 } else { 0.35 }
+}
+
+// Posts are well placed if the engine's next moves sound different, and end within their reach.
+fn placement_value(posts: Posts, ahead: Set<Engine>) -> F64 {
+  var by_sound = Map<Sound, Int>()
+  for state in ahead { by_sound.increment(posts.hear(state)) }
+  confusion = F64(by_sound.values().sum(alike => alike * alike)) / F64(ahead.size * ahead.size)
+  in_reach = F64(ahead.count(state => posts.can_reach(state.at))) / F64(ahead.size)
+
+  // This keeps the posts moving toward an engine that neither can reach yet.
+  gaps = ahead.map(state => posts.x.distance(state.at) + posts.y.distance(state.at))
+  0.6 * in_reach - confusion - 0.01 * F64(gaps.sum()) / F64(ahead.size)
+}
+
+fn best_placement(known: Pursuit, routes: Routes, edit rng: random.Rng) -> Order {
+  ahead = routes.likely(known.forecast(), known.turns_left() - 1)
+  var best = Order.wait, best_value = placement_value(known.posts, ahead)
+  for post in Post.all {
+    for to in town.streets() {
+      if known.refusal(:move_post(post, to)) is not none { continue }
+      value = placement_value(known.posts.moved(post, to), ahead) + 0.02 * rng.float()
+      if value > best_value {
+        best = :move_post(post, to)
+        best_value = value
+      }
+    }
+  }
+
+  best
+}
+
+// The noise keeps a driver from winning every game by one route.
+pub fn choose(known: Pursuit, edit rng: random.Rng) -> Order {
+  routes = Routes.new(known.barriers)
+  likely = routes.likely(known.possible, known.turns_left())
+  barriers = tactics.stopping_chances(likely, known.barriers)
+    .map((square, chance) => (Order.set_barrier(square), chance + 0.02 * rng.float()))
+    .filter(((order, _)) => known.refusal(order) is none)
+
+  if barriers.max_by(((_, chance)) => chance) is some((order, chance))
+      and chance >= odds_needed(known, likely, routes) {
+    return order
+  }
+
+  best_placement(known, routes, edit rng)
+}

@@ -1,0 +1,48 @@
+import ./driver
+import ./game { Game }
+
+type Driver = computer | careless | flat_out
+
+// The other two drivers also keep an escape open, but pay no heed to how they sound.
+fn Driver.choose(self, played: Game, edit rng: random.Rng) -> engine.Maneuver {
+  if self == :computer { return driver.choose(played.engine, played.known, edit rng) }
+  var offered = driver.choices(played.engine, played.known)
+  rng.shuffle(edit offered)
+  best = offered.max_by(choice => {
+    spare = choice.spare_turns else -1
+    if self == :flat_out { spare } else { min(spare, 0) }
+  })
+
+  (best else panic("a running engine has a move")).maneuver
+}
+
+// A refused order or move would fail the test.
+fn escapes_in_100(opponent: Driver) -> Int {
+  var escapes = 0
+  for seed in 0..100 {
+    var rng = random.new(seed)
+    var played = Game.new(rng.below(town.height))
+    while played.stage == :driving {
+      played.drive(opponent.choose(played, edit rng))
+      if played.stage == :ordering { played.give_order(choose(played.known, edit rng)) }
+    }
+
+    if played.stage == :over(:escaped) { escapes += 1 }
+  }
+
+  escapes
+}
+
+test "the computer is an even match for itself" {
+  set_time_limit(120s)
+  expect 35 <= escapes_in_100(:computer) <= 65
+}
+
+test "it usually stops a driver who doesn't hide" {
+  set_time_limit(120s)
+  expect escapes_in_100(each(Driver.careless, Driver.flat_out)) <= 25
+}
+
+test "its first guess is the middle of the starting column" {
+  expect best_guess(Pursuit.new()).name() == "a6"
+}
