@@ -1,0 +1,74 @@
+// Draws the town as lines of text. A square is three characters: a flag, such as a post's letter,
+// and then a mark of up to two.
+import ./engine { Engine }
+import ./pursuit { Post, Pursuit }
+import ./town { Square }
+
+pub type Chart { flags: Map<Square, Text> = Map(), marks: Map<Square, Text> = Map() }
+
+pub fn Chart.new() -> Chart { Chart {} }
+
+// Starts with the posts, the barriers, and the streets where another barrier could go.
+pub fn Chart.of(known: Pursuit) -> Chart {
+  var chart = Chart.new()
+  if known.barriers_left() > 0 {
+    for street in town.streets() {
+      if known.posts.can_reach(street) { chart.mark(street, "+") }
+    }
+  }
+
+  for barrier in known.barriers { chart.mark(barrier, "##") }
+  for post in Post.all { chart.flag(known.posts.at(post), post_name(post)) }
+  chart
+}
+
+// A later mark covers an earlier one. Squares outside the town aren't drawn.
+pub fn Chart.mark(edit self, square: Square, mark: Str) {
+  require mark.char_count() <= 2
+
+  @marks[square] = mark
+}
+
+pub fn Chart.flag(edit self, square: Square, flag: Str) {
+  require flag.char_count() == 1
+
+  @flags[square] = flag
+}
+
+fn Chart.cell(self, square: Square) -> Text {
+  if square.is_house() { return "███" }
+  mark = @marks.get(square) else "·"
+  "{@flags.get(square) else " "}{mark.pad_end(2)}"
+}
+
+pub fn Chart.lines(self) -> List<Text> {
+  letters = List.filled_by(town.width, column => town.column_letter(column))
+  wall = "─".repeat(3 * town.width)
+  var lines: List<Text> = ["     {letters.join("  ")}", "   ┌{wall}"]
+  for row in 0..town.height {
+    cells = List.filled_by(town.width, column => @cell(Square { column, row }))
+    lines.push("{"{row + 1}".pad_start(2)} │{cells.join("")} »")
+  }
+
+  lines + ["   └{wall}"]
+}
+
+pub fn post_name(post: Post) -> Text { post.name.upper_ascii() }
+
+// Shows a heading and a speed, as in "→2".
+pub fn velocity(state: Engine) -> Text { "{state.heading.arrow}{state.speed}" }
+
+// The same for several states on one square, with a ? for whatever they disagree on.
+pub fn shared_velocity(states: [Engine]) -> Text {
+  require states.size > 0
+
+  first = states[0]
+  arrow = if states.all(state => state.heading == first.heading) {
+    first.heading.arrow
+  } else {
+    "?"
+  }
+
+  speed = if states.all(state => state.speed == first.speed) { "{first.speed}" } else { "?" }
+  "{arrow}{speed}"
+}
