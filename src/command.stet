@@ -1,0 +1,39 @@
+// Reads the lines that a player types.
+import ./pursuit { Order }
+import ./town
+
+pub type Command = order(Order) | list | hint | map | help | quit | blank
+
+fn parse_order(verb: Str, place: Str) -> Order? {
+  square = try town.parse_square(place)
+  match verb {
+    "x" => :move_post(:x, square)
+    "y" => :move_post(:y, square)
+    "b" | "barrier" => :set_barrier(square)
+    else => none
+  }
+}
+
+pub fn parse(line: Str) -> Command? {
+  lower = line.lower_ascii()
+  match lower.words().list() {
+    [] => :blank
+    ["w" | "wait"] => :order(:wait)
+    ["l" | "list"] => :list
+    ["hint"] => :hint
+    ["m" | "map"] => :map
+    ["?" | "h" | "help"] => :help
+    ["q" | "quit"] => :quit
+    [verb, place] => :order(try parse_order(verb, place))
+    else => none
+  }
+}
+
+// Spells an order the way that a player would type it.
+pub fn spell(order: Order) -> Text {
+  match order {
+    :wait => "wait"
+    :move_post(post, to) => "{post.name} {to.name()}"
+    :set_barrier(at) => "barrier {at.name()}"
+  }
+}

@@ -1,0 +1,19 @@
+import ./helpers { square }
+
+test "case and spacing don't matter" {
+  expect parse("  X\tK5 ") == :order(:move_post(:x, square("k5")))
+  expect parse("b a11") == :order(:set_barrier(square("a11")))
+  expect parse(" ") == :blank
+}
+
+test "every order reads back as it's spelled" {
+  for at in town.streets() {
+    for order in [Order.wait, :move_post(:x, at), :move_post(:y, at), :set_barrier(at)] {
+      expect parse(spell(order)) == :order(order)
+    }
+  }
+}
+
+test "anything else isn't a command" {
+  expect parse(each("x", "x z9", "x k5 k6", "z k5", "wait k5", "b k0", "quit now", "é")) is none
+}

@@ -1,0 +1,106 @@
+// What a player is shown during a game. The pursuers' screens are never given the true engine.
+import ./chart { Chart }
+import ./engine { Engine }
+import ./game { Ending }
+import ./pursuit { Post, Pursuit, Sound }
+import ./siren { Pitch }
+import ./tactics { Routes }
+
+const rules_page: Str = """
+  A toy fire engine is loose in the fog. It starts in column a, heading east at
+  speed 1, and escapes if it gets past column t within 12 moves.
+
+  Each move, it may turn 45° and change its speed (1 to 3 squares) by 1. From
+  speed 3 it can't turn, and has to brake in a straight line first.
+
+  Then posts X and Y hear its siren: 440 Hz as it passes, 494 if it's nearing by
+  1 square a turn or more, and 554 by 3 or more. Leaving, that's 392 and 349.
+
+  Then the pursuers give one order: move a post up to 2 squares, or set one of
+  their 3 barriers within 3 squares of a post. They win if a barrier lands on the
+  engine, if it can't avoid a crash, or if it runs out of moves.
+  """
+
+const pursuer_page: Str = """
+  On the map:  →2 it may be here, with this heading and speed   ? several fit
+               ~ it may be here, but too late to escape         ## a barrier
+               + a street in reach of a barrier                 X Y your posts
+
+  x k5, y k5   move a post           list   every possibility, and barrier odds
+  b k5         set a barrier         hint   what the computer would do
+  wait         do nothing            map, help, quit
+  """
+
+fn lines_of(page: Str) -> List<Text> { page.lines().map(line => "{line}") }
+
+pub fn pursuer_help() -> List<Text> { lines_of(rules_page) + [""] + lines_of(pursuer_page) }
+
+pub fn banner(title: Str) -> List<Text> { ["", "══ {title} {"═".repeat(60 - title.char_count())}"] }
+
+fn hearing(post: Post, pitch: Pitch, known: Pursuit) -> Text {
+  "Post {chart.post_name(post)} at {known.posts.at(post).name()} hears {pitch.hertz} Hz, "
+    + "{pitch.title}: {pitch.meaning}."
+}
+
+pub fn sound_lines(sound: Sound, known: Pursuit) -> List<Text> {
+  [hearing(:x, sound.x, known), hearing(:y, sound.y, known)]
+}
+
+fn likely_states(known: Pursuit) -> Set<Engine> {
+  Routes.new(known.barriers).likely(known.possible, known.turns_left())
+}
+
+pub fn pursuer_turn(sound: Sound, known: Pursuit) -> List<Text> {
+  likely = likely_states(known)
+  var picture = Chart.of(known)
+  for state in known.possible { picture.mark(state.at, "~") }
+  for square, states in likely.keys().group_by(state => state.at) {
+    picture.mark(square, chart.shared_velocity(states))
+  }
+
+  squares = tactics.squares_of(known.possible).size
+  summary = "{squares.with_noun("square fits", "squares fit")} what you've heard. "
+    + "You have {known.barriers_left().with_noun("barrier", "barriers")} left."
+  banner("Turn {known.turn} of {pursuit.max_turns}")
+    + sound_lines(sound, known)
+    + picture.lines()
+    + [summary]
+}
+
+fn barrier_odds(known: Pursuit, likely: Set<Engine>) -> Text {
+  best = tactics.stopping_chances(likely, known.barriers)
+    .entry_list()
+    .filter(entry => known.refusal(:set_barrier(entry.key)) is none)
+    .sorted_by(entry => -entry.value)
+    .first_items(5)
+    .map(entry => "{entry.key.name()} {(100.0 * entry.value).to_fixed(0)}%")
+  if best.is_empty() {
+    return "No barrier that you can set now would stop a likely one."
+  }
+
+  "A barrier would stop this share of the likely ones: {best.join(", ")}."
+}
+
+pub fn possibilities(known: Pursuit) -> List<Text> {
+  likely = likely_states(known)
+  in_order = known.possible.keys().sorted_by(state => (state.at.column, state.at.row))
+  var lines: List<Text> = ["The engine is one of these. Any in brackets is too late to escape."]
+  for square, states in in_order.group_by(state => state.at) {
+    velocities = states.map(state => {
+      if likely.has(state) { chart.velocity(state) } else { "({chart.velocity(state)})" }
+    })
+
+    lines.push("  {square.name().pad_end(4)}{velocities.join(" ")}")
+  }
+
+  lines + [barrier_odds(known, likely)]
+}
+
+pub fn outcome(ending: Ending, last: Engine) -> Text {
+  match ending {
+    :escaped => "The siren fades into the country. The engine has escaped: the driver wins!"
+    :caught => "Clang! The barrier lands right on the engine at {last.at.name()}. The pursuers win!"
+    :crashed => "Crash! At {last.at.name()}, it can't brake or turn in time. The pursuers win!"
+    :wound_down => "The clockwork runs down at {last.at.name()}. The pursuers win!"
+  }
+}
