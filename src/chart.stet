@@ -72,3 +72,16 @@ pub fn shared_velocity(states: [Engine]) -> Text {
   speed = if states.all(state => state.speed == first.speed) { "{first.speed}" } else { "?" }
   "{arrow}{speed}"
 }
+
+// Lines up rows of cells. A row may be shorter than the others.
+pub fn columns(rows: [List<Text>]) -> List<Text> {
+  rows.map(row => {
+    var line = ""
+    for index, cell in row {
+      widths = rows.filter_map(other => other.get(index)?.char_count())
+      line.add(cell.pad_end(2 + (widths.max() else panic("this row has that column"))))
+    }
+
+    "{line.trim_end()}"
+  })
+}

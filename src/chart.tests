@@ -20,3 +20,8 @@ test "states on one square show only what they agree on" {
   expect shared_velocity([slow, engine_at("g5", :north, 1)]) == "?1"
   expect shared_velocity([slow, engine_at("g5", :north, 2)]) == "??"
 }
+
+test "columns line up by characters" {
+  expect columns([["→2", "a", "b"], ["long"], ["", "cc", "d"]])
+    == ["→2    a   b", "long", "      cc  d"]
+}

@@ -1,8 +1,9 @@
 // Reads the lines that a player types.
+import ./engine { Maneuver }
 import ./pursuit { Order }
 import ./town
 
-pub type Command = order(Order) | list | hint | map | help | quit | blank
+pub type Command = order(Order) | number(Int) | list | hint | map | help | quit | blank
 
 fn parse_order(verb: Str, place: Str) -> Order? {
   square = try town.parse_square(place)
@@ -24,9 +25,17 @@ pub fn parse(line: Str) -> Command? {
     ["m" | "map"] => :map
     ["?" | "h" | "help"] => :help
     ["q" | "quit"] => :quit
+    [digits] => :number(try digits.to_int())
     [verb, place] => :order(try parse_order(verb, place))
     else => none
   }
+}
+
+// A maneuver keeps its number from turn to turn. They're laid out as on a numeric keypad.
+pub fn number_of(maneuver: Maneuver) -> Int { Int(maneuver) + 1 }
+
+pub fn numbered(number: Int) -> Maneuver? {
+  if 1 <= number <= Maneuver.all.size { Maneuver.all[number - 1] } else { none }
 }
 
 // Spells an order the way that a player would type it.

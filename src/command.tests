@@ -17,3 +17,11 @@ test "every order reads back as it's spelled" {
 test "anything else isn't a command" {
   expect parse(each("x", "x z9", "x k5 k6", "z k5", "wait k5", "b k0", "quit now", "é")) is none
 }
+
+test "maneuvers are numbered as on a keypad" {
+  expect parse("8") == :number(8)
+  expect [8, 4, 5, 6, 2].filter_map(number => numbered(number))
+    == [:rush, :left, :straight, :right, :brake]
+  expect Maneuver.all.all(maneuver => numbered(number_of(maneuver)) == maneuver)
+  expect numbered(each(0, 10, Int.min_value())) is none
+}

@@ -1,16 +1,17 @@
-// siren [--seed N]
+// siren [pursue | drive] [--seed N]
 //
 // Passes lines between the terminal and a Session, which has the whole game.
 import cli
 import io
-import ./session { Session }
+import ./session { Role, Session }
 
 // Chasing the Siren: find a runaway fire engine by the pitch of its siren.
 data Options {
-  seed: Int?,  // make the computer's choices repeatable
+  role: Role = :pursue,  // pursue (the default) or drive
+  seed: Int?,            // make the computer's choices repeatable
 }
 
-Options is cli.Cli { seed as "--seed N" }
+Options is cli.Cli { role as "ROLE", seed as "--seed N" }
 
 fn print_lines(lines: [Text]) {
   for line in lines { Console.print(line) }
@@ -18,7 +19,7 @@ fn print_lines(lines: [Text]) {
 
 fn main() -> u8 {
   options = cli.read<Options>("siren") catch e { return cli.report(e) }
-  var sitting = Session.new(options.seed else Random.below(1_000_000))
+  var sitting = Session.new(options.role, options.seed else Random.below(1_000_000))
   print_lines(sitting.open())
 
   var input = io.stdin()

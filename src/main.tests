@@ -28,6 +28,7 @@ test "a line that isn't UTF-8 is only a mistyped command" with scenarios {
 test "a wrong option exits with 2" with scenarios {
   with_tool(() => {
     expect run_command("--seed soon").exit_code == 2
+    expect run_command("fly").exit_code == 2
     expect run_command("--help").stdout.contains("usage")
   })
 }

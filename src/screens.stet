@@ -1,8 +1,10 @@
 // What a player is shown during a game. The pursuers' screens are never given the true engine.
 import ./chart { Chart }
-import ./engine { Engine }
+import ./command
+import ./driver { Choice }
+import ./engine { Engine, Maneuver }
 import ./game { Ending }
-import ./pursuit { Post, Pursuit, Sound }
+import ./pursuit { Order, Post, Pursuit, Sound }
 import ./siren { Pitch }
 import ./tactics { Routes }
 
@@ -31,9 +33,23 @@ const pursuer_page: Str = """
   wait         do nothing            map, help, quit
   """
 
+const driver_page: Str = """
+  On the map:  @→ you     1-9 where each move ends     ? where else they think you are
+               X Y posts  ## a barrier                 + a street in reach of a barrier
+
+  1 to 9   make that move. Pick one that sounds like others, to stay hidden
+  list     the pursuers' possibilities      hint   what the computer would do
+  map, help, quit
+
+  Cover is how many squares they'd think likely after a move. Risk is the best
+  odds that they'd see in a barrier which really would stop you.
+  """
+
 fn lines_of(page: Str) -> List<Text> { page.lines().map(line => "{line}") }
 
 pub fn pursuer_help() -> List<Text> { lines_of(rules_page) + [""] + lines_of(pursuer_page) }
+
+pub fn driver_help() -> List<Text> { lines_of(rules_page) + [""] + lines_of(driver_page) }
 
 pub fn banner(title: Str) -> List<Text> { ["", "══ {title} {"═".repeat(60 - title.char_count())}"] }
 
@@ -75,7 +91,7 @@ fn barrier_odds(known: Pursuit, likely: Set<Engine>) -> Text {
     .first_items(5)
     .map(entry => "{entry.key.name()} {(100.0 * entry.value).to_fixed(0)}%")
   if best.is_empty() {
-    return "No barrier that you can set now would stop a likely one."
+    return "No barrier that can be set now would stop a likely one."
   }
 
   "A barrier would stop this share of the likely ones: {best.join(", ")}."
@@ -94,6 +110,60 @@ pub fn possibilities(known: Pursuit) -> List<Text> {
   }
 
   lines + [barrier_odds(known, likely)]
+}
+
+pub fn order_line(order: Order) -> Text {
+  match order {
+    :wait => "The pursuers wait."
+    :move_post(post, to) => "The pursuers move post {chart.post_name(post)} to {to.name()}."
+    :set_barrier(at) => "The pursuers set a barrier at {at.name()}."
+  }
+}
+
+fn choice_row(choice: Choice, offered: [Choice]) -> List<Text> {
+  move = "{command.number_of(choice.maneuver)} {choice.maneuver.title}"
+  if choice.fate == :escaped { return [move, "escape!"] }
+
+  place = "{choice.engine.at.name()} {chart.velocity(choice.engine)}"
+  if choice.fate == :crashed { return [move, place, "crash!"] }
+
+  alike = offered
+    .filter(other => other != choice and other.fate == :running and other.sound == choice.sound)
+    .map(other => "{command.number_of(other.maneuver)}")
+  [
+    move,
+    place,
+    "{choice.sound.x.hertz} {choice.sound.y.hertz}",
+    if alike.is_empty() { "-" } else { alike.join(" ") },
+    "{choice.cover}",
+    "{(100.0 * choice.risk).to_fixed(0)}%",
+    if choice.spare_turns is some(turns) { "{turns}" } else { "too late" },
+  ]
+}
+
+pub fn driver_turn(state: Engine, known: Pursuit) -> List<Text> {
+  offered = driver.choices(state, known)
+  var picture = Chart.of(known)
+  for other in known.possible { picture.mark(other.at, "?") }
+  for choice in offered {
+    picture.mark(choice.engine.at, "{command.number_of(choice.maneuver)}")
+  }
+
+  picture.mark(state.at, "@{state.heading.arrow}")
+
+  heads: List<Text> = ["Move", "To", "X   Y", "Sounds like", "Cover", "Risk", "Spare turns"]
+  summary = "You're at {state.at.name()}, heading {state.heading.name} at speed {state.speed}. "
+    + "They have {known.barriers_left().with_noun("barrier", "barriers")} left."
+  banner("Turn {known.turn + 1} of {pursuit.max_turns}")
+    + picture.lines()
+    + [summary]
+    + chart.columns([heads] + offered.map(choice => choice_row(choice, offered)))
+}
+
+pub fn why_illegal(state: Engine, maneuver: Maneuver) -> Text {
+  if state.steered(maneuver) is not none { return "A house, a wall or a barrier is in the way." }
+  if state.speed == 1 { return "A runaway engine can't stop." }
+  "At speed 3, you can only brake or go straight on."
 }
 
 pub fn outcome(ending: Ending, last: Engine) -> Text {

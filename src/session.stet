@@ -4,16 +4,27 @@ import ./command { Command }
 import ./driver
 import ./game { Game }
 import ./pursuer
-import ./pursuit { Order }
+import ./pursuit { Order, Sound }
 import ./screens
 import ./town
 
-pub type Session { seed: Int, rng: random.Rng, game: Game, pub readonly is_finished: Bool = false }
+const not_understood: Text = "I don't understand that. Type help for the commands."
 
-pub fn Session.new(seed: Int) -> Session {
+// What the player does. The computer does the rest.
+pub type Role = pursue | drive
+
+pub type Session {
+  role: Role,
+  seed: Int,
+  rng: random.Rng,
+  game: Game,
+  pub readonly is_finished: Bool = false,
+}
+
+pub fn Session.new(role: Role, seed: Int) -> Session {
   var rng = random.new(seed)
   game = Game.new(rng.below(town.height))
-  Session { seed, rng, game }
+  Session { role, seed, rng, game }
 }
 
 pub fn Session.open(edit self) -> List<Text> {
@@ -26,8 +37,9 @@ pub fn Session.answer(edit self, line: Str) -> List<Text> {
 }
 
 fn Session.obey(edit self, typed: Command?) -> List<Text> {
-  match typed else return ["I don't understand that. Type help for the commands."] {
-    :order(order) => @give_order(order)
+  match typed else return [not_understood] {
+    :order(order) => if @role == :pursue { @give_order(order) } else { [not_understood] }
+    :number(number) => if @role == :drive { @drive(number) } else { [not_understood] }
     :list => screens.possibilities(@game.known)
     :hint => [@hint()]
     :map => @screen()
@@ -42,31 +54,58 @@ fn Session.give_order(edit self, order: Order) -> List<Text> {
   @play_on()
 }
 
-// Plays the computer's moves until it's the player's turn, or the game is over.
+fn Session.drive(edit self, number: Int) -> List<Text> {
+  maneuver = command.numbered(number) else return ["The moves are numbered from 1 to 9."]
+  @game.drive(maneuver) catch _ { return [screens.why_illegal(@game.engine, maneuver)] }
+  @play_on()
+}
+
+// Plays the computer's move, if it has one, and shows where that leaves the player.
 fn Session.play_on(edit self) -> List<Text> {
-  if @game.stage == :driving {
+  var news = List<Text>()
+  if @game.stage == :driving and @role != :drive {
     maneuver = driver.choose(@game.engine, @game.known, edit @rng)
     @game.drive(maneuver) catch _ { panic("the computer chose an illegal move") }
+  } else if @game.stage == :ordering and @role != :pursue {
+    order = pursuer.choose(@game.known, edit @rng)
+    news = screens.sound_lines(@latest_sound(), @game.known) + [screens.order_line(order)]
+    @game.give_order(order) catch _ { panic("the computer chose an illegal order") }
   }
 
   if @game.stage is :over(ending) {
-    return ["", screens.outcome(ending, @game.engine)] + @finish()
+    return news + ["", screens.outcome(ending, @game.engine)] + @finish()
   }
 
-  @screen()
+  news + @screen()
+}
+
+fn Session.latest_sound(self) -> Sound {
+  (@game.turns.last() else panic("the engine moves first")).sound
 }
 
 fn Session.screen(self) -> List<Text> {
-  turn = @game.turns.last() else panic("the engine moves first")
-  screens.pursuer_turn(turn.sound, @game.known)
+  match @role {
+    :pursue => screens.pursuer_turn(@latest_sound(), @game.known)
+    :drive => screens.driver_turn(@game.engine, @game.known)
+  }
 }
 
-fn Session.help(self) -> List<Text> { screens.pursuer_help() }
+fn Session.help(self) -> List<Text> {
+  match @role {
+    :pursue => screens.pursuer_help()
+    :drive => screens.driver_help()
+  }
+}
 
 // A hint has its own random numbers, so that asking for one doesn't change the game.
 fn Session.hint(self) -> Text {
   var rng = random.stream(@seed, 1 + @game.turns.size)
-  "The computer would type: {command.spell(pursuer.choose(@game.known, edit rng))}"
+  typed = match @role {
+    :pursue => command.spell(pursuer.choose(@game.known, edit rng))
+    :drive => "{command.number_of(driver.choose(@game.engine, @game.known, edit rng))}"
+  }
+
+  "The computer would type: {typed}"
 }
 
 fn Session.finish(edit self) -> List<Text> {
@@ -76,5 +115,8 @@ fn Session.finish(edit self) -> List<Text> {
 
 fn Session.prompt(self) -> List<Text> {
   if @is_finished { return [] }
-  ["Your order? (x SQUARE, y SQUARE, b SQUARE, wait, list, hint, help)"]
+  match @role {
+    :pursue => ["Your order? (x SQUARE, y SQUARE, b SQUARE, wait, list, hint, help)"]
+    :drive => ["Your move? (its number, list, hint, help)"]
+  }
 }

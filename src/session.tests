@@ -1,7 +1,7 @@
 import ./siren
 
-fn opened(seed: Int) -> Session {
-  var sitting = Session.new(seed)
+fn opened(role: Role, seed: Int) -> Session {
+  var sitting = Session.new(role, seed)
   _ = sitting.open()
   sitting
 }
@@ -11,7 +11,7 @@ fn Session.says(edit self, line: Str, words: Str) -> Bool {
 }
 
 test "an order takes a turn" {
-  var sitting = opened(1)
+  var sitting = opened(:pursue, 1)
   expect sitting.says("x j4", "Post X at j4 hears")
   expect sitting.says("b k5", "You have 2 barriers left.")
   expect sitting.game.turns.size == 3
@@ -23,19 +23,20 @@ test "a mistake or a question costs a pursuer nothing" {
     ("b a1", "within 3 squares"),
     ("b k6", "isn't a street"),
     ("b z1", "don't understand"),
+    ("5", "don't understand"),
     ("", "Your order?"),
     ("list", "one of these"),
     ("hint", "would type"),
     ("map", "Turn 1 of 12"),
     ("help", "set a barrier"),
   )
-  var sitting = opened(1), undisturbed = opened(1)
+  var sitting = opened(:pursue, 1), undisturbed = opened(:pursue, 1)
   expect sitting.says(line, words)
   for _ in 0..3 { expect sitting.answer("wait") == undisturbed.answer("wait") }
 }
 
 test "the screen gives the pitches that were really heard" {
-  var sitting = opened(each(0..5))
+  var sitting = opened(:pursue, each(0..5))
   for _ in 0..5 {
     lines = sitting.answer("wait")
     posts = sitting.game.known.posts
@@ -43,5 +44,56 @@ test "the screen gives the pitches that were really heard" {
       hertz = siren.pitch(sitting.game.engine, at).hertz
       expect lines.any(line => line.starts_with("Post {name} at {at.name()} hears {hertz} Hz"))
     }
+  }
+}
+
+test "a driver's move is answered by the pursuers" {
+  var sitting = opened(:drive, 1)
+  expect sitting.says("8", "The pursuers move post")
+  expect sitting.game.engine.speed == 2 and sitting.game.orders.size == 1
+}
+
+test "a mistake or a question costs a driver nothing" {
+  (line, words) = each(
+    ("2", "can't stop"),
+    ("0", "from 1 to 9"),
+    ("b k5", "don't understand"),
+    ("wait", "don't understand"),
+    ("list", "one of these"),
+    ("hint", "would type"),
+    ("map", "Sounds like"),
+    ("help", "make that move"),
+  )
+  var sitting = opened(:drive, 1), undisturbed = opened(:drive, 1)
+  expect sitting.says(line, words)
+  expect sitting.answer("5") == undisturbed.answer("5")
+}
+
+// Starts on the top row, and speeds up this many times while the pursuers wait.
+fn driving_after(rushes: Int) -> Session {
+  var game = Game.new(0)
+  for _ in 0..rushes {
+    game.drive(:rush)
+    game.give_order(:wait)
+  }
+
+  Session { ..Session.new(:drive, 1), game }
+}
+
+test "a human driver is held to the engine's limits" {
+  var slow = driving_after(0), fast = driving_after(2)
+  expect slow.says("4", "in the way")
+  expect fast.says("map", "at speed 3")
+  expect fast.says(each("3", "6", "8", "9"), "only brake or go straight on")
+  expect slow.game.turns.size == 0 and fast.game.turns.size == 2
+}
+
+test "following the hints plays either side to the end" {
+  var sitting = opened(each(Role.pursue, Role.drive), each(0..3))
+  while sitting.game.stage is not :over(_) {
+    before = (sitting.game.turns.size, sitting.game.orders.size)
+    advice = sitting.answer("hint")
+    _ = sitting.answer(advice[0].trim_prefix("The computer would type: "))
+    expect (sitting.game.turns.size, sitting.game.orders.size) != before
   }
 }
