@@ -15,6 +15,7 @@
    a house or a barrier.
 4. The pursuers, human or computer, learn nothing about the engine but what they hear, and whether
    it's still running.
-5. The pursuers obey their limits too: one order a turn, a short walk, and a few barriers.
+5. The pursuers obey their limits too: one order a turn, a short walk, and never two barriers
+   running.
 6. A mistyped or refused command never costs me a turn.
 7. The replay shows what really happened.

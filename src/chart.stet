@@ -8,10 +8,10 @@ pub type Chart { flags: Map<Square, Text> = Map(), marks: Map<Square, Text> = Ma
 
 pub fn Chart.new() -> Chart { Chart {} }
 
-// Starts with the posts, the barriers, and the streets where another barrier could go.
+// Starts with the posts, the barriers, and the streets where the next order could put one.
 pub fn Chart.of(known: Pursuit) -> Chart {
   var chart = Chart.new()
-  if known.barriers_left() > 0 {
+  if known.is_barrier_ready {
     for street in town.streets() {
       if known.posts.can_reach(street) { chart.mark(street, "+") }
     }

@@ -3,6 +3,7 @@ import ./helpers { engine_at, square }
 test "a chart shows houses, posts, barriers and the posts' reach" {
   var known = Pursuit.new()
   known.carry_out(:set_barrier(square("j3")))
+  known.carry_out(:wait)
   var chart = Chart.of(known)
   chart.mark(square("k3"), "→2")
   chart.mark(Square { column: 21, row: 2 }, "@")
@@ -10,7 +11,7 @@ test "a chart shows houses, posts, barriers and the posts' reach" {
   lines = chart.lines()
   expect lines.size == 14
   expect lines[0] == "     a  b  c  d  e  f  g  h  i  j  k  l  m  n  o  p  q  r  s  t"
-  expect lines[4] == " 3 │ ·  ·  · ██████ ·  ·  + ███ ##X→2 + ██████ ·  ·  · ███ ·  ·  »"
+  expect lines[4] == " 3 │ ·  ·  · ██████ ·  ·  · ███ ##X→2 + ██████ ·  ·  · ███ ·  ·  »"
 }
 
 test "states on one square show only what they agree on" {

@@ -17,7 +17,7 @@ pub data Choice {
 }
 
 fn risk(state: Engine, likely: Set<Engine>, known: Pursuit) -> F64 {
-  if known.barriers_left() == 0 { return 0.0 }
+  if not known.is_barrier_ready { return 0.0 }
   stopping = tactics.stopping_squares(state, known.barriers)
   var worst = 0.0
   for square, chance in tactics.stopping_chances(likely, known.barriers) {
@@ -61,7 +61,7 @@ fn Choice.priority(self) -> Int {
 // A turn or two in hand pays for a swerve around a barrier later on.
 fn Choice.appeal(self) -> F64 {
   slack = if @spare_turns is some(turns) { min(turns, 2) } else { 0 }
-  F64(@cover).ln() - 3.0 * @risk + 0.3 * F64(slack)
+  F64(@cover).ln() - 8.0 * @risk + 0.3 * F64(slack)
 }
 
 // The noise keeps a pursuer from working out the route by knowing this code.

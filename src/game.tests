@@ -34,7 +34,7 @@ test "a barrier stops the engine if it lands on it, or too close ahead" {
     ("i5", Stage.over(:caught)),
     ("k5", Stage.over(:crashed)),
     ("l5", Stage.driving),
-    ("h5", Stage.driving),
+    ("j4", Stage.driving),
   )
   var game = after_driving(4, [:rush, :rush, :straight])
   expect game.engine == engine_at("i5", :east, 3)

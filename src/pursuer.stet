@@ -13,14 +13,6 @@ pub fn best_guess(known: Pursuit) -> Square {
   central.at
 }
 
-// Barriers are few, so it holds out for good odds until the engine may be about to get away.
-fn odds_needed(known: Pursuit, likely: Set<Engine>, routes: Routes) -> F64 {
-  turns_left = known.turns_left()
-  most_spare = likely.filter_map(state => routes.spare_turns(state, turns_left)).max() else 0
-  spare_chances = turns_left - most_spare - known.barriers_left()
-  if spare_chances <= 0 { 0.0 } else if spare_chances <= 2 { 0.2 } else { 0.35 }
-}
-
 // Posts are well placed if the engine's next moves sound different, and end within their reach.
 fn placement_value(posts: Posts, ahead: Set<Engine>) -> F64 {
   var by_sound = Map<Sound, Int>()
@@ -50,6 +42,7 @@ fn best_placement(known: Pursuit, routes: Routes, edit rng: random.Rng) -> Order
   best
 }
 
+// Sets the best barrier that has any chance, since holding out for better odds wins fewer games.
 // The noise keeps a driver from winning every game by one route.
 pub fn choose(known: Pursuit, edit rng: random.Rng) -> Order {
   routes = Routes.new(known.barriers)
@@ -58,10 +51,6 @@ pub fn choose(known: Pursuit, edit rng: random.Rng) -> Order {
     .map((square, chance) => (Order.set_barrier(square), chance + 0.02 * rng.float()))
     .filter(((order, _)) => known.refusal(order) is none)
 
-  if barriers.max_by(((_, chance)) => chance) is some((order, chance))
-      and chance >= odds_needed(known, likely, routes) {
-    return order
-  }
-
+  if barriers.max_by(((_, chance)) => chance) is some((order, _)) { return order }
   best_placement(known, routes, edit rng)
 }

@@ -4,10 +4,9 @@ import ./engine { Engine, Fate, Maneuver }
 import ./siren { Pitch }
 import ./town { Square }
 
-pub const max_turns = 12  // Then the engine's clockwork has run down.
-pub const max_barriers = 3
+pub const max_turns = 12     // Then the engine's clockwork has run down.
 pub const walking_range = 2  // How far a post moves in one turn.
-pub const barrier_range = 3  // How far from a post a barrier can be set.
+pub const barrier_range = 2  // How far from a post a barrier can be set.
 
 pub type Post = x | y
 pub data Posts { x: Square, y: Square }
@@ -38,22 +37,22 @@ pub fn Posts.hear(self, source: Engine) -> Sound {
 
 pub type Order = wait | move_post(Post, Square) | set_barrier(Square)
 
-pub table Refusal  | message: Str {
-  not_a_street     | "That square isn't a street."
-  too_far_to_walk  | "A post can move at most 2 squares in a turn."
-  post_there       | "There's a post there already."
-  no_barriers_left | "You have no barriers left."
-  out_of_reach     | "A barrier has to be within 3 squares of a post."
-  barrier_there    | "There's a barrier there already."
+pub table Refusal | message: Str {
+  not_a_street    | "That square isn't a street."
+  too_far_to_walk | "A post can move at most 2 squares in a turn."
+  post_there      | "There's a post there already."
+  not_ready       | "You can't set barriers two turns running."
+  out_of_reach    | "A barrier has to be within 2 squares of a post."
+  barrier_there   | "There's a barrier there already."
 }
 
 pub type Pursuit {
   pub readonly turn: Int,  // How many moves the engine has made.
   pub readonly posts: Posts,
   pub readonly barriers: List<Square>,
+  pub readonly is_barrier_ready: Bool = true,  // False if their latest order set one.
   pub readonly possible: Set<Engine>,
 }
-  claim @barriers.size <= 3
 
 pub fn Pursuit.new() -> Pursuit {
   claim every row in 0..town.height { result.possible.has(engine.starting_on(row)) }
@@ -65,8 +64,6 @@ pub fn Pursuit.new() -> Pursuit {
 }
 
 pub fn Pursuit.turns_left(self) -> Int { max_turns - @turn }
-
-pub fn Pursuit.barriers_left(self) -> Int { max_barriers - @barriers.size }
 
 // Returns every state that the engine may be in after its next move, whatever that sounds like.
 pub fn Pursuit.forecast(self) -> Set<Engine> {
@@ -108,7 +105,7 @@ pub fn Pursuit.refusal(self, order: Order) -> Refusal? {
     :move_post(_, to) | :set_barrier(to) if not to.is_street() => :not_a_street
     :move_post(post, to) if @posts.at(post).distance(to) > walking_range => :too_far_to_walk
     :move_post(_, to) if to == @posts.x or to == @posts.y => :post_there
-    :set_barrier(_) if @barriers_left() == 0 => :no_barriers_left
+    :set_barrier(_) if not @is_barrier_ready => :not_ready
     :set_barrier(at) if not @posts.can_reach(at) => :out_of_reach
     :set_barrier(at) if @barriers.has(at) => :barrier_there
     :move_post(_, _) | :set_barrier(_) => none
@@ -124,6 +121,10 @@ pub fn Pursuit.carry_out(edit self, order: Order) {
   claim if fails { identical(self, old self) }
   claim identical(@possible, old @possible) and @turn == old @turn
 
+  // A barrier is never set two orders running.
+  claim if succeeds { @is_barrier_ready == (@barriers == old @barriers) }
+  claim (old @is_barrier_ready) or @barriers == old @barriers
+
   // Only one thing changes: a post walks a short way, or a barrier is added near a post.
   claim is_within(@posts.x, old @posts.x, 2) and is_within(@posts.y, old @posts.y, 2)
   claim @posts.x == old @posts.x or @posts.y == old @posts.y
@@ -131,7 +132,7 @@ pub fn Pursuit.carry_out(edit self, order: Order) {
     or (order is :set_barrier(at)
       and @barriers == old @barriers + [at]
       and @posts == old @posts
-      and (is_within(at, @posts.x, 3) or is_within(at, @posts.y, 3)))
+      and (is_within(at, @posts.x, 2) or is_within(at, @posts.y, 2)))
 
   if @refusal(order) is some(reason) { fail reason }
   match order {
@@ -139,4 +140,6 @@ pub fn Pursuit.carry_out(edit self, order: Order) {
     :move_post(post, to) => @posts = @posts.moved(post, to)
     :set_barrier(at) => @barriers.push(at)
   }
+
+  @is_barrier_ready = order is not :set_barrier(_)
 }

@@ -5,7 +5,7 @@ test "at first, the engine may be on any row of the first column" {
     == ["a1", "a2", "a3", "a4", "a5", "a6", "a7", "a8", "a9", "a10", "a11"]
 }
 
-test "a slow run straight at a post gives the engine's row away" {
+test "a slow engine sounds high only when it heads straight at a post" {
   var pursuit = Pursuit.new()
   pursuit.listen(Sound { x: :high, y: :steady })
   expect pursuit.possible.has(engine_at("b3", :east, 1))
@@ -39,14 +39,14 @@ test "a post moves up to two squares, to a free street" {
   expect pursuit.posts == Posts { x: square("m5"), y: square("l7") }
 }
 
-test "three barriers can be set, on streets within three squares of a post" {
+test "a barrier goes on a free street within two squares of a post, but not two turns running" {
   var pursuit = Pursuit.new()
-  expect pursuit.carry_out(:set_barrier(square("g3"))) fails :out_of_reach
+  expect pursuit.carry_out(:set_barrier(square("h3"))) fails :out_of_reach
   expect pursuit.carry_out(:set_barrier(square("m2"))) fails :not_a_street
-  pursuit.carry_out(:set_barrier(square("h6")))
-  expect pursuit.carry_out(:set_barrier(square("h6"))) fails :barrier_there
-  pursuit.carry_out(:set_barrier(square("n11")))
-  pursuit.carry_out(:set_barrier(square("k3")))
-  expect pursuit.carry_out(:set_barrier(square("k4"))) fails :no_barriers_left
-  expect pursuit.barriers == [square("h6"), square("n11"), square("k3")]
+  pursuit.carry_out(:set_barrier(square("i5")))
+  expect pursuit.carry_out(:set_barrier(square("k3"))) fails :not_ready
+  pursuit.carry_out(each(Order.wait, Order.move_post(:x, square("j4"))))
+  expect pursuit.carry_out(:set_barrier(square("i5"))) fails :barrier_there
+  pursuit.carry_out(:set_barrier(square("m11")))
+  expect pursuit.barriers == [square("i5"), square("m11")]
 }

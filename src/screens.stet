@@ -18,9 +18,9 @@ const rules_page: Str = """
   Then posts X and Y hear its siren: 440 Hz as it passes, 494 if it's nearing by
   1 square a turn or more, and 554 by 3 or more. Leaving, that's 392 and 349.
 
-  Then the pursuers give one order: move a post up to 2 squares, or set one of
-  their 3 barriers within 3 squares of a post. They win if a barrier lands on the
-  engine, if it can't avoid a crash, or if it runs out of moves.
+  Then the pursuers give one order: move a post up to 2 squares, or set a barrier
+  within 2 squares of a post, though not two turns running. They win if a barrier
+  lands on the engine, if it can't avoid a crash, or if it runs out of moves.
   """
 
 const pursuer_page: Str = """
@@ -66,6 +66,10 @@ fn likely_states(known: Pursuit) -> Set<Engine> {
   Routes.new(known.barriers).likely(known.possible, known.turns_left())
 }
 
+fn readiness(known: Pursuit) -> Str {
+  if known.is_barrier_ready { "A barrier is ready." } else { "No barrier this turn." }
+}
+
 pub fn pursuer_turn(sound: Sound, known: Pursuit) -> List<Text> {
   likely = likely_states(known)
   var picture = Chart.of(known)
@@ -75,8 +79,8 @@ pub fn pursuer_turn(sound: Sound, known: Pursuit) -> List<Text> {
   }
 
   squares = tactics.squares_of(known.possible).size
-  summary = "{squares.with_noun("square fits", "squares fit")} what you've heard. "
-    + "You have {known.barriers_left().with_noun("barrier", "barriers")} left."
+  summary =
+    "{squares.with_noun("square fits", "squares fit")} what you've heard. " + readiness(known)
   banner("Turn {known.turn} of {pursuit.max_turns}")
     + sound_lines(sound, known)
     + picture.lines()
@@ -153,7 +157,7 @@ pub fn driver_turn(state: Engine, known: Pursuit) -> List<Text> {
 
   heads: List<Text> = ["Move", "To", "X   Y", "Sounds like", "Cover", "Risk", "Spare turns"]
   summary = "You're at {state.at.name()}, heading {state.heading.name} at speed {state.speed}. "
-    + "They have {known.barriers_left().with_noun("barrier", "barriers")} left."
+    + readiness(known)
   banner("Turn {known.turn + 1} of {pursuit.max_turns}")
     + picture.lines()
     + [summary]

@@ -13,14 +13,14 @@ fn Session.says(edit self, line: Str, words: Str) -> Bool {
 test "an order takes a turn" {
   var sitting = opened(:pursue, 1)
   expect sitting.says("x j4", "Post X at j4 hears")
-  expect sitting.says("b k5", "You have 2 barriers left.")
+  expect sitting.says("b k5", "No barrier this turn.")
   expect sitting.game.turns.size == 3
 }
 
 test "a mistake or a question costs a pursuer nothing" {
   (line, words) = each(
     ("x a1", "at most 2 squares"),
-    ("b a1", "within 3 squares"),
+    ("b a1", "within 2 squares"),
     ("b k6", "isn't a street"),
     ("b z1", "don't understand"),
     ("5", "don't understand"),

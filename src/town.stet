@@ -3,8 +3,7 @@
 pub const width = 20
 pub const height = 11
 
-// North is up, and # is a house. Four rows run clear across, so three barriers can't close the
-// town.
+// North is up, and # is a house.
 const plan: List<Text> = [
   "....................",
   "...##.......##......",
