@@ -1,0 +1,83 @@
+// Shows a finished game, with the computer's guesses laid over the true route.
+import ./chart { Chart }
+import ./command
+import ./game { Game, Turn }
+import ./pursuer
+import ./screens
+import ./tactics
+import ./town { Square }
+
+// There's nothing to guess once the engine has left town.
+fn guess(turn: Turn) -> Square? {
+  if turn.engine.at.is_in_country() { none } else { pursuer.best_guess(turn.known) }
+}
+
+// Numbers the squares where the engine ended each of its first moves, from 0 for its start.
+fn mark_route(edit picture: Chart, played: Game, moves: Size) {
+  picture.mark(played.start.at, "0")
+  for index, turn in played.turns[..moves] { picture.mark(turn.engine.at, "{index + 1}") }
+}
+
+fn summary_row(played: Game, index: Size) -> List<Text> {
+  turn = played.turns[index]
+  guessed = guess(turn) else return ["{index + 1}", "escaped"]
+  [
+    "{index + 1}",
+    "{turn.engine.at.name()} {chart.velocity(turn.engine)}",
+    "{turn.sound.x.hertz} {turn.sound.y.hertz}",
+    "{tactics.squares_of(turn.known.possible).size}",
+    guessed.name(),
+    "{guessed.distance(turn.engine.at)}",
+    if played.orders.get(index) is some(order) { command.spell(order) } else { "" },
+  ]
+}
+
+// The whole game on one map, and a line for each turn.
+pub fn summary(played: Game) -> List<Text> {
+  var picture = Chart.new()
+  mark_route(edit picture, played, played.turns.size)
+  for square in played.turns.filter_map(turn => guess(turn)) { picture.flag(square, "*") }
+  for barrier in played.known.barriers { picture.mark(barrier, "##") }
+  picture.mark(played.engine.at, "{played.turns.size}")
+
+  heads: List<Text> = ["Turn", "Engine", "X   Y", "Squares that fit", "Guess", "Off by", "Order"]
+  screens.banner("The fog lifts")
+    + picture.lines()
+    + ["Numbers are the true route, and * is a square that the computer guessed on some turn."]
+    + chart.columns(
+      [heads] + List.filled_by(played.turns.size, index => summary_row(played, index))
+    )
+}
+
+fn verdict(turn: Turn) -> Text {
+  guessed = guess(turn) else return "The engine has left town."
+  miss = guessed.distance(turn.engine.at)
+  how_close = if miss == 0 { "dead on" } else { "{miss.with_noun("square", "squares")} off" }
+  "The engine (@) is at {turn.engine.at.name()} {chart.velocity(turn.engine)}. "
+    + "The guess (*) is {guessed.name()}, {how_close}. ? fits too."
+}
+
+// One turn, counted from 1: the route so far, under all that the pursuers thought possible.
+pub fn frame(played: Game, number: Int) -> List<Text> {
+  require 1 <= number <= played.turns.size
+
+  turn = played.turns[number - 1]
+  order = played.orders.get(number - 1)
+  var picture = Chart.of(turn.known)
+  for state in turn.known.possible { picture.mark(state.at, "?") }
+  mark_route(edit picture, played, number - 1)
+  for barrier in turn.known.barriers { picture.mark(barrier, "##") }
+  if order is some(:set_barrier(at)) { picture.mark(at, "##") }
+
+  guessed = guess(turn)
+  if guessed is some(square) { picture.mark(square, "*") }
+  is_exact = guessed == turn.engine.at
+  picture.mark(turn.engine.at, if is_exact { "@*" } else { "@{turn.engine.heading.arrow}" })
+
+  var lines = screens.banner("Replay: turn {number}")
+    + screens.sound_lines(turn.sound, turn.known)
+    + picture.lines()
+    + [verdict(turn)]
+  if order is some(given) { lines.push(screens.order_line(given)) }
+  lines
+}
