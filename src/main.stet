@@ -1,4 +1,4 @@
-// siren [pursue | drive] [--seed N]
+// siren [pursue | drive | watch] [--seed N]
 //
 // Passes lines between the terminal and a Session, which has the whole game.
 import cli
@@ -7,7 +7,7 @@ import ./session { Role, Session }
 
 // Chasing the Siren: find a runaway fire engine by the pitch of its siren.
 data Options {
-  role: Role = :pursue,  // pursue (the default) or drive
+  role: Role = :pursue,  // pursue (the default), drive, or watch the computer play itself
   seed: Int?,            // make the computer's choices repeatable
 }
 

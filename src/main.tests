@@ -40,3 +40,16 @@ test "a reader that goes away ends the game with 141" with scenarios {
     expect process.wait_for_exit(1m) == 141
   })
 }
+
+test "a watcher sees every turn before the ending, and a seed repeats the game" with scenarios {
+  with_tool(() => {
+    first = run_command("watch --seed 5")
+    expect first.stdout.contains("Replay: turn 1 ")
+      and not first.stdout.contains("win!")
+      and not first.stdout.contains("wins!")
+
+    whole = run_command("watch --seed 5", input: "\n".repeat(12))
+    expect whole.stdout.contains("the driver wins!") or whole.stdout.contains("The pursuers win!")
+    expect run_command("watch --seed 5", input: "\n".repeat(12)) == whole
+  })
+}

@@ -43,7 +43,7 @@ pub fn summary(played: Game) -> List<Text> {
   heads: List<Text> = ["Turn", "Engine", "X   Y", "Squares that fit", "Guess", "Off by", "Order"]
   screens.banner("The fog lifts")
     + picture.lines()
-    + ["Numbers are the true route, and * is a square that the computer guessed on some turn."]
+    + ["Numbers are the true route. * marks each square that the computer guessed."]
     + chart.columns(
       [heads] + List.filled_by(played.turns.size, index => summary_row(played, index))
     )

@@ -34,8 +34,8 @@ const pursuer_page: Str = """
   """
 
 const driver_page: Str = """
-  On the map:  @→ you     1-9 where each move ends     ? where else they think you are
-               X Y posts  ## a barrier                 + a street in reach of a barrier
+  On the map:  @→ you     1-9 where moves end   ? where else you might be
+               X Y posts  ## a barrier          + a street in reach of a barrier
 
   1 to 9   make that move. Pick one that sounds like others, to stay hidden
   list     the pursuers' possibilities      hint   what the computer would do
@@ -45,11 +45,22 @@ const driver_page: Str = """
   odds that they'd see in a barrier which really would stop you.
   """
 
+const replay_page: Str = """
+  On the map:  @→ the engine   0 1 2 its route so far     * the computer's guess
+               X Y posts       ? other squares that fit   @* a guess that's right
+               ## a barrier    + a street in reach of a barrier
+
+  Enter   the next turn      map   the whole route, with every guess
+  5       turn 5             help, quit
+  """
+
 fn lines_of(page: Str) -> List<Text> { page.lines().map(line => "{line}") }
 
 pub fn pursuer_help() -> List<Text> { lines_of(rules_page) + [""] + lines_of(pursuer_page) }
 
 pub fn driver_help() -> List<Text> { lines_of(rules_page) + [""] + lines_of(driver_page) }
+
+pub fn replay_help() -> List<Text> { lines_of(rules_page) + [""] + lines_of(replay_page) }
 
 pub fn banner(title: Str) -> List<Text> { ["", "══ {title} {"═".repeat(60 - title.char_count())}"] }
 
@@ -98,7 +109,7 @@ fn barrier_odds(known: Pursuit, likely: Set<Engine>) -> Text {
     return "No barrier that can be set now would stop a likely one."
   }
 
-  "A barrier would stop this share of the likely ones: {best.join(", ")}."
+  "Best odds for a barrier: {best.join(", ")}."
 }
 
 pub fn possibilities(known: Pursuit) -> List<Text> {
@@ -110,7 +121,7 @@ pub fn possibilities(known: Pursuit) -> List<Text> {
       if likely.has(state) { chart.velocity(state) } else { "({chart.velocity(state)})" }
     })
 
-    lines.push("  {square.name().pad_end(4)}{velocities.join(" ")}")
+    for part in velocities.chunks(12) { lines.push("  {square.name().pad_end(4)}{part.join(" ")}") }
   }
 
   lines + [barrier_odds(known, likely)]

@@ -4,20 +4,22 @@ import ./command { Command }
 import ./driver
 import ./game { Game }
 import ./pursuer
-import ./pursuit { Order, Sound }
+import ./pursuit { Order }
+import ./replay
 import ./screens
 import ./town
 
 const not_understood: Text = "I don't understand that. Type help for the commands."
 
 // What the player does. The computer does the rest.
-pub type Role = pursue | drive
+pub type Role = pursue | drive | watch
 
 pub type Session {
   role: Role,
   seed: Int,
   rng: random.Rng,
   game: Game,
+  replayed: Size = 0,  // The turn that the replay showed last, or 0.
   pub readonly is_finished: Bool = false,
 }
 
@@ -32,12 +34,13 @@ pub fn Session.open(edit self) -> List<Text> {
 }
 
 pub fn Session.answer(edit self, line: Str) -> List<Text> {
-  reply = @obey(command.parse(line))
+  typed = command.parse(line) else return [not_understood] + @prompt()
+  reply = if @game.stage is :over(_) { @obey_in_replay(typed) } else { @obey(typed) }
   reply + @prompt()
 }
 
-fn Session.obey(edit self, typed: Command?) -> List<Text> {
-  match typed else return [not_understood] {
+fn Session.obey(edit self, typed: Command) -> List<Text> {
+  match typed {
     :order(order) => if @role == :pursue { @give_order(order) } else { [not_understood] }
     :number(number) => if @role == :drive { @drive(number) } else { [not_understood] }
     :list => screens.possibilities(@game.known)
@@ -47,6 +50,29 @@ fn Session.obey(edit self, typed: Command?) -> List<Text> {
     :blank => []
     :quit => @finish()
   }
+}
+
+fn Session.obey_in_replay(edit self, typed: Command) -> List<Text> {
+  match typed {
+    :blank => if @replayed == @game.turns.size { @finish() } else { @show_turn(@replayed + 1) }
+    :number(number) => @show_turn(number)
+    :map => @screen()
+    :help => screens.replay_help()
+    :quit => @finish()
+    :order(_) | :list | :hint => ["The chase is over."]
+  }
+}
+
+fn Session.show_turn(edit self, number: Int) -> List<Text> {
+  last = @game.turns.size
+  if not (1 <= number <= last) { return ["The turns are numbered from 1 to {last}."] }
+  @replayed = number
+  replay.frame(@game, number) + if number == last { @outcome() } else { [] }
+}
+
+fn Session.outcome(self) -> List<Text> {
+  :over(ending) = @game.stage else panic("the game isn't over")
+  ["", screens.outcome(ending, @game.engine)]
 }
 
 fn Session.give_order(edit self, order: Order) -> List<Text> {
@@ -60,33 +86,50 @@ fn Session.drive(edit self, number: Int) -> List<Text> {
   @play_on()
 }
 
-// Plays the computer's move, if it has one, and shows where that leaves the player.
-fn Session.play_on(edit self) -> List<Text> {
-  var news = List<Text>()
-  if @game.stage == :driving and @role != :drive {
+// Plays one move for whichever side's turn it is.
+fn Session.play_computer(edit self) {
+  if @game.stage == :driving {
     maneuver = driver.choose(@game.engine, @game.known, edit @rng)
     @game.drive(maneuver) catch _ { panic("the computer chose an illegal move") }
-  } else if @game.stage == :ordering and @role != :pursue {
+  } else {
     order = pursuer.choose(@game.known, edit @rng)
-    news = screens.sound_lines(@latest_sound(), @game.known) + [screens.order_line(order)]
     @game.give_order(order) catch _ { panic("the computer chose an illegal order") }
   }
+}
 
-  if @game.stage is :over(ending) {
-    return news + ["", screens.outcome(ending, @game.engine)] + @finish()
+fn Session.is_computers_turn(self) -> Bool {
+  match @game.stage {
+    :driving => @role != :drive
+    :ordering => @role != :pursue
+    :over(_) => false
   }
+}
 
+// Plays the computer's moves, and shows where that leaves the player.
+fn Session.play_on(edit self) -> List<Text> {
+  while @is_computers_turn() { @play_computer() }
+
+  // A watcher follows the game through its replay, and so learns how it ends only at the end.
+  if @role == :watch { return @show_turn(1) }
+  news = if @role == :drive { @pursuers_reply() } else { [] }
   news + @screen()
 }
 
-fn Session.latest_sound(self) -> Sound {
-  (@game.turns.last() else panic("the engine moves first")).sound
+// Tells what the pursuers heard of the latest move and did about it, unless it ended the game.
+fn Session.pursuers_reply(self) -> List<Text> {
+  turn = @game.turns.last() else return []
+  order = @game.orders.get(@game.turns.size - 1) else return []
+  screens.sound_lines(turn.sound, turn.known) + [screens.order_line(order)]
 }
 
 fn Session.screen(self) -> List<Text> {
-  match @role {
-    :pursue => screens.pursuer_turn(@latest_sound(), @game.known)
-    :drive => screens.driver_turn(@game.engine, @game.known)
+  match @game.stage {
+    :ordering => {
+      turn = @game.turns.last() else panic("the engine moves first")
+      screens.pursuer_turn(turn.sound, @game.known)
+    }
+    :driving => screens.driver_turn(@game.engine, @game.known)
+    :over(_) => replay.summary(@game) + @outcome()
   }
 }
 
@@ -94,6 +137,7 @@ fn Session.help(self) -> List<Text> {
   match @role {
     :pursue => screens.pursuer_help()
     :drive => screens.driver_help()
+    :watch => screens.replay_help()
   }
 }
 
@@ -103,6 +147,7 @@ fn Session.hint(self) -> Text {
   typed = match @role {
     :pursue => command.spell(pursuer.choose(@game.known, edit rng))
     :drive => "{command.number_of(driver.choose(@game.engine, @game.known, edit rng))}"
+    :watch => panic("a watcher has no turn")
   }
 
   "The computer would type: {typed}"
@@ -115,8 +160,12 @@ fn Session.finish(edit self) -> List<Text> {
 
 fn Session.prompt(self) -> List<Text> {
   if @is_finished { return [] }
-  match @role {
-    :pursue => ["Your order? (x SQUARE, y SQUARE, b SQUARE, wait, list, hint, help)"]
-    :drive => ["Your move? (its number, list, hint, help)"]
+  match @game.stage {
+    :ordering => ["Your order? (x SQUARE, y SQUARE, b SQUARE, wait, list, hint, help)"]
+    :driving => ["Your move? (its number, list, hint, help)"]
+    :over(_) => {
+      next = if @replayed == @game.turns.size { "to leave" } else { "to see turn {@replayed + 1}" }
+      ["Press Enter {next}. (or a turn's number, map, help, quit)"]
+    }
   }
 }

@@ -97,3 +97,59 @@ test "following the hints plays either side to the end" {
     expect (sitting.game.turns.size, sitting.game.orders.size) != before
   }
 }
+
+fn lost_by_waiting() -> Session {
+  var sitting = opened(:pursue, 1)
+  while sitting.game.stage == :ordering { _ = sitting.answer("wait") }
+  sitting
+}
+
+test "after the game, Enter steps through the replay and then leaves" {
+  var sitting = lost_by_waiting()
+  for number in 1..=sitting.game.turns.size { expect sitting.says("", "Replay: turn {number} ") }
+  expect not sitting.is_finished
+  expect sitting.says("", "--seed 1") and sitting.is_finished
+}
+
+test "the replay goes to any turn that was played" {
+  var sitting = lost_by_waiting()
+  expect sitting.says("3", "Replay: turn 3 ")
+  expect sitting.says(each("0", "13", "-1"), "numbered from 1 to")
+  expect sitting.says("b k5", "The chase is over.")
+  expect sitting.says("map", "The fog lifts")
+  expect sitting.says("", "Replay: turn 4 ")
+}
+
+type Typed = number(i8) | order(verb: u8, column: u8, row: u8) | word(u8) | junk(Text)
+
+fn Typed.line(self) -> Text {
+  words = ["", "wait", "list", "hint", "map", "help", "5", "8"]
+  match self {
+    :number(number) => "{number % 14}"
+    :order(verb, column, row) => "{["x", "y", "b"][verb % 3]} {Char('a' + column % 21)}{row % 13}"
+    :word(index) => "{words[index % 8]}"
+    :junk(text) => text
+  }
+}
+
+test "whatever is typed gets an answer that fits in 80 columns" (
+  role: Role,
+  seed: Int,
+  script: List<Typed>,
+) {
+  set_time_limit(120s)
+  var sitting = Session.new(role, seed)
+  var printed = sitting.open()
+  for typed in script {
+    if sitting.is_finished { break }
+    reply = sitting.answer(typed.line())
+    expect not reply.is_empty()
+    printed += reply
+  }
+
+  expect printed.filter(line => line.char_count() > 80) == []
+}
+
+test "every help page fits in 80 columns" {
+  expect Session.new(each(Role.all), 1).help().all(line => line.char_count() <= 80)
+}
