@@ -2,8 +2,38 @@
 # Plays the built program, $PROGRAM, through pipes. It runs in an empty folder.
 set -eu
 
+# Plays one side to the end by following the hints. Each line is sent only once its prompt has
+# arrived, so this would hang if the program held its output back.
+follow_hints() {
+  rm -f typed printed
+  mkfifo typed printed
+  timeout 60 "$PROGRAM" "$1" --seed "$2" < typed > printed &
+  reply=hint
+  while IFS= read -r line; do
+    echo "$line" >&3
+    case $line in
+      'The computer would type: '*) reply=${line#*: } ;;
+      'Your order?'* | 'Your move?'*) echo "$reply"; reply=hint ;;
+      'Press Enter'*) echo ;;
+    esac
+  done > typed < printed 3> out
+  wait $!
+  grep -q 'The fog lifts' out
+  grep -q 'Replay: turn 1 ' out
+  grep -q "use --seed $2\." out
+}
+
+for seed in 1 2 3; do
+  follow_hints pursue "$seed"
+  follow_hints drive "$seed"
+done
+
 yes wait | head -n 12 | "$PROGRAM" --seed 1 > out
 grep -q 'the driver wins!' out
+
+# With no seed, it picks one.
+yes '' | head -n 12 | "$PROGRAM" watch > out
+grep -q -e 'the driver wins!' -e 'The pursuers win!' out
 
 # One enormous line is only a mistyped command.
 head -c 50000000 /dev/zero | tr '\0' x | "$PROGRAM" --seed 1 > out
