@@ -85,6 +85,7 @@ pub fn Pursuit.listen(edit self, sound: Sound) {
   }
 
   claim @turn == old @turn + 1 and @posts == old @posts and @barriers == old @barriers
+  claim @is_barrier_ready == old @is_barrier_ready
 
   @possible = @forecast().filter(next => @posts.hear(next) == sound)
   @turn += 1
@@ -95,6 +96,8 @@ pub fn Pursuit.keep_fate(edit self, fate: Fate) {
   claim every state: Engine {
     @possible.has(state) == ((old @possible).has(state) and state.fate(@barriers) == fate)
   }
+
+  claim identical(self, Pursuit { ..old self, possible: @possible })
 
   @possible = @possible.filter(state => state.fate(@barriers) == fate)
 }
