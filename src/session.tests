@@ -153,3 +153,17 @@ test "whatever is typed gets an answer that fits in 80 columns" (
 test "every help page fits in 80 columns" {
   expect Session.new(each(Role.all), 1).help().all(line => line.char_count() <= 80)
 }
+
+// The pursuers' first turn, after the engine has sped up from this row.
+fn pursuing_from(row: game.Row) -> Session {
+  var played = Game.new(row)
+  played.drive(:rush)
+  Session { ..Session.new(:pursue, 1), game: played }
+}
+
+test "a pursuer is told the same about two engines that sound the same" {
+  var north = pursuing_from(0), south = pursuing_from(10)
+  expect north.game.engine != south.game.engine
+  line = each("map", "list", "hint", "help", "b c1")
+  expect north.answer(line) == south.answer(line)
+}
