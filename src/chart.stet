@@ -23,22 +23,16 @@ pub fn Chart.of(known: Pursuit) -> Chart {
 }
 
 // A later mark covers an earlier one. Squares outside the town aren't drawn.
-pub fn Chart.mark(edit self, square: Square, mark: Str) {
-  require mark.char_count() <= 2
+pub fn Chart.mark(edit self, square: Square, mark: Str) { @marks[square] = mark }
 
-  @marks[square] = mark
-}
-
-pub fn Chart.flag(edit self, square: Square, flag: Str) {
-  require flag.char_count() == 1
-
-  @flags[square] = flag
-}
+pub fn Chart.flag(edit self, square: Square, flag: Str) { @flags[square] = flag }
 
 fn Chart.cell(self, square: Square) -> Text {
   if square.is_house() { return "███" }
   mark = @marks.get(square) else "·"
-  "{@flags.get(square) else " "}{mark.pad_end(2)}"
+  cell = "{@flags.get(square) else " "}{mark.pad_end(2)}"
+  if cell.char_count() != 3 { panic("a flag is one character, and a mark at most two") }
+  cell
 }
 
 pub fn Chart.lines(self) -> List<Text> {
