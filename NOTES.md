@@ -2,7 +2,7 @@
 
 ## Open questions about the spec
 - It gives no numbers, and doesn't say how a game ends. The town, the limits and the endings are
-  our own, chosen so that the computer beats itself about as often from either side.
+  our own, chosen so that the computer is about an even match for itself.
 - It doesn't say how finely a pitch is heard. An exact one gives the engine away in two or three
   turns, so listeners tell five notes apart.
 - It doesn't say what the driver knows. Here the driver sees the posts and the barriers, since
@@ -19,3 +19,22 @@
    running.
 6. A mistyped or refused command never costs me a turn.
 7. The replay shows what really happened.
+
+## Other rules that a player would notice
+- The engine's starting row is drawn at random, even for a human driver.
+- A diagonal step counts as one square, for speed and for the posts' ranges. Pitch uses true
+  distances, so a diagonal engine closes about 1.4 times as fast.
+- The engine can slip diagonally between two obstacles that touch at a corner.
+- A move into a house, a wall or a barrier is refused. The engine crashes as soon as it has no other
+  move, so a move that leaves it none is allowed, and is marked "crash!".
+- Posts don't block the engine. One that it's standing on hears 440 Hz.
+- A post can hop over houses and stand on a barrier, but can't share a square with the other post.
+- Barriers stay for the rest of the game.
+- An escape on the twelfth move counts. Otherwise the game ends there, with no last order.
+- The pursuers always know whether the engine is still running, so a miss shortens their list.
+- States that are too late to escape stay on the list. The computer's guesses and odds leave them
+  out, unless no others are left, and treat the rest as equally likely.
+- The replay's guess is the likely square that's nearest to the others on average, judged after that
+  turn's pitches and before its order.
+- Asking for a hint doesn't change what the computer does later.
+- The end of the input quits, with exit code 0.
