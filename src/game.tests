@@ -1,5 +1,5 @@
 import random
-import ./helpers { engine_at, square }
+import ./helpers { engine_at, random_order, square }
 
 // Drives these maneuvers while the pursuers wait. It stops before their last order.
 fn after_driving(row: Row, maneuvers: [Maneuver]) -> Game {
@@ -48,19 +48,6 @@ test "a refused move or order leaves it the same side's turn" {
   game.drive(:straight)
   expect game.give_order(:set_barrier(square("b1"))) fails :out_of_reach
   expect game.stage == :ordering and game.turns.size == 1
-}
-
-fn random_order(known: Pursuit, edit rng: random.Rng) -> Order {
-  loop {
-    at = rng.choice(town.streets()) else panic("the town has streets")
-    order: Order = match rng.below(3) {
-      0 => :move_post(:x, at)
-      1 => :move_post(:y, at)
-      else => :set_barrier(at)
-    }
-
-    if known.refusal(order) is none { return order }
-  }
 }
 
 // Plays both sides at random, for up to this many turns.

@@ -1,8 +1,71 @@
-import ./engine { Engine, Heading, Speed }
+import random
+import ./driver
+import ./engine { Engine, Heading, Maneuver, Speed }
+import ./game { Game }
+import ./pursuer
+import ./pursuit { Order, Pursuit }
 import ./town { Square }
 
 pub fn square(name: Str) -> Square { town.parse_square(name) else panic("no such square") }
 
 pub fn engine_at(name: Str, heading: Heading, speed: Speed) -> Engine {
   Engine { at: square(name), heading, speed }
+}
+
+// Returns the flag and the mark that a screen shows on a square.
+pub fn shown(lines: [Text], at: Square) -> Text {
+  row = lines.filter(line => line.contains("│"))[at.row].char_list()
+  row[4 + 3 * at.column..][..3].map(char => "{char}").join("")
+}
+
+pub fn random_order(known: Pursuit, edit rng: random.Rng) -> Order {
+  loop {
+    at = rng.choice(town.streets()) else panic("the town has streets")
+    order: Order = match rng.below(3) {
+      0 => :move_post(:x, at)
+      1 => :move_post(:y, at)
+      else => :set_barrier(at)
+    }
+
+    if known.refusal(order) is none { return order }
+  }
+}
+
+// Picks any move that doesn't crash, if there is one.
+fn aimless_move(played: Game, edit rng: random.Rng) -> Maneuver {
+  barriers = played.known.barriers
+  legal = Maneuver.all.filter(move => played.engine.driven(move, barriers) is not none)
+  safe = legal.filter(move => played.engine.driven(move, barriers)?.fate(barriers) != :crashed)
+  rng.choice(safe) else rng.choice(legal) else panic("a running engine has a move")
+}
+
+// The screens are tested on the games with seeds below this.
+pub const sample_games = 24
+
+// Returns every position of one game. The seed says how well each side plays, since only a poor
+// driver runs late, and only a good one gets far.
+pub fn positions(seed: Int) -> List<Game> {
+  var rng = random.new(seed)
+  var played = Game.new(rng.below(town.height))
+  var seen: List<Game> = [played]
+  while played.stage is not :over(_) {
+    if played.stage == :ordering {
+      is_careful = seed % 2 == 0
+      played.give_order(
+        if is_careful {
+          pursuer.choose(played.known, edit rng)
+        } else {
+          random_order(played.known, edit rng)
+        }
+      )
+    } else if rng.below(3) < seed % 4 {
+      played.drive(driver.choose(played.engine, played.known, edit rng))
+    } else {
+      played.drive(aimless_move(played, edit rng))
+    }
+
+    seen.push(played)
+  }
+
+  seen
 }

@@ -1,5 +1,5 @@
 import ./engine { Maneuver }
-import ./helpers { square }
+import ./helpers { shown, square }
 
 // The engine runs flat out along row 5, and crashes at i5 with a barrier ahead.
 fn short_game() -> Game {
@@ -11,12 +11,6 @@ fn short_game() -> Game {
   played.drive(:straight)
   played.give_order(:set_barrier(square("k5")))
   played
-}
-
-// Returns the flag and the mark that a screen shows on a square.
-fn shown(lines: [Text], at: Square) -> Text {
-  row = lines.filter(line => line.contains("│"))[at.row].char_list()
-  row[4 + 3 * at.column..][..3].map(char => "{char}").join("")
 }
 
 test "the summary shows the route, every guess and the barriers" {

@@ -1,0 +1,182 @@
+// These read each screen back as a player would, and compare it with the referee's game.
+import ./engine { Heading, Speed }
+import ./game { Game, Stage }
+import ./helpers { engine_at, positions, sample_games, shown, square }
+import ./siren
+import ./town
+
+fn positions_at(stage: Stage, seed: Int) -> List<Game> {
+  positions(seed).filter(played => played.stage == stage)
+}
+
+fn can_escape(state: Engine, routes: Routes, known: Pursuit) -> Bool {
+  routes.spare_turns(state, 12 - known.turn) is not none
+}
+
+// The states that are too late to escape, unless all of them are.
+fn unlikely_states(known: Pursuit) -> Set<Engine> {
+  routes = Routes.new(known.barriers)
+  late = known.possible.filter(state => not can_escape(state, routes, known))
+  if late == known.possible { Set() } else { late }
+}
+
+test "the sample games have the cases that a slip on a screen could hide in" {
+  all = List.filled_by(sample_games, seed => positions(seed)).flat_map(game => game)
+  for ending in Ending.all { expect all.any(played => played.stage == :over(ending)) }
+
+  turns = all.filter_map(played => played.turns.last())
+  for pitch in Pitch.all {
+    expect turns.any(turn => (turn.sound.x == pitch) != (turn.sound.y == pitch))
+  }
+
+  ordering = all.filter(played => played.stage == :ordering)
+  expect ordering.any(played => unlikely_states(played.known).has(played.engine))
+  expect ordering.any(played => shown(pursuers_screen(played), played.engine.at).contains("~"))
+}
+
+fn pursuers_screen(played: Game) -> List<Text> {
+  turn = played.turns.last() else panic("the engine moves first")
+  pursuer_turn(turn.sound, played.known)
+}
+
+test "each note is printed with its frequency and its meaning" {
+  (pitch, words) = each(
+    (Pitch.very_low, "349 Hz, very low: leaving fast."),
+    (Pitch.low, "392 Hz, low: leaving."),
+    (Pitch.steady, "440 Hz, steady: barely nearing or leaving."),
+    (Pitch.high, "494 Hz, high: approaching."),
+    (Pitch.very_high, "554 Hz, very high: approaching fast."),
+  )
+  expect sound_lines(Sound { x: pitch, y: pitch }, Pursuit.new())
+    == ["Post X at k3 hears {words}", "Post Y at k9 hears {words}"]
+}
+
+test "the pursuers' screen gives the turn, the true pitches and how many squares fit" {
+  for played in positions_at(:ordering, each(0..sample_games)) {
+    lines = pursuers_screen(played)
+    expect lines[1].starts_with("══ Turn {played.turns.size} of 12 ")
+
+    posts = played.known.posts
+    for index, (name, at) in [("X", posts.x), ("Y", posts.y)] {
+      hertz = siren.pitch(played.engine, at).hertz
+      expect lines[2 + index].starts_with("Post {name} at {at.name()} hears {hertz} Hz")
+    }
+
+    fitting = town.streets().count(at => played.known.possible.any(state => state.at == at))
+    summary = lines[lines.size - 1]
+    expect summary.starts_with("{fitting} square")
+    expect summary.ends_with("A barrier is ready.")
+      == (played.orders.last() is not some(:set_barrier(_)))
+  }
+}
+
+// What a map shows on a street where nothing else is drawn.
+fn background(known: Pursuit, at: town.Square) -> Str {
+  if known.barriers.has(at) { return "##" }
+  if known.refusal(:set_barrier(at)) is none { "+ " } else { "· " }
+}
+
+fn flag(known: Pursuit, at: town.Square) -> Str {
+  if at == known.posts.x { "X" } else if at == known.posts.y { "Y" } else { " " }
+}
+
+fn agreed(signs: [Text]) -> Text {
+  if Set.of(signs).size == 1 { signs[0] } else { "?" }
+}
+
+test "the pursuers' map marks every square that fits, even one that's too late, and no other" {
+  for played in positions_at(:ordering, each(0..sample_games)) {
+    known = played.known
+    lines = pursuers_screen(played)
+    unlikely = unlikely_states(known)
+    for at in town.streets() {
+      here = known.possible.keys().filter(state => state.at == at)
+      likely = here.filter(state => not unlikely.has(state))
+      mark: Text = if here.is_empty() {
+        background(known, at)
+      } else if likely.is_empty() {
+        "~ "
+      } else {
+        agreed(likely.map(state => "{state.heading.arrow}"))
+          + agreed(likely.map(state => "{state.speed}"))
+      }
+
+      expect shown(lines, at) == "{flag(known, at)}{mark}"
+    }
+  }
+}
+
+// Reads a velocity such as "↘2". The arrows are written out here, to check the table of headings.
+fn read_state(place: Str, velocity: Str) -> Engine {
+  [arrow, digit] = velocity.char_list() else panic("not a velocity")
+  (east, south) = match arrow {
+    '→' => (1, 0)
+    '↘' => (1, 1)
+    '↓' => (0, 1)
+    '↙' => (-1, 1)
+    '←' => (-1, 0)
+    '↖' => (-1, -1)
+    '↑' => (0, -1)
+    '↗' => (1, -1)
+    else => panic("not an arrow")
+  }
+
+  heading = Heading.all.first_where(way => (way.east_step, way.south_step) == (east, south))
+  speed = Speed.of(Int(digit) - '0')
+  engine_at(place, heading else panic("not a heading"), speed else panic("not a speed"))
+}
+
+// Returns each state that `list` prints, and whether it's in brackets.
+fn read_list(known: Pursuit) -> List<(Engine, Bool)> {
+  lines = possibilities(known)
+  lines[1..lines.size - 1].flat_map(line => {
+    words = line.words().list()
+    words[1..].map(word => (read_state(words[0], word.trim_chars(brackets)), word.starts_with("(")))
+  })
+}
+
+const brackets = ascii_set("()")
+
+test "list prints every possibility once, with brackets on those that are too late" {
+  for played in positions(each(0..sample_games)).filter(played => played.stage is not :over(_)) {
+    listed = read_list(played.known)
+    expect listed.size == played.known.possible.size
+    expect Set.of(listed.map(((state, _)) => state)) == played.known.possible
+
+    bracketed = listed.filter(((_, is_bracketed)) => is_bracketed).map(((state, _)) => state)
+    expect Set.of(bracketed) == unlikely_states(played.known)
+  }
+}
+
+// Counts the likely states that the referee would stop, if a barrier were set here.
+fn stopped_by(at: town.Square, likely: Set<Engine>, known: Pursuit) -> Int {
+  likely.count(state => state.fate(known.barriers + [at]) != :running)
+}
+
+test "list offers the best barriers that can be set now, at their true odds" {
+  for played in positions_at(:ordering, each(0..sample_games)) {
+    known = played.known
+    likely = known.possible.difference(unlikely_states(known))
+    best = town.streets()
+      .filter(at => known.refusal(:set_barrier(at)) is none)
+      .map(at => stopped_by(at, likely, known))
+      .filter(count => count > 0)
+      .sorted_by(count => -count)
+
+    lines = possibilities(known)
+    offers =
+      lines[lines.size - 1].strip_prefix("Best odds for a barrier: ")?.split_text(", ").list()
+    var counts = List<Int>()
+    for offer in offers else [] {
+      [place, odds] = offer.trim_suffix(".").words().list() else panic("not an offer")
+      count = stopped_by(square(place), likely, known)
+      expect known.refusal(:set_barrier(square(place))) is none
+      expect odds == percent(count, likely.size)
+      counts.push(count)
+    }
+
+    expect counts == best.first_items(5)
+  }
+}
+
+fn percent(part: Int, whole: Int) -> Text { "{(100.0 * (F64(part) / F64(whole))).to_fixed(0)}%" }
