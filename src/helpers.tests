@@ -18,6 +18,11 @@ pub fn shown(lines: [Text], at: Square) -> Text {
   row[4 + 3 * at.column..][..3].map(char => "{char}").join("")
 }
 
+// Splits a line of a table into its cells, which are two or more spaces apart.
+pub fn cells(line: Str) -> List<Text> {
+  line.split_text("  ").map(cell => "{cell.trim()}").filter(cell => not cell.is_empty())
+}
+
 pub fn random_order(known: Pursuit, edit rng: random.Rng) -> Order {
   loop {
     at = rng.choice(town.streets()) else panic("the town has streets")

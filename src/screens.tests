@@ -1,7 +1,7 @@
 // These read each screen back as a player would, and compare it with the referee's game.
 import ./engine { Heading, Speed }
 import ./game { Game, Stage }
-import ./helpers { engine_at, positions, sample_games, shown, square }
+import ./helpers { cells, engine_at, positions, sample_games, shown, square }
 import ./siren
 import ./town
 
@@ -28,6 +28,9 @@ test "the sample games have the cases that a slip on a screen could hide in" {
   for pitch in Pitch.all {
     expect turns.any(turn => (turn.sound.x == pitch) != (turn.sound.y == pitch))
   }
+
+  menus = all.filter(played => played.stage == :driving).flat_map(played => menu(played))
+  for word in ["escape!", "crash!", "too late"] { expect menus.any(row => row.has(word)) }
 
   ordering = all.filter(played => played.stage == :ordering)
   expect ordering.any(played => unlikely_states(played.known).has(played.engine))
@@ -180,3 +183,127 @@ test "list offers the best barriers that can be set now, at their true odds" {
 }
 
 fn percent(part: Int, whole: Int) -> Text { "{(100.0 * (F64(part) / F64(whole))).to_fixed(0)}%" }
+
+// The rows of the driver's menu, below its heads.
+fn menu(played: Game) -> List<List<Text>> {
+  lines = driver_turn(played.engine, played.known)
+  heads = lines.find_where(line => line.starts_with("Move ")) else panic("there's no menu")
+  expect lines[heads].words().list().join(" ") == "Move To X Y Sounds like Cover Risk Spare turns"
+  lines[heads + 1..].map(line => cells(line))
+}
+
+// Has the referee try each number that a driver can type, and returns the games that it allows.
+fn tried_moves(played: Game) -> Map<Int, Game> {
+  var tried = Map<Int, Game>()
+  for number in 1..=9 {
+    var next = copy played
+    next.drive(command.numbered(number) else panic("there are nine moves")) catch _ { continue }
+    tried[number] = next
+  }
+
+  tried
+}
+
+fn heard(played: Game) -> Text {
+  posts = played.known.posts
+  "{siren.pitch(played.engine, posts.x).hertz} {siren.pitch(played.engine, posts.y).hertz}"
+}
+
+// An engine whose clockwork has just run down still sounds like one that's running.
+fn is_running(played: Game) -> Bool { played.stage is :ordering | :over(:wound_down) }
+
+// Names a move by what it did to the engine.
+fn move_title(before: Engine, after: Engine) -> Text {
+  bend = before.heading.east_step * after.heading.south_step
+    - before.heading.south_step * after.heading.east_step
+  var words = List<Text>()
+  if after.speed != before.speed {
+    words.push(if after.speed > before.speed { "faster" } else { "brake" })
+  }
+
+  if bend != 0 {
+    words.push(if bend > 0 { "right" } else { "left" })
+  }
+
+  if words.is_empty() { "straight on" } else { words.join(", ") }
+}
+
+// The cover, the risk and the spare turns, in the game that a move has led to.
+fn prospects(next: Game) -> List<Text> {
+  known = next.known
+  likely = known.possible.difference(unlikely_states(known))
+  threats = town.streets().filter(at => {
+    known.refusal(:set_barrier(at)) is none and next.engine.fate(known.barriers + [at]) != :running
+  })
+
+  spare = Routes.new(known.barriers).spare_turns(next.engine, 12 - next.turns.size)
+  [
+    "{Set.of(likely.map(state => state.at)).size}",
+    percent(threats.map(at => stopped_by(at, likely, known)).max() else 0, likely.size),
+    if spare is some(turns) { "{turns}" } else { "too late" },
+  ]
+}
+
+test "the driver's menu has every legal move, with just what would come of it" {
+  for played in positions_at(:driving, each(0..sample_games)) {
+    tried = tried_moves(played)
+    expected = tried.map((number, next) => {
+      var row: List<Text> = ["{number} {move_title(played.engine, next.engine)}"]
+      if next.stage == :over(:escaped) { return row + ["escape!"] }
+      row.push("{next.engine.at.name()} {next.engine.heading.arrow}{next.engine.speed}")
+      if next.stage == :over(:crashed) { return row + ["crash!"] }
+
+      alike = tried.keys().filter(other => {
+        other != number and is_running(tried[other]) and heard(tried[other]) == heard(next)
+      })
+
+      row.push(heard(next))
+      row.push(if alike.is_empty() { "-" } else { alike.map(other => "{other}").join(" ") })
+      row + prospects(next)
+    })
+
+    expect menu(played) == expected
+  }
+}
+
+test "the driver's map shows the engine, where each move ends, and where else it might be" {
+  for played in positions_at(:driving, each(0..sample_games)) {
+    (state, known) = (played.engine, played.known)
+    lines = driver_turn(state, known)
+    expect lines[1].starts_with("══ Turn {played.turns.size + 1} of 12 ")
+    place = "You're at {state.at.name()}, heading {state.heading.name} at speed {state.speed}. "
+    expect lines.has(place + readiness(known))
+
+    ends = Map.of_pairs(tried_moves(played).map((number, next) => (next.engine.at, number)))
+    for at in town.streets() {
+      mark: Text = if at == state.at {
+        "@{state.heading.arrow}"
+      } else if ends.get(at) is some(number) {
+        "{number} "
+      } else if known.possible.any(other => other.at == at) {
+        "? "
+      } else {
+        background(known, at)
+      }
+
+      expect shown(lines, at) == "{flag(known, at)}{mark}"
+    }
+  }
+}
+
+test "each ending says what happened, where, and who won" {
+  (ending, line) = each(
+    (Ending.escaped, "The siren fades into the country. The engine has escaped: the driver wins!"),
+    (Ending.caught, "Clang! The barrier lands right on the engine at g5. The pursuers win!"),
+    (Ending.crashed, "Crash! At g5, it can't brake or turn in time. The pursuers win!"),
+    (Ending.wound_down, "The clockwork runs down at g5. The pursuers win!"),
+  )
+  expect outcome(ending, engine_at("g5", :east, 3)) == line
+}
+
+test order_line {
+  :wait                        => "The pursuers wait."
+  :move_post(:x, square("j4")) => "The pursuers move post X to j4."
+  :move_post(:y, square("l7")) => "The pursuers move post Y to l7."
+  :set_barrier(square("k5"))   => "The pursuers set a barrier at k5."
+}
