@@ -18,6 +18,16 @@ pub fn shown(lines: [Text], at: Square) -> Text {
   row[4 + 3 * at.column..][..3].map(char => "{char}").join("")
 }
 
+// What a map shows on a street where nothing else is drawn.
+pub fn background(known: Pursuit, at: Square) -> Str {
+  if known.barriers.has(at) { return "##" }
+  if known.refusal(:set_barrier(at)) is none { "+ " } else { "· " }
+}
+
+pub fn post_flag(known: Pursuit, at: Square) -> Str {
+  if at == known.posts.x { "X" } else if at == known.posts.y { "Y" } else { " " }
+}
+
 // Splits a line of a table into its cells, which are two or more spaces apart.
 pub fn cells(line: Str) -> List<Text> {
   line.split_text("  ").map(cell => "{cell.trim()}").filter(cell => not cell.is_empty())

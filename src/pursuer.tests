@@ -1,5 +1,6 @@
 import ./driver
 import ./game { Game }
+import ./helpers { positions, sample_games }
 
 type Driver = computer | careless | flat_out
 
@@ -45,4 +46,16 @@ test "it usually stops a driver who doesn't hide" {
 
 test "its first guess is the middle of the starting column" {
   expect best_guess(Pursuit.new()).name() == "a6"
+}
+
+test "its guess is a likely square, and no other is nearer to the likely states" {
+  for played in positions(each(0..sample_games)) {
+    known = played.known
+    likely = Routes.new(known.barriers).likely(known.possible, 12 - played.turns.size).keys()
+    guess = best_guess(known)
+    expect likely.any(state => state.at == guess)
+
+    total = likely.sum(state => guess.distance(state.at))
+    expect likely.all(rival => likely.sum(state => rival.at.distance(state.at)) >= total)
+  }
 }

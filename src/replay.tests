@@ -1,5 +1,6 @@
 import ./engine { Maneuver }
-import ./helpers { shown, square }
+import ./helpers { background, cells, positions, post_flag, sample_games, shown, square }
+import ./siren
 
 // The engine runs flat out along row 5, and crashes at i5 with a barrier ahead.
 fn short_game() -> Game {
@@ -59,4 +60,154 @@ test "the move that leaves town has no guess" {
 
   expect summary(played).last() == "7     escaped"
   expect frame(played, 7).last() == "The engine has left town."
+}
+
+// One turn, taken from the positions that a game went through and not from its record.
+data Witnessed { moved: Game, ordered: Game }
+
+// Returns the finished game, and its turns.
+fn witnessed(seed: Int) -> (Game, List<Witnessed>) {
+  seen = positions(seed)
+  turns =
+    seen[1..].chunks(2).map(pair => Witnessed { moved: pair[0], ordered: pair[pair.size - 1] })
+  (seen[seen.size - 1], turns)
+}
+
+// Works out the order from what it changed, and gives it as it's typed and as it's told.
+fn Witnessed.order(self) -> (Text, Text)? {
+  if @moved.stage != :ordering { return none }
+  (before, after) = (@moved.known, @ordered.known)
+  if after.barriers.get(before.barriers.size) is some(at) {
+    return ("barrier {at.name()}", "The pursuers set a barrier at {at.name()}.")
+  }
+
+  (x, y) = (after.posts.x.name(), after.posts.y.name())
+  if after.posts.x != before.posts.x { return ("x {x}", "The pursuers move post X to {x}.") }
+  if after.posts.y != before.posts.y { return ("y {y}", "The pursuers move post Y to {y}.") }
+  ("wait", "The pursuers wait.")
+}
+
+fn Witnessed.hertz(self, post: Square) -> Int { siren.pitch(@moved.engine, post).hertz }
+
+fn Witnessed.guess(self) -> Square? {
+  if @moved.stage == :over(:escaped) { none } else { pursuer.best_guess(@moved.known) }
+}
+
+fn Witnessed.place(self) -> Text {
+  state = @moved.engine
+  "{state.at.name()} {state.heading.arrow}{state.speed}"
+}
+
+fn Witnessed.fits(self, at: Square) -> Bool { @moved.known.possible.any(state => state.at == at) }
+
+fn steps_between(a: Square, b: Square) -> Int {
+  max(max(a.column, b.column) - min(a.column, b.column), max(a.row, b.row) - min(a.row, b.row))
+}
+
+test "the summary's table gives each turn as it happened" {
+  (played, turns) = witnessed(each(0..sample_games))
+  lines = summary(played)
+  expect lines[lines.size - turns.size - 1].words().list().join(" ")
+    == "Turn Engine X Y Squares that fit Guess Off by Order"
+
+  for index, turn in turns {
+    row = cells(lines.last_items(turns.size)[index])
+    guessed = turn.guess() else {
+      expect row == ["{index + 1}", "escaped"]
+      continue
+    }
+
+    posts = turn.moved.known.posts
+    var expected: List<Text> = [
+      "{index + 1}",
+      turn.place(),
+      "{turn.hertz(posts.x)} {turn.hertz(posts.y)}",
+      "{town.streets().count(at => turn.fits(at))}",
+      guessed.name(),
+      "{steps_between(guessed, turn.moved.engine.at)}",
+    ]
+
+    if turn.order() is some((typed, _)) { expected.push(typed) }
+    expect row == expected
+  }
+}
+
+// The number of the latest of these turns that ended on a square, or 0 if the engine started there.
+fn visit(at: Square, start: Square, turns: [Witnessed]) -> Int? {
+  if turns.find_last_where(turn => turn.moved.engine.at == at) is some(index) { return index + 1 }
+  if at == start { 0 } else { none }
+}
+
+test "the summary's map shows the route, the barriers and the guesses, and nothing else" {
+  seed = each(0..sample_games)
+  (played, turns) = witnessed(seed)
+  start = positions(seed)[0].engine.at
+  lines = summary(played)
+  guesses = turns.filter_map(turn => turn.guess())
+  for at in town.streets() {
+    flag = if guesses.has(at) { "*" } else { " " }
+    mark: Text = if played.known.barriers.has(at) and at != played.engine.at {
+      "##"
+    } else if visit(at, start, turns) is some(number) {
+      "{number}"
+    } else {
+      "·"
+    }
+
+    expect shown(lines, at) == "{flag}{mark.pad_end(2)}"
+  }
+}
+
+test "a frame tells what was heard, where the engine was, the guess and the order" {
+  (played, turns) = witnessed(each(0..sample_games))
+  for index, turn in turns {
+    lines = frame(played, index + 1)
+    expect lines[1].starts_with("══ Replay: turn {index + 1} ")
+    posts = turn.moved.known.posts
+    expect lines[2].starts_with("Post X at {posts.x.name()} hears {turn.hertz(posts.x)} Hz")
+    expect lines[3].starts_with("Post Y at {posts.y.name()} hears {turn.hertz(posts.y)} Hz")
+
+    var expected: List<Text> = ["The engine has left town."]
+    if turn.guess() is some(guessed) {
+      miss: Text = match steps_between(guessed, turn.moved.engine.at) {
+        0 => "dead on"
+        1 => "1 square off"
+        steps => "{steps} squares off"
+      }
+
+      expected = [
+        "The engine (@) is at {turn.place()}. The guess (*) is {guessed.name()}, {miss}. ? fits too.",
+      ]
+    }
+
+    if turn.order() is some((_, told)) { expected.push(told) }
+    expect lines[18..] == expected
+  }
+}
+
+test "a frame's map shows the turn as it happened, and nothing from a later one" {
+  seed = each(0..sample_games)
+  (played, turns) = witnessed(seed)
+  start = positions(seed)[0].engine.at
+  for index, turn in turns {
+    (state, known, guessed) = (turn.moved.engine, turn.moved.known, turn.guess())
+    lines = frame(played, index + 1)
+    for at in town.streets() {
+      mark: Text = if at == state.at {
+        if guessed == at { "@*" } else { "@{state.heading.arrow}" }
+      } else if guessed == at {
+        "*"
+      } else if turn.ordered.known.barriers.has(at) {
+        "##"
+      } else if visit(at, start, turns[..index]) is some(number) {
+        "{number}"
+      } else if turn.fits(at) {
+        "?"
+      } else {
+        background(known, at)
+      }
+
+      expect shown(lines, at) == "{post_flag(known, at)}{mark.pad_end(2)}"
+    }
+  }
 }

@@ -1,7 +1,7 @@
 // These read each screen back as a player would, and compare it with the referee's game.
 import ./engine { Heading, Speed }
 import ./game { Game, Stage }
-import ./helpers { cells, engine_at, positions, sample_games, shown, square }
+import ./helpers { background, cells, engine_at, positions, post_flag, sample_games, shown, square }
 import ./siren
 import ./town
 
@@ -73,16 +73,6 @@ test "the pursuers' screen gives the turn, the true pitches and how many squares
   }
 }
 
-// What a map shows on a street where nothing else is drawn.
-fn background(known: Pursuit, at: town.Square) -> Str {
-  if known.barriers.has(at) { return "##" }
-  if known.refusal(:set_barrier(at)) is none { "+ " } else { "· " }
-}
-
-fn flag(known: Pursuit, at: town.Square) -> Str {
-  if at == known.posts.x { "X" } else if at == known.posts.y { "Y" } else { " " }
-}
-
 fn agreed(signs: [Text]) -> Text {
   if Set.of(signs).size == 1 { signs[0] } else { "?" }
 }
@@ -104,7 +94,7 @@ test "the pursuers' map marks every square that fits, even one that's too late, 
           + agreed(likely.map(state => "{state.speed}"))
       }
 
-      expect shown(lines, at) == "{flag(known, at)}{mark}"
+      expect shown(lines, at) == "{post_flag(known, at)}{mark}"
     }
   }
 }
@@ -286,7 +276,7 @@ test "the driver's map shows the engine, where each move ends, and where else it
         background(known, at)
       }
 
-      expect shown(lines, at) == "{flag(known, at)}{mark}"
+      expect shown(lines, at) == "{post_flag(known, at)}{mark}"
     }
   }
 }
