@@ -46,7 +46,25 @@ pub spec fn obeys_limits(before: Engine, after: Engine) -> Bool {
     and after.at.row == before.at.row + after.speed * after.heading.south_step
 }
 
+// Whether the square that's this many steps behind the engine is open.
+spec fn is_open_behind(state: Engine, steps: Int, barriers: [Square]) -> Bool {
+  town.is_open(
+    state.at.column - steps * state.heading.east_step,
+    state.at.row - steps * state.heading.south_step,
+    barriers,
+  )
+}
+
+// A move within the limits, which crosses no house, wall or barrier.
+pub spec fn is_legal_move(before: Engine, after: Engine, barriers: [Square]) -> Bool {
+  obeys_limits(before, after)
+    and every steps in 0..after.speed { is_open_behind(after, steps, barriers) }
+}
+
 pub fn starting_on(row: Int) -> Engine {
+  claim result.at.column == 0 and result.at.row == row
+  claim result.heading == :east and result.speed == 1
+
   Engine { at: Square { column: 0, row }, heading: :east, speed: 1 }
 }
 
@@ -83,6 +101,12 @@ pub fn Engine.driven(self, maneuver: Maneuver, barriers: [Square]) -> Engine? {
     obeys_limits(self, next) and next.tracks().all(square => square.is_drivable(barriers))
   }
 
+  claim if @steered(maneuver) is some(next) {
+    result == if is_legal_move(self, next, barriers) { next } else { none }
+  }
+
+  claim if @steered(maneuver) is none { result is none }
+
   next = try @steered(maneuver)
   if next.tracks().all(square => square.is_drivable(barriers)) { next } else { none }
 }
@@ -93,13 +117,23 @@ pub fn Engine.next_states(self, barriers: [Square]) -> List<Engine> {
     if @driven(maneuver, barriers) is some(next) { result.has(next) }
   }
 
+  claim every next: Engine { result.has(next) == is_legal_move(self, next, barriers) }
+
   Maneuver.all.filter_map(maneuver => @driven(maneuver, barriers))
 }
 
 // An engine has crashed as soon as every move that's left to it would hit something.
 pub type Fate = running | escaped | caught | crashed
 
+pub spec fn true_fate(state: Engine, barriers: [Square]) -> Fate {
+  if state.at.column >= 20 { return :escaped }
+  if barriers.has(state.at) { return :caught }
+  if any next: Engine { is_legal_move(state, next, barriers) } { :running } else { :crashed }
+}
+
 pub fn Engine.fate(self, barriers: [Square]) -> Fate {
+  claim result == true_fate(self, barriers)
+
   if @at.is_in_country() { return :escaped }
   if barriers.has(@at) { return :caught }
   if @next_states(barriers).is_empty() { :crashed } else { :running }

@@ -21,16 +21,32 @@ const plan: List<Text> = [
 // Columns count east and rows count south, both from 0. A square may lie outside the town.
 pub data Square { column: Int, row: Int }
 
+// Which squares are streets, and which the engine may enter, from the plan and the barriers alone.
+pub spec fn is_paved(column: Int, row: Int) -> Bool {
+  0 <= column < 20 and 0 <= row < 11 and plan[row][column] == '.'
+}
+
+pub spec fn is_open(column: Int, row: Int, barriers: [Square]) -> Bool {
+  (is_paved(column, row) or column >= 20)
+    and every barrier in barriers { barrier.column != column or barrier.row != row }
+}
+
 pub fn Square.is_in_town(self) -> Bool { 0 <= @column < width and 0 <= @row < height }
 
 pub fn Square.is_house(self) -> Bool { @is_in_town() and plan[@row][@column] == '#' }
 
-pub fn Square.is_street(self) -> Bool { @is_in_town() and not @is_house() }
+pub fn Square.is_street(self) -> Bool {
+  claim result == is_paved(@column, @row)
+
+  @is_in_town() and not @is_house()
+}
 
 // The town is walled on three sides, and the open country lies to the east.
 pub fn Square.is_in_country(self) -> Bool { @column >= width }
 
 pub fn Square.is_drivable(self, barriers: [Square]) -> Bool {
+  claim result == is_open(@column, @row, barriers)
+
   (@is_street() or @is_in_country()) and not barriers.has(self)
 }
 
