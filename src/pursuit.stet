@@ -32,6 +32,8 @@ pub fn Posts.can_reach(self, square: Square) -> Bool {
 pub data Sound { x: Pitch, y: Pitch }
 
 pub fn Posts.hear(self, source: Engine) -> Sound {
+  claim result.x == siren.true_pitch(source, @x) and result.y == siren.true_pitch(source, @y)
+
   Sound { x: siren.pitch(source, @x), y: siren.pitch(source, @y) }
 }
 
@@ -56,6 +58,9 @@ pub type Pursuit {
 
 pub fn Pursuit.new() -> Pursuit {
   claim every row in 0..town.height { result.possible.has(engine.starting_on(row)) }
+  claim every state in result.possible {
+    0 <= state.at.row < 11 and state == engine.starting_on(state.at.row)
+  }
 
   var possible = Set<Engine>()
   for row in 0..town.height { possible.add(engine.starting_on(row)) }
@@ -73,6 +78,10 @@ pub fn Pursuit.forecast(self) -> Set<Engine> {
     }
   }
 
+  claim every next in result {
+    any before in @possible { engine.is_legal_move(before, next, @barriers) }
+  }
+
   var ahead = Set<Engine>()
   for before in @possible { ahead.extend(before.next_states(@barriers)) }
   ahead
@@ -87,7 +96,9 @@ pub fn Pursuit.listen(edit self, sound: Sound) {
   claim @turn == old @turn + 1 and @posts == old @posts and @barriers == old @barriers
   claim @is_barrier_ready == old @is_barrier_ready
 
-  @possible = @forecast().filter(next => @posts.hear(next) == sound)
+  ahead = @forecast()
+  @possible = ahead.filter(next => @posts.hear(next) == sound)
+  prove every state in @possible { ahead.has(state) and @posts.hear(state) == sound }
   @turn += 1
 }
 
@@ -102,7 +113,40 @@ pub fn Pursuit.keep_fate(edit self, fate: Fate) {
   @possible = @possible.filter(state => state.fate(@barriers) == fate)
 }
 
+spec fn is_within(a: Square, b: Square, steps: Int) -> Bool {
+  -steps <= a.column - b.column <= steps and -steps <= a.row - b.row <= steps
+}
+
+// The limits on one order, as the help page gives them.
+pub spec fn is_legal_order(known: Pursuit, order: Order) -> Bool {
+  (x, y) = (known.posts.x, known.posts.y)
+  match order {
+    :wait => true
+    :move_post(post, to) => town.is_paved(to.column, to.row)
+      and is_within(to, if post == :x { x } else { y }, 2)
+      and to != x
+      and to != y
+    :set_barrier(at) => town.is_paved(at.column, at.row)
+      and (is_within(at, x, 2) or is_within(at, y, 2))
+      and known.is_barrier_ready
+      and not known.barriers.has(at)
+  }
+}
+
+// Whether the posts and the barriers have changed by this order, and by nothing else.
+pub spec fn is_carried_out(before: Pursuit, order: Order, after: Pursuit) -> Bool {
+  after.posts.x == (if order is :move_post(:x, to) { to } else { before.posts.x })
+    and after.posts.y == (if order is :move_post(:y, to) { to } else { before.posts.y })
+    and if order is :set_barrier(at) {
+      after.barriers == before.barriers + [at] and not after.is_barrier_ready
+    } else {
+      after.barriers == before.barriers and after.is_barrier_ready
+    }
+}
+
 pub fn Pursuit.refusal(self, order: Order) -> Refusal? {
+  claim (result is none) == is_legal_order(self, order)
+
   match order {
     :wait => none
     :move_post(_, to) | :set_barrier(to) if not to.is_street() => :not_a_street
@@ -115,14 +159,11 @@ pub fn Pursuit.refusal(self, order: Order) -> Refusal? {
   }
 }
 
-spec fn is_within(a: Square, b: Square, steps: Int) -> Bool {
-  -steps <= a.column - b.column <= steps and -steps <= a.row - b.row <= steps
-}
-
 pub fn Pursuit.carry_out(edit self, order: Order) {
   claim fails == ((old self).refusal(order) is not none)
   claim if fails { identical(self, old self) }
   claim identical(@possible, old @possible) and @turn == old @turn
+  claim if succeeds { is_carried_out(old self, order, self) }
 
   // A barrier is never set two orders running.
   claim if succeeds { @is_barrier_ready == (@barriers == old @barriers) }
