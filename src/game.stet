@@ -2,7 +2,7 @@
 import ./engine { Engine, Maneuver }
 import ./pursuit { Order, Pursuit, Sound }
 import ./siren
-import ./town
+import ./town { Square }
 
 pub type Ending = escaped | caught | crashed | wound_down
 pub type Stage = driving | ordering | over(Ending)
@@ -36,6 +36,42 @@ pub type Game {
     engine.obeys_limits(state_after(@start, @turns, index), turn.engine)
   }
 
+  // None of them went through a house, a wall, or a barrier that stood at the time.
+  claim every index, turn in @turns {
+    engine.is_legal_move(state_after(@start, @turns, index), turn.engine, turn.known.barriers)
+  }
+
+  // Moves and orders alternate, so there's one order a turn, unless the move ended the game.
+  claim @orders.size <= @turns.size <= @orders.size + 1
+  claim if @stage == :driving { @orders.size == @turns.size }
+  claim if @stage == :ordering { @orders.size < @turns.size }
+
+  // The orders on record were legal, and they alone moved the posts and set the barriers.
+  claim is_first_setup(known_after(0, @turns, @known))
+  claim every index, order in @orders { pursuit.is_legal_order(@turns[index].known, order) }
+  claim every index, order in @orders {
+    pursuit.is_carried_out(@turns[index].known, order, known_after(index + 1, @turns, @known))
+  }
+
+  claim if @orders.size < @turns.size { identical(@known, @turns[@orders.size].known) }
+
+  // No two turns running have a barrier.
+  claim every index in 1..@orders.size {
+    @orders[index - 1] is not :set_barrier(_) or @orders[index] is not :set_barrier(_)
+  }
+
+// The pursuers' side as this many orders left it.
+spec fn known_after(orders: Int, turns: [Turn], now: Pursuit) -> Pursuit {
+  if 0 <= orders < turns.size { turns[orders].known } else { now }
+}
+
+spec fn is_first_setup(known: Pursuit) -> Bool {
+  known.posts.x == Square { column: 10, row: 2 }
+    and known.posts.y == Square { column: 10, row: 8 }
+    and known.barriers.is_empty()
+    and known.is_barrier_ready
+}
+
 spec fn state_after(start: Engine, turns: [Turn], moves: Int) -> Engine {
   if 1 <= moves <= turns.size { turns[moves - 1].engine } else { start }
 }
@@ -62,6 +98,14 @@ pub fn Game.drive(edit self, maneuver: Maneuver) {
     @engine.tracks().all(square => square.is_drivable(@known.barriers))
   }
 
+  // The move that was asked for is made and recorded, and the past isn't rewritten.
+  claim if succeeds { @engine == (old @engine).steered(maneuver) }
+  claim if succeeds {
+    @turns.size == (old @turns).size + 1 and identical(@turns[..@turns.size - 1], old @turns)
+  }
+
+  claim @start == old @start and @orders == old @orders
+
   barriers = @known.barriers
   next = @engine.driven(maneuver, barriers) else fail IllegalMove {}
   sound = @known.posts.hear(next)
@@ -80,6 +124,10 @@ pub fn Game.give_order(edit self, order: Order) {
   claim fails == ((old @known).refusal(order) is not none)
   claim if fails { identical(self, old self) }
   claim @engine == old @engine
+
+  // The order that was given is recorded, and the past isn't rewritten.
+  claim if succeeds { @orders == old @orders + [order] }
+  claim @start == old @start and identical(@turns, old @turns)
 
   @known.carry_out(order)
   fate = @engine.fate(@known.barriers)
