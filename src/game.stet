@@ -60,6 +60,21 @@ pub type Game {
     @orders[index - 1] is not :set_barrier(_) or @orders[index] is not :set_barrier(_)
   }
 
+  // The game is over just when the engine has escaped, been stopped, or made its twelfth move.
+  claim @known.turn == @turns.size <= 12
+  claim match engine.true_fate(@engine, @known.barriers) {
+    :escaped => @stage == :over(:escaped)
+    :caught => @stage == :over(:caught)
+    :crashed => @stage == :over(:crashed)
+    :running => if @turns.size == 12 {
+      @stage == :over(:wound_down)
+    } else {
+      @stage is not :over(_)
+    }
+  }
+
+  claim @turns.size < 12 or @stage is :over(_)
+
 // The pursuers' side as this many orders left it.
 spec fn known_after(orders: Int, turns: [Turn], now: Pursuit) -> Pursuit {
   if 0 <= orders < turns.size { turns[orders].known } else { now }
@@ -77,7 +92,12 @@ spec fn state_after(start: Engine, turns: [Turn], moves: Int) -> Engine {
 }
 
 pub fn Game.new(row: Row) -> Game {
+  claim result.engine == engine.starting_on(row) and result.turns.is_empty()
+
   start = engine.starting_on(row)
+
+  // It hasn't crashed already, since it can always go straight on.
+  prove engine.is_legal_move(start, Engine { ..start, at: Square { column: 1, row } }, [])
   Game { start, engine: start, known: Pursuit.new(), stage: :driving, turns: [], orders: [] }
 }
 
@@ -106,6 +126,16 @@ pub fn Game.drive(edit self, maneuver: Maneuver) {
 
   claim @start == old @start and @orders == old @orders
 
+  // The list holds just the states that the pursuers can't tell from the true one.
+  claim if succeeds {
+    every state: Engine {
+      @known.possible.has(state)
+        == ((old @known).forecast().has(state)
+          and @known.posts.hear(state) == @known.posts.hear(@engine)
+          and state.fate(@known.barriers) == @engine.fate(@known.barriers))
+    }
+  }
+
   barriers = @known.barriers
   next = @engine.driven(maneuver, barriers) else fail IllegalMove {}
   sound = @known.posts.hear(next)
@@ -128,6 +158,15 @@ pub fn Game.give_order(edit self, order: Order) {
   // The order that was given is recorded, and the past isn't rewritten.
   claim if succeeds { @orders == old @orders + [order] }
   claim @start == old @start and identical(@turns, old @turns)
+
+  // An order takes off the list just the states that would have met another fate.
+  claim if succeeds {
+    every state: Engine {
+      @known.possible.has(state)
+        == ((old @known).possible.has(state)
+          and state.fate(@known.barriers) == @engine.fate(@known.barriers))
+    }
+  }
 
   @known.carry_out(order)
   fate = @engine.fate(@known.barriers)
