@@ -2,6 +2,7 @@
 import random
 import ./command { Command }
 import ./driver
+import ./engine { Engine }
 import ./game { Game }
 import ./pursuer
 import ./pursuit { Order }
@@ -30,10 +31,50 @@ pub fn Session.new(role: Role, seed: Int) -> Session {
 }
 
 pub fn Session.open(edit self) -> List<Text> {
+  // The computer plays up to the player's turn, and never plays that for them.
+  claim if @role == :pursue { @game.stage != :driving and @game.orders == old @game.orders }
+  claim if @role == :drive {
+    @game.stage != :ordering and @game.engine == old @game.engine
+  }
+
   screens.banner("Chasing the Siren") + @help() + @play_on() + @prompt()
 }
 
+// The order or the move that a line asks for, if it's the player's to make now, and legal.
+spec fn accepted_order(sitting: Session, typed: Command?) -> Order? {
+  if sitting.role != :pursue or sitting.game.stage != :ordering { return none }
+  some(:order(order)) = typed else return none
+  if pursuit.is_legal_order(sitting.game.known, order) { order } else { none }
+}
+
+spec fn accepted_move(sitting: Session, typed: Command?) -> Engine? {
+  if sitting.role != :drive or sitting.game.stage != :driving { return none }
+  some(:number(number)) = typed else return none
+  sitting.game.engine.driven(try command.numbered(number), sitting.game.known.barriers)
+}
+
 pub fn Session.answer(edit self, line: Str) -> List<Text> {
+  spec order = accepted_order(old self, command.parse(line))
+  spec moved = accepted_move(old self, command.parse(line))
+
+  claim @role == old @role
+
+  // A question, a mistake or a refusal changes neither the game nor what the computer will do.
+  claim if order is none and moved is none {
+    identical(@game, old @game) and identical(@rng, old @rng)
+  }
+
+  // A legal order or move is made as it was typed, and takes just one turn.
+  claim if order is some(given) {
+    @game.orders == old @game.orders + [given] and @game.stage != :driving
+  }
+
+  claim if moved is some(next) {
+    @game.engine == next
+      and @game.turns.size == old @game.turns.size + 1
+      and @game.stage != :ordering
+  }
+
   typed = command.parse(line) else return [not_understood] + @prompt()
   reply = if @game.stage is :over(_) { @obey_in_replay(typed) } else { @obey(typed) }
   reply + @prompt()
