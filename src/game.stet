@@ -75,6 +75,39 @@ pub type Game {
 
   claim @turns.size < 12 or @stage is :over(_)
 
+  // While the chase is on, all that the pursuers know follows from the sounds and their own orders.
+  claim if @stage is not :over(_) { identical(deduced(sounds_of(@turns), @orders), some(@known)) }
+
+pub spec fn sounds_of(turns: [Turn]) -> [Sound] { turns.map(turn => turn.sound) }
+
+// What the pursuers know of a running engine, worked out without it. A claim can't call a method
+// that edits, so the two functions below make those calls for it.
+spec fn deduced(sounds: [Sound], orders: [Order]) -> Pursuit? {
+  decreases sounds.size + orders.size
+
+  if sounds.size > orders.size {
+    earlier = try deduced(sounds[..sounds.size - 1], orders)
+    return after_move(earlier, sounds[sounds.size - 1])
+  }
+
+  order = orders.last() else return Pursuit.new()
+  after_order(try deduced(sounds, orders[..orders.size - 1]), order)
+}
+
+fn after_move(known: Pursuit, sound: Sound) -> Pursuit? {
+  var after = copy known
+  after.listen(sound)
+  after.keep_fate(:running)
+  after
+}
+
+fn after_order(known: Pursuit, order: Order) -> Pursuit? {
+  var after = copy known
+  after.carry_out(order) catch _ { return none }
+  after.keep_fate(:running)
+  after
+}
+
 // The pursuers' side as this many orders left it.
 spec fn known_after(orders: Int, turns: [Turn], now: Pursuit) -> Pursuit {
   if 0 <= orders < turns.size { turns[orders].known } else { now }
@@ -90,6 +123,8 @@ spec fn is_first_setup(known: Pursuit) -> Bool {
 spec fn state_after(start: Engine, turns: [Turn], moves: Int) -> Engine {
   if 1 <= moves <= turns.size { turns[moves - 1].engine } else { start }
 }
+
+pub spec fn Game.true_sound(self) -> Sound { @known.posts.sound_of(@engine) }
 
 pub fn Game.new(row: Row) -> Game {
   claim result.engine == engine.starting_on(row) and result.turns.is_empty()
@@ -131,7 +166,7 @@ pub fn Game.drive(edit self, maneuver: Maneuver) {
     every state: Engine {
       @known.possible.has(state)
         == ((old @known).forecast().has(state)
-          and @known.posts.hear(state) == @known.posts.hear(@engine)
+          and @known.posts.sound_of(state) == @true_sound()
           and state.fate(@known.barriers) == @engine.fate(@known.barriers))
     }
   }
@@ -141,6 +176,7 @@ pub fn Game.drive(edit self, maneuver: Maneuver) {
   sound = @known.posts.hear(next)
   fate = next.fate(barriers)
 
+  prove engine.is_legal_move(@engine, next, barriers)
   @engine = next
   @known.listen(sound)
   prove @known.possible.has(next)

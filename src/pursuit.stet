@@ -31,8 +31,12 @@ pub fn Posts.can_reach(self, square: Square) -> Bool {
 
 pub data Sound { x: Pitch, y: Pitch }
 
+pub spec fn Posts.sound_of(self, source: Engine) -> Sound {
+  Sound { x: siren.true_pitch(source, @x), y: siren.true_pitch(source, @y) }
+}
+
 pub fn Posts.hear(self, source: Engine) -> Sound {
-  claim result.x == siren.true_pitch(source, @x) and result.y == siren.true_pitch(source, @y)
+  claim result == @sound_of(source)
 
   Sound { x: siren.pitch(source, @x), y: siren.pitch(source, @y) }
 }
@@ -78,8 +82,8 @@ pub fn Pursuit.forecast(self) -> Set<Engine> {
     }
   }
 
-  claim every next in result {
-    any before in @possible { engine.is_legal_move(before, next, @barriers) }
+  claim every next: Engine {
+    result.has(next) == any before in @possible { engine.is_legal_move(before, next, @barriers) }
   }
 
   var ahead = Set<Engine>()
@@ -90,7 +94,16 @@ pub fn Pursuit.forecast(self) -> Set<Engine> {
 // The engine has moved. Keeps just the states that would have made this sound.
 pub fn Pursuit.listen(edit self, sound: Sound) {
   claim every state: Engine {
-    @possible.has(state) == ((old self).forecast().has(state) and @posts.hear(state) == sound)
+    @possible.has(state) == ((old self).forecast().has(state) and @posts.sound_of(state) == sound)
+  }
+
+  // No legal move that makes this sound is ever ruled out.
+  claim every before in old @possible {
+    every next: Engine {
+      if engine.is_legal_move(before, next, @barriers) and @posts.sound_of(next) == sound {
+        @possible.has(next)
+      }
+    }
   }
 
   claim @turn == old @turn + 1 and @posts == old @posts and @barriers == old @barriers
@@ -98,7 +111,10 @@ pub fn Pursuit.listen(edit self, sound: Sound) {
 
   ahead = @forecast()
   @possible = ahead.filter(next => @posts.hear(next) == sound)
-  prove every state in @possible { ahead.has(state) and @posts.hear(state) == sound }
+  prove every state: Engine {
+    @possible.has(state) == (ahead.has(state) and @posts.sound_of(state) == sound)
+  }
+
   @turn += 1
 }
 

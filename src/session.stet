@@ -1,4 +1,6 @@
 // One sitting at the game: takes each line that the player types, and returns the lines to print.
+part secrecy
+
 import random
 import ./command { Command }
 import ./driver
@@ -58,6 +60,9 @@ pub fn Session.answer(edit self, line: Str) -> List<Text> {
   spec moved = accepted_move(old self, command.parse(line))
 
   claim @role == old @role
+  claim if old @game.stage is not :over(_) {
+    @is_finished == (old @is_finished or command.parse(line) == :quit)
+  }
 
   // A question, a mistake or a refusal changes neither the game nor what the computer will do.
   claim if order is none and moved is none {
@@ -73,6 +78,23 @@ pub fn Session.answer(edit self, line: Str) -> List<Text> {
     @game.engine == next
       and @game.turns.size == old @game.turns.size + 1
       and @game.stage != :ordering
+  }
+
+  // A pursuer is shown the engine's true sound, and the list as it now stands.
+  claim if (order is not none or command.parse(line) == :map) and @game.stage == :ordering {
+    result == screens.pursuer_turn(@game.true_sound(), @game.known) + @prompt()
+  }
+
+  claim if command.parse(line) == :list and @game.stage is not :over(_) {
+    result == screens.possibilities(@game.known) + @prompt()
+  }
+
+  // A refused order gets the referee's reason, and nothing more.
+  claim if @role == :pursue
+      and old @game.stage == :ordering
+      and order is none
+      and command.parse(line) is some(:order(given)) {
+    @game.known.refusal(given) is some(reason) and result == ["{reason.message}"] + @prompt()
   }
 
   typed = command.parse(line) else return [not_understood] + @prompt()
@@ -164,9 +186,14 @@ fn Session.pursuers_reply(self) -> List<Text> {
 }
 
 fn Session.screen(self) -> List<Text> {
+  claim if @game.stage == :ordering {
+    result == screens.pursuer_turn(@game.true_sound(), @game.known)
+  }
+
   match @game.stage {
     :ordering => {
       turn = @game.turns.last() else panic("the engine moves first")
+      prove turn.sound == @game.true_sound()
       screens.pursuer_turn(turn.sound, @game.known)
     }
     :driving => screens.driver_turn(@game.engine, @game.known)

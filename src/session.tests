@@ -1,3 +1,5 @@
+import ./engine { Maneuver }
+import ./helpers { positions }
 import ./siren
 
 fn opened(role: Role, seed: Int) -> Session {
@@ -166,4 +168,55 @@ test "a pursuer is told the same about two engines that sound the same" {
   expect north.game.engine != south.game.engine
   line = each("map", "list", "hint", "help", "b c1")
   expect north.answer(line) == south.answer(line)
+}
+
+// Returns a game with the same sounds and orders, whose engine has ended up in this state.
+fn twin_of(real: Game, end: Engine) -> Game {
+  var route: List<Engine> = [end]
+  for index, turn in reverse real.turns {
+    earlier = if index == 0 { pursuit.Pursuit.new() } else { real.turns[index - 1].known }
+    barriers = turn.known.barriers
+    step = earlier.possible.keys().first_where(state => {
+      state.fate(barriers) == :running and state.next_states(barriers).has(route[0])
+    })
+
+    route.insert(0, step else panic("the list has a state that no route leads to"))
+  }
+
+  var twin = Game.new(route[0].at.row)
+  for index, next in route[1..] {
+    maneuver = Maneuver.all.first_where(move => twin.engine.steered(move) == next)
+    twin.drive(maneuver else panic("the route has a gap"))
+    if real.orders.get(index) is some(order) { twin.give_order(order) }
+  }
+
+  twin
+}
+
+test "a pursuer is told the same about two routes that sound the same, on every turn" {
+  set_time_limit(120s)
+  var orders_compared = 0
+  for seed in 0..8 {
+    for real in positions(seed).filter(played => played.stage == :ordering) {
+      other = real.known.possible.keys().filter(state => state != real.engine).last() else continue
+      var first = Session { ..Session.new(:pursue, seed), game: real }
+      var second = Session { ..first, game: twin_of(real, other), rng: random.new(seed + 1) }
+      for line in ["map", "list", "hint", "help", "", "5", "x a1", "where?"] {
+        expect first.answer(line) == second.answer(line)
+      }
+
+      // An order at the engine's own square is the likeliest to give it away.
+      advice = "{first.hint().trim_prefix("The computer would type: ")}"
+      for line in [advice, "x {real.engine.at.name()}", "b {real.engine.at.name()}"] {
+        var (one, two) = (copy first, copy second)
+        (told_one, told_two) = (one.answer(line), two.answer(line))
+        if one.game.stage != :ordering or two.game.stage != :ordering { continue }
+        if one.game.turns.last()?.sound != two.game.turns.last()?.sound { continue }
+        expect told_one == told_two
+        if one.game.orders.size > real.orders.size { orders_compared += 1 }
+      }
+    }
+  }
+
+  expect orders_compared >= 20
 }
