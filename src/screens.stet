@@ -7,6 +7,7 @@ import ./game { Ending }
 import ./pursuit { Order, Post, Pursuit, Sound }
 import ./siren { Pitch }
 import ./tactics { Routes }
+import ./town { Square }
 
 const rules_page: Str = """
   A toy fire engine is loose in the fog. It starts in column a, heading east at
@@ -112,19 +113,63 @@ fn barrier_odds(known: Pursuit, likely: Set<Engine>) -> Text {
   "Best odds for a barrier: {best.join(", ")}."
 }
 
-pub fn possibilities(known: Pursuit) -> List<Text> {
-  likely = likely_states(known)
-  in_order = known.possible.keys().sorted_by(state => (state.at.column, state.at.row))
-  var lines: List<Text> = ["The engine is one of these. Any in brackets is too late to escape."]
-  for square, states in in_order.group_by(state => state.at) {
-    velocities = states.map(state => {
-      if likely.has(state) { chart.velocity(state) } else { "({chart.velocity(state)})" }
-    })
+fn label(square: Square) -> Text { "  {square.name().pad_end(4)}" }
 
-    for part in velocities.chunks(12) { lines.push("  {square.name().pad_end(4)}{part.join(" ")}") }
+// As many of one square's states as fit on a line.
+data ListRow { square: Square, states: List<Engine> }
+
+fn list_rows(possible: Set<Engine>) -> List<ListRow> {
+  claim every state in possible { has_row(result, state) }
+
+  in_order = possible.keys().sorted_by(state => (state.at.column, state.at.row))
+  var rows = List<ListRow>()
+  for index, state in in_order {
+    invariant every earlier in in_order[..index] { has_row(rows, earlier) }
+
+    if rows.last() is some(row) and row.square == state.at and row.states.size < 12 {
+      rows[rows.size - 1].states.push(state)
+    } else {
+      rows.push(ListRow { square: state.at, states: [state] })
+    }
   }
 
-  lines + [barrier_odds(known, likely)]
+  rows
+}
+
+spec fn has_row(rows: [ListRow], state: Engine) -> Bool {
+  any row in rows { row.square == state.at and row.states.has(state) }
+}
+
+fn list_line(row: ListRow, likely: Set<Engine>) -> Text {
+  claim result.starts_with(label(row.square))
+  claim every state in row.states { result.contains(chart.velocity(state)) }
+
+  velocities = row.states.map(state => {
+    if likely.has(state) { chart.velocity(state) } else { "({chart.velocity(state)})" }
+  })
+
+  label(row.square) + velocities.join(" ")
+}
+
+pub fn possibilities(known: Pursuit) -> List<Text> {
+  // Every state on the list is printed, however unlikely, on a line that names its square.
+  claim every state in known.possible {
+    any line in result {
+      line.starts_with(label(state.at)) and line.contains(chart.velocity(state))
+    }
+  }
+
+  likely = likely_states(known)
+  rows = list_rows(known.possible)
+  listed = rows.map(row => list_line(row, likely))
+  prove every state in known.possible {
+    any line in listed {
+      line.starts_with(label(state.at)) and line.contains(chart.velocity(state))
+    }
+  }
+
+  heading: Text = "The engine is one of these. Any in brackets is too late to escape."
+  [heading] + listed + [barrier_odds(known, likely)]
 }
 
 pub fn order_line(order: Order) -> Text {

@@ -297,3 +297,11 @@ test order_line {
   :move_post(:y, square("l7")) => "The pursuers move post Y to l7."
   :set_barrier(square("k5"))   => "The pursuers set a barrier at k5."
 }
+
+test "a square with too many states for one line goes on to the next" {
+  crowd = Heading.all.flat_map(heading => [1, 2, 3].map(speed => engine_at("g5", heading, speed)))
+  rows = list_rows(Set.of([engine_at("h5", :east, 1)] + crowd))
+  expect rows.map(row => (row.square.name(), row.states.size))
+    == [("g5", 12), ("g5", 12), ("h5", 1)]
+  expect rows.all(row => list_line(row, Set()).char_count() <= 80)
+}
