@@ -4,7 +4,7 @@ import ./engine { Engine }
 import ./pursuit { Post, Pursuit }
 import ./town { Square }
 
-pub type Chart { flags: Map<Square, Text> = Map(), marks: Map<Square, Text> = Map() }
+pub type Chart { flags: Map<Square, Text> = Map(), pub readonly marks: Map<Square, Text> = Map() }
 
 pub fn Chart.new() -> Chart { Chart {} }
 
@@ -49,12 +49,21 @@ pub fn Chart.lines(self) -> List<Text> {
 
 pub fn post_name(post: Post) -> Text { post.name.upper_ascii() }
 
+// Whether a mark is true of a state, where a ? stands for any heading or any speed.
+pub spec fn is_mark_for(mark: Str, state: Engine) -> Bool {
+  mark == "{state.heading.arrow}{state.speed}"
+    or mark == "{state.heading.arrow}?"
+    or mark == "?{state.speed}"
+    or mark == "??"
+}
+
 // Shows a heading and a speed, as in "→2".
 pub fn velocity(state: Engine) -> Text { "{state.heading.arrow}{state.speed}" }
 
 // The same for several states on one square, with a ? for whatever they disagree on.
 pub fn shared_velocity(states: [Engine]) -> Text {
   require states.size > 0
+  claim every state in states { is_mark_for(result, state) }
 
   first = states[0]
   arrow = if states.all(state => state.heading == first.heading) {

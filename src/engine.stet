@@ -57,6 +57,8 @@ spec fn is_open_behind(state: Engine, steps: Int, barriers: [Square]) -> Bool {
 
 // A move within the limits, which crosses no house, wall or barrier.
 pub spec fn is_legal_move(before: Engine, after: Engine, barriers: [Square]) -> Bool {
+  claim if result { town.is_open(after.at.column, after.at.row, barriers) }
+
   obeys_limits(before, after)
     and every steps in 0..after.speed { is_open_behind(after, steps, barriers) }
 }

@@ -75,6 +75,11 @@ pub type Game {
 
   claim @turns.size < 12 or @stage is :over(_)
 
+  // While the chase is on, every possibility is on a street, where a map can show it.
+  claim if @stage is not :over(_) {
+    every state in @known.possible { town.is_paved(state.at.column, state.at.row) }
+  }
+
   // While the chase is on, all that the pursuers know follows from the sounds and their own orders.
   claim if @stage is not :over(_) { identical(deduced(sounds_of(@turns), @orders), some(@known)) }
 
@@ -167,7 +172,8 @@ pub fn Game.drive(edit self, maneuver: Maneuver) {
       @known.possible.has(state)
         == ((old @known).forecast().has(state)
           and @known.posts.sound_of(state) == @true_sound()
-          and state.fate(@known.barriers) == @engine.fate(@known.barriers))
+          and engine.true_fate(state, @known.barriers)
+            == engine.true_fate(@engine, @known.barriers))
     }
   }
 
@@ -181,6 +187,11 @@ pub fn Game.drive(edit self, maneuver: Maneuver) {
   @known.listen(sound)
   prove @known.possible.has(next)
   @known.keep_fate(fate)
+  prove every state in @known.possible {
+    town.is_open(state.at.column, state.at.row, @known.barriers)
+      and engine.true_fate(state, @known.barriers) == fate
+  }
+
   @turns.push(Turn { engine: next, sound, known: @known })
   @stage = if ending(fate, @known.turns_left()) is some(end) { :over(end) } else { :ordering }
 }
@@ -200,7 +211,8 @@ pub fn Game.give_order(edit self, order: Order) {
     every state: Engine {
       @known.possible.has(state)
         == ((old @known).possible.has(state)
-          and state.fate(@known.barriers) == @engine.fate(@known.barriers))
+          and engine.true_fate(state, @known.barriers)
+            == engine.true_fate(@engine, @known.barriers))
     }
   }
 

@@ -86,6 +86,8 @@ pub fn Pursuit.forecast(self) -> Set<Engine> {
     result.has(next) == any before in @possible { engine.is_legal_move(before, next, @barriers) }
   }
 
+  claim every next in result { town.is_open(next.at.column, next.at.row, @barriers) }
+
   var ahead = Set<Engine>()
   for before in @possible { ahead.extend(before.next_states(@barriers)) }
   ahead
@@ -106,6 +108,7 @@ pub fn Pursuit.listen(edit self, sound: Sound) {
     }
   }
 
+  claim every state in @possible { town.is_open(state.at.column, state.at.row, @barriers) }
   claim @turn == old @turn + 1 and @posts == old @posts and @barriers == old @barriers
   claim @is_barrier_ready == old @is_barrier_ready
 
@@ -121,7 +124,8 @@ pub fn Pursuit.listen(edit self, sound: Sound) {
 // The pursuers always know whether the chase is still on, and if not, how it ended.
 pub fn Pursuit.keep_fate(edit self, fate: Fate) {
   claim every state: Engine {
-    @possible.has(state) == ((old @possible).has(state) and state.fate(@barriers) == fate)
+    @possible.has(state)
+      == ((old @possible).has(state) and engine.true_fate(state, @barriers) == fate)
   }
 
   claim identical(self, Pursuit { ..old self, possible: @possible })

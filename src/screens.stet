@@ -71,6 +71,10 @@ fn hearing(post: Post, pitch: Pitch, known: Pursuit) -> Text {
 }
 
 pub fn sound_lines(sound: Sound, known: Pursuit) -> List<Text> {
+  claim result.size == 2
+  claim result[0].starts_with("Post X at {known.posts.x.name()} hears {sound.x.hertz} Hz")
+  claim result[1].starts_with("Post Y at {known.posts.y.name()} hears {sound.y.hertz} Hz")
+
   [hearing(:x, sound.x, known), hearing(:y, sound.y, known)]
 }
 
@@ -82,14 +86,49 @@ fn readiness(known: Pursuit) -> Str {
   if known.is_barrier_ready { "A barrier is ready." } else { "No barrier this turn." }
 }
 
-pub fn pursuer_turn(sound: Sound, known: Pursuit) -> List<Text> {
-  likely = likely_states(known)
+spec fn is_marked(picture: Chart, state: Engine) -> Bool {
+  picture.marks.get(state.at) is some(mark) and chart.is_mark_for(mark, state)
+}
+
+fn pursuers_chart(known: Pursuit, likely: Set<Engine>) -> Chart {
+  // A likely state's square has a mark that's true of it, and any other square that fits has a ~.
+  claim every state in likely { is_marked(result, state) }
+  claim every state in known.possible {
+    result.marks.get(state.at) == "~" or any other in likely { other.at == state.at }
+  }
+
   var picture = Chart.of(known)
-  for state in known.possible { picture.mark(state.at, "~") }
-  for square, states in likely.keys().group_by(state => state.at) {
+  for state in known.possible {
+    invariant every done in known.possible { _rest.has(done) or picture.marks.get(done.at) == "~" }
+
+    picture.mark(state.at, "~")
+  }
+
+  groups = likely.keys().group_by(state => state.at)
+  prove every square, states in groups {
+    any other in likely { other.at == square }
+  } by {
+    prove likely.has(states[0]) and states[0].at == square
+  }
+
+  prove every state in likely { groups.get(state.at) is some(states) and states.has(state) }
+  for square, states in groups {
+    invariant every state in likely { _rest.has(state.at) or is_marked(picture, state) }
+    invariant every state in known.possible {
+      picture.marks.get(state.at) == "~" or groups.has(state.at)
+    }
+
     picture.mark(square, chart.shared_velocity(states))
   }
 
+  picture
+}
+
+pub fn pursuer_turn(sound: Sound, known: Pursuit) -> List<Text> {
+  claim result[2..4] == sound_lines(sound, known)
+  claim result[4..result.size - 1] == pursuers_chart(known, likely_states(known)).lines()
+
+  picture = pursuers_chart(known, likely_states(known))
   squares = tactics.squares_of(known.possible).size
   summary =
     "{squares.with_noun("square fits", "squares fit")} what you've heard. " + readiness(known)
