@@ -28,6 +28,14 @@ fn risk(state: Engine, likely: Set<Engine>, known: Pursuit) -> F64 {
 }
 
 pub fn choices(state: Engine, known: Pursuit) -> List<Choice> {
+  // Each choice is a legal move, with the sound and the fate that it would really have.
+  claim every choice in result {
+    state.steered(choice.maneuver) == choice.engine
+      and engine.is_legal_move(state, choice.engine, known.barriers)
+      and choice.sound == known.posts.sound_of(choice.engine)
+      and choice.fate == engine.true_fate(choice.engine, known.barriers)
+  }
+
   routes = Routes.new(known.barriers)
   Maneuver.all.filter_map(maneuver => {
     next = try state.driven(maneuver, known.barriers)

@@ -19,6 +19,19 @@ fn mark_route(edit picture: Chart, played: Game, moves: Size) {
 }
 
 fn summary_row(played: Game, index: Size) -> List<Text> {
+  require index < played.turns.size
+  spec state = played.turns[index].engine
+  spec sound = played.turns[index].known.posts.sound_of(state)
+  claim if not state.at.is_in_country() {
+    result[1] == "{state.at.name()} {chart.velocity(state)}"
+      and result[2] == "{sound.x.hertz} {sound.y.hertz}"
+      and if index < played.orders.size {
+        result[6] == command.spell(played.orders[index])
+      } else {
+        result[6] == ""
+      }
+  }
+
   turn = played.turns[index]
   guessed = guess(turn) else return ["{index + 1}", "escaped"]
   [
@@ -60,6 +73,12 @@ fn verdict(turn: Turn) -> Text {
 // One turn, counted from 1: the route so far, under all that the pursuers thought possible.
 pub fn frame(played: Game, number: Int) -> List<Text> {
   require 1 <= number <= played.turns.size
+  spec known = played.turns[number - 1].known
+  claim result[2..4]
+    == screens.sound_lines(known.posts.sound_of(played.turns[number - 1].engine), known)
+  claim if played.orders.get(number - 1) is some(given) {
+    result.last() == screens.order_line(given)
+  }
 
   turn = played.turns[number - 1]
   order = played.orders.get(number - 1)

@@ -220,6 +220,8 @@ pub fn order_line(order: Order) -> Text {
 }
 
 fn choice_row(choice: Choice, offered: [Choice]) -> List<Text> {
+  claim if choice.fate == :running { result[2] == "{choice.sound.x.hertz} {choice.sound.y.hertz}" }
+
   move = "{command.number_of(choice.maneuver)} {choice.maneuver.title}"
   if choice.fate == :escaped { return [move, "escape!"] }
 
