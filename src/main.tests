@@ -53,3 +53,16 @@ test "a watcher sees every turn before the ending, and a seed repeats the game" 
     expect run_command("watch --seed 5", input: "\n".repeat(12)) == whole
   })
 }
+
+test "the program prints each of the sitting's lines, in order, and nothing else" with scenarios {
+  role = each(Role.all)
+  typed = ["list", "8", "b k5", "", "5", "x j4", "hint", "map", "what?", "quit"]
+  var sitting = Session.new(role, 3)
+  var lines = sitting.open()
+  for line in typed { lines += sitting.answer(line) }
+
+  with_tool(() => {
+    result = run_command("{role.name} --seed 3", input: typed.join("\n") + "\nlist\n")
+    expect result.stdout == lines.join("\n") + "\n" and result.stderr == ""
+  })
+}

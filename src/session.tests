@@ -1,5 +1,5 @@
 import ./engine { Maneuver }
-import ./helpers { positions }
+import ./helpers { positions, sample_games }
 import ./siren
 
 fn opened(role: Role, seed: Int) -> Session {
@@ -219,4 +219,82 @@ test "a pursuer is told the same about two routes that sound the same, on every 
   }
 
   expect orders_compared >= 20
+}
+
+// A sitting that has come to a position of a sample game.
+fn sitting_at(role: Role, played: Game) -> Session {
+  Session { ..Session.new(role, 1), game: played }
+}
+
+// Drops the prompt from a reply.
+fn Session.told(edit self, line: Str) -> List<Text> {
+  reply = @answer(line)
+  reply[..reply.size - 1]
+}
+
+fn last_screen(played: Game) -> List<Text> {
+  :over(ending) = played.stage else panic("the game isn't over")
+  replay.summary(played) + ["", screens.outcome(ending, played.engine)]
+}
+
+test "a driver is told what the posts heard and what the pursuers did, and then sees the new turn" {
+  seen = positions(each(0..sample_games))
+  for index, before in seen {
+    if before.stage != :driving { continue }
+    moved = seen[index + 1]
+    maneuver = Maneuver.all.first_where(move => before.engine.steered(move) == moved.engine)
+    var sitting = sitting_at(:drive, before)
+    told = sitting.told("{command.number_of(maneuver else panic("it made a move"))}")
+
+    after = sitting.game
+    var expected = List<Text>()
+    if after.orders.get(before.orders.size) is some(order) {
+      expected += screens.sound_lines(before.known.posts.hear(moved.engine), before.known)
+      expected.push(screens.order_line(order))
+    }
+
+    expected += if after.stage == :driving {
+      screens.driver_turn(moved.engine, after.known)
+    } else {
+      last_screen(after)
+    }
+
+    expect told == expected
+  }
+}
+
+test "a pursuer's last order is followed by the whole route and the ending" {
+  seen = positions(each(0..sample_games))
+  last_turn = seen.last_where(played => played.stage == :ordering) else panic("they had a turn")
+  order = seen[seen.size - 1].orders[last_turn.orders.size]
+  var sitting = sitting_at(:pursue, last_turn)
+  var told = sitting.told(command.spell(order))
+  while sitting.game.stage == :ordering { told = sitting.told("wait") }
+  expect told == last_screen(sitting.game)
+}
+
+test "the replay steps through the game that was played, and ends with who won" {
+  seed = each(0..sample_games)
+  played = positions(seed).last() else panic("a game has a start")
+  var sitting = sitting_at(Role.all[seed % 3], played)
+  expect sitting.told("map") == last_screen(played)
+
+  last = played.turns.size
+  for number in 1..last { expect sitting.told("") == replay.frame(played, number) }
+  expect sitting.told("") == replay.frame(played, last) + last_screen(played).last_items(2)
+  expect sitting.told("1") == replay.frame(played, 1)
+}
+
+test "a hint is what the computer would choose" {
+  for played in positions(each(0..4)).filter(played => played.stage is not :over(_)) {
+    var rng = random.stream(1, 1 + played.turns.size)
+    (role, choice): (Role, Command) = if played.stage == :ordering {
+      (:pursue, :order(pursuer.choose(played.known, edit rng)))
+    } else {
+      (:drive, :number(command.number_of(driver.choose(played.engine, played.known, edit rng))))
+    }
+
+    expect command.parse(sitting_at(role, played).hint().trim_prefix("The computer would type: "))
+      == choice
+  }
 }
