@@ -25,3 +25,24 @@ test "maneuvers are numbered as on a keypad" {
   expect Maneuver.all.all(maneuver => numbered(number_of(maneuver)) == maneuver)
   expect numbered(each(0, 10, Int.min_value())) is none
 }
+
+test "a question is never read as an order, and each has its short form" {
+  (lines, meant) = each(
+    ("w wait", Command.order(:wait)),
+    ("l list", Command.list),
+    ("m map", Command.map),
+    ("q quit", Command.quit),
+    ("? h help", Command.help),
+    ("hint", Command.hint),
+  )
+  for line in lines.words() { expect parse(line) == meant }
+}
+
+test "no other letter, and no slip in typing wait, gives an order" {
+  for letter in "abcdefghijklmnopqrstuvwxyz".chars {
+    expect (parse("{letter}") is some(:order(_))) == (letter == 'w')
+    expect (parse("{letter} k5") is not none) == (letter is 'b' | 'x' | 'y')
+    expect parse("wait{letter}") is none and parse("{letter}wait") is none
+    expect (parse("wai{letter}") is not none) == (letter == 't')
+  }
+}

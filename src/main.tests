@@ -66,3 +66,39 @@ test "the program prints each of the sitting's lines, in order, and nothing else
     expect result.stdout == lines.join("\n") + "\n" and result.stderr == ""
   })
 }
+
+test "a game without a seed gets a new one, which plays it again" with scenarios {
+  with_tool(() => {
+    input = "wait\n".repeat(3)
+    first = run_command("", input: input)
+    (_, seed) = first.stdout.trim_end().cut_last(' ')
+    expect run_command("--seed {(seed else "").trim_suffix(".")}", input: input) == first
+    expect run_command("", input: input) != first
+  })
+}
+
+const readme_screen: Str = """
+  Post X at i5 hears 494 Hz, high: approaching.
+  Post Y at k9 hears 494 Hz, high: approaching.
+       a  b  c  d  e  f  g  h  i  j  k  l  m  n  o  p  q  r  s  t
+     ┌────────────────────────────────────────────────────────────
+   1 │ ·  ·  ·  ·  ·  ·  ·  ·  ·  ·  ·  ·  ·  ·  ·  ·  ·  ·  ·  ·  »
+   2 │ ·  ·  · ██████ ·  ·  ·  ·  ·  ·  · ██████ ·  ·  ·  ·  ·  ·  »
+   3 │ ·  ·  · ██████ ·  ·  · ███ ·  ·  · ██████ ·  ·  · ███ ·  ·  »
+   4 │ ·  ·  ·  ·  ·  →2 ·  · ███ ·  ·  ·  ·  ·  ·  ·  · ███ ·  ·  »
+   5 │ ·  ·  ·  ·  ↘1 ·  ## · X·  ·  ·  ·  ·  ·  ·  ·  ·  ·  ·  ·  »
+   6 │ ·  ·  ·  · ██████ ·  ·  ·  · █████████ ·  ·  · ██████ ·  ·  »
+   7 │ ·  ·  ·  ·  ·  →2 →2 ·  ·  ·  ·  ·  ·  ·  ·  ·  ·  ·  ·  ·  »
+   8 │ ·  ·  ·  ·  ·  →2 →2 · ███ ·  ·  ·  ·  ·  ·  ·  ·  ·  ·  ·  »
+   9 │ ·  ·  · ██████ ·  ↗2 · ███ · Y·  · ██████ ·  ·  · ███ ·  ·  »
+  10 │ ·  ·  · ██████ ↗1 ·  ·  ·  ·  ·  · ██████ ·  ·  · ███ ·  ·  »
+  11 │ ·  ·  ·  ·  →2 ·  ·  ·  ·  ·  ·  ·  ·  ·  ·  ·  ·  ·  ·  ·  »
+     └────────────────────────────────────────────────────────────
+  9 squares fit what you've heard. No barrier this turn.
+  """
+
+test "the README's example is what's printed, houses and all" with scenarios {
+  with_tool(() => {
+    expect run_command("--seed 4", input: "x i5\nwait\nb g5\n").stdout.contains(readme_screen)
+  })
+}

@@ -305,3 +305,16 @@ test "a square with too many states for one line goes on to the next" {
     == [("g5", 12), ("g5", 12), ("h5", 1)]
   expect rows.all(row => list_line(row, Set()).char_count() <= 80)
 }
+
+test "the help gives the numbers that the referee goes by" {
+  help = each(pursuer_help(), driver_help(), replay_help()).join(" ")
+  expect help.contains(
+    "past column {town.column_letter(town.width - 1)} within {pursuit.max_turns} moves"
+  )
+  expect help.contains("speed (1 to {engine.top_speed} squares) by 1")
+  expect help.contains("move a post up to {pursuit.walking_range} squares")
+  expect help.contains("barrier within {pursuit.barrier_range} squares of a post")
+  expect help.contains("{Pitch.steady.hertz} Hz as it passes, {Pitch.high.hertz} if it's nearing")
+  expect help.contains("{Pitch.very_high.hertz} by 3 or more")
+  expect help.contains("Leaving, that's {Pitch.low.hertz} and {Pitch.very_low.hertz}.")
+}

@@ -108,7 +108,12 @@ fn lost_by_waiting() -> Session {
 
 test "after the game, Enter steps through the replay and then leaves" {
   var sitting = lost_by_waiting()
-  for number in 1..=sitting.game.turns.size { expect sitting.says("", "Replay: turn {number} ") }
+  for number in 1..=sitting.game.turns.size {
+    expect sitting.says("map", "Press Enter to see turn {number}.")
+    expect sitting.says("", "Replay: turn {number} ")
+  }
+
+  expect sitting.says("map", "Press Enter to leave.")
   expect not sitting.is_finished
   expect sitting.says("", "--seed 1") and sitting.is_finished
 }
@@ -297,4 +302,24 @@ test "a hint is what the computer would choose" {
     expect command.parse(sitting_at(role, played).hint().trim_prefix("The computer would type: "))
       == choice
   }
+}
+
+test "each refused order is told its own reason" {
+  (first, second, reason) = each(
+    ("wait", "x i3", "That square isn't a street."),
+    ("wait", "y k6", "That square isn't a street."),
+    ("wait", "y n7", "A post can move at most 2 squares in a turn."),
+    ("wait", "x k3", "There's a post there already."),
+    ("b k5", "b l5", "You can't set barriers two turns running."),
+    ("wait", "b n5", "A barrier has to be within 2 squares of a post."),
+    ("b k5;wait", "b k5", "There's a barrier there already."),
+  )
+  var sitting = opened(:pursue, 1)
+  for line in first.split(';') { _ = sitting.answer(line) }
+  expect sitting.told(second) == [reason]
+}
+
+test "the engine can start on any row, as the pursuers' first list supposes" {
+  starts = List.filled_by(200, seed => Session.new(:pursue, seed).game.engine)
+  expect Set.of(starts) == pursuit.Pursuit.new().possible
 }
