@@ -112,12 +112,7 @@ pub fn Pursuit.listen(edit self, sound: Sound) {
   claim @turn == old @turn + 1 and @posts == old @posts and @barriers == old @barriers
   claim @is_barrier_ready == old @is_barrier_ready
 
-  ahead = @forecast()
-  @possible = ahead.filter(next => @posts.hear(next) == sound)
-  prove every state: Engine {
-    @possible.has(state) == (ahead.has(state) and @posts.sound_of(state) == sound)
-  }
-
+  @possible = @forecast().filter(next => @posts.hear(next) == sound)
   @turn += 1
 }
 

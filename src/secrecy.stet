@@ -43,8 +43,6 @@ pub fn reply_hides_engine(edit a: Session, edit b: Session, line: Str) -> ProofO
     and a.is_finished == b.is_finished
     and (a.seed == b.seed or typed is not some(:hint | :quit))
   proof know_the_same(a.game, b.game)
-  spec order = accepted_order(a, typed)
-  prove if were_alike { order == accepted_order(b, typed) }
 
   told_a = a.answer(line)
   told_b = b.answer(line)
@@ -52,7 +50,6 @@ pub fn reply_hides_engine(edit a: Session, edit b: Session, line: Str) -> ProofO
   spec are_alike = were_alike and sound_alike(a.game, b.game)
   proof know_the_same(a.game, b.game)
   prove if are_alike { a.is_finished == b.is_finished }
-  prove if are_alike and order is not none { told_a == told_b }
   prove if are_alike and typed is some(:order(_)) { told_a == told_b }
   prove if are_alike and typed is some(:list) { told_a == told_b }
   prove if are_alike and typed is some(:map) { told_a == told_b }

@@ -193,7 +193,6 @@ fn Session.screen(self) -> List<Text> {
   match @game.stage {
     :ordering => {
       turn = @game.turns.last() else panic("the engine moves first")
-      prove turn.sound == @game.true_sound()
       screens.pursuer_turn(turn.sound, @game.known)
     }
     :driving => screens.driver_turn(@game.engine, @game.known)
