@@ -27,36 +27,54 @@ fn risk(state: Engine, likely: Set<Engine>, known: Pursuit) -> F64 {
   worst
 }
 
+// A legal move, with the sound and the fate that it would really have.
+spec fn is_true_choice(choice: Choice, state: Engine, known: Pursuit) -> Bool {
+  engine.is_legal_move(state, choice.engine, known.barriers)
+    and choice.sound == known.posts.sound_of(choice.engine)
+    and choice.fate == engine.true_fate(choice.engine, known.barriers)
+}
+
+fn consider(state: Engine, maneuver: Maneuver, known: Pursuit, routes: Routes) -> Choice? {
+  claim (result is none) == (state.driven(maneuver, known.barriers) is none)
+  claim if result is some(choice) {
+    is_true_choice(choice, state, known)
+      and choice.maneuver == maneuver
+      and state.steered(maneuver) == choice.engine
+  }
+
+  next = try state.driven(maneuver, known.barriers)
+  sound = known.posts.hear(next)
+  fate = next.fate(known.barriers)
+
+  var imagined = copy known
+  imagined.listen(sound)
+  imagined.keep_fate(fate)
+  likely = routes.likely(imagined.possible, imagined.turns_left())
+
+  Choice {
+    maneuver,
+    engine: next,
+    fate,
+    sound,
+    cover: tactics.squares_of(likely).size,
+    risk: risk(next, likely, known),
+    spare_turns: routes.spare_turns(next, imagined.turns_left()),
+  }
+}
+
 pub fn choices(state: Engine, known: Pursuit) -> List<Choice> {
-  // Each choice is a legal move, with the sound and the fate that it would really have.
   claim every choice in result {
-    state.steered(choice.maneuver) == choice.engine
-      and engine.is_legal_move(state, choice.engine, known.barriers)
-      and choice.sound == known.posts.sound_of(choice.engine)
-      and choice.fate == engine.true_fate(choice.engine, known.barriers)
+    is_true_choice(choice, state, known) and state.steered(choice.maneuver) == choice.engine
+  }
+
+  claim every maneuver: Maneuver {
+    if state.driven(maneuver, known.barriers) is not none {
+      result.any(choice => choice.maneuver == maneuver)
+    }
   }
 
   routes = Routes.new(known.barriers)
-  Maneuver.all.filter_map(maneuver => {
-    next = try state.driven(maneuver, known.barriers)
-    sound = known.posts.hear(next)
-    fate = next.fate(known.barriers)
-
-    var imagined = copy known
-    imagined.listen(sound)
-    imagined.keep_fate(fate)
-    likely = routes.likely(imagined.possible, imagined.turns_left())
-
-    Choice {
-      maneuver,
-      engine: next,
-      fate,
-      sound,
-      cover: tactics.squares_of(likely).size,
-      risk: risk(next, likely, known),
-      spare_turns: routes.spare_turns(next, imagined.turns_left()),
-    }
-  })
+  Maneuver.all.filter_map(maneuver => consider(state, maneuver, known, routes))
 }
 
 // Escaping comes first, then keeping an escape possible, and then not crashing.

@@ -19,6 +19,13 @@ proof fn know_the_same(a: Game, b: Game) {
   }
 }
 
+proof fn hint_the_same(a: Session, b: Session) {
+  require a.role == :pursue and b.role == :pursue and a.seed == b.seed
+  require identical(a.game.known, b.game.known)
+
+  claim a.hint() == b.hint()
+}
+
 // A pursuer's first screen is the same in both, whatever the seeds.
 pub fn opening_hides_engine(seed_a: Int, seed_b: Int) -> ProofOnly<Bool> fails nothing {
   claim result
@@ -53,7 +60,7 @@ pub fn reply_hides_engine(edit a: Session, edit b: Session, line: Str) -> ProofO
   prove if are_alike and typed is some(:order(_)) { told_a == told_b }
   prove if are_alike and typed is some(:list) { told_a == told_b }
   prove if are_alike and typed is some(:map) { told_a == told_b }
-  prove if are_alike and typed is some(:hint) { told_a == told_b }
+  prove if are_alike and typed is some(:hint) { told_a == told_b } by { hint_the_same(a, b) }
   proof_only(not are_alike or told_a == told_b)
 }
 

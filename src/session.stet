@@ -89,6 +89,10 @@ pub fn Session.answer(edit self, line: Str) -> List<Text> {
     result == screens.possibilities(@game.known) + @prompt()
   }
 
+  claim if command.parse(line) == :hint and @role == :pursue and @game.stage == :ordering {
+    result == [@hint()] + @prompt()
+  }
+
   // A refused order gets the referee's reason, and nothing more.
   claim if @role == :pursue
       and old @game.stage == :ordering
@@ -99,6 +103,12 @@ pub fn Session.answer(edit self, line: Str) -> List<Text> {
 
   typed = command.parse(line) else return [not_understood] + @prompt()
   reply = if @game.stage is :over(_) { @obey_in_replay(typed) } else { @obey(typed) }
+
+  // The prover finds the claim about an order much sooner from here.
+  prove if order is some(given) {
+    typed == :order(given) and @game.orders == old @game.orders + [given]
+  }
+
   reply + @prompt()
 }
 
