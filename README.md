@@ -55,20 +55,58 @@ and then a turn for each Enter.
 
 ## What's proved
 These hold in every game, whoever plays, for any step that finishes without a panic.
+
+**The referee** (src/game.stet)
 - Each pitch that the game records is the one for the engine's true position and velocity. A high
   note always means that it's nearing, and a low one that it's leaving.
-- The engine's true state is on the pursuers' list at every turn.
-- Every move keeps to the limits on braking and turning, and crosses only squares that count as open.
-- An order moves one post at most 2 squares, or sets one barrier within 2 squares of a post, or does
-  nothing. No two orders in a row set barriers.
-- A move or an order that the referee refuses changes nothing.
+- The engine's true state is on the pursuers' list at every turn. Each step keeps just the states
+  that a legal move leads to, and that fit the sound and whether the chase is still on.
+- Every move keeps to the limits on braking and turning, and crosses no house, wall or barrier.
+  Every move that keeps to those rules is allowed.
+- The pursuers give one order a turn. It moves one post at most 2 squares, or sets one barrier within
+  2 squares of a post, or does nothing. No two orders in a row set barriers. Any such order is
+  accepted, unless its square isn't a street, or it would put a post on a post or a barrier on a
+  barrier.
+- The game's record has the moves and the orders that were carried out, and nothing else moves a post
+  or sets a barrier.
+- The game ends just when the engine escapes, is caught, has no legal move or has made 12 moves, and
+  the ending that it records is the true one.
+
+**What you type** (src/session.stet)
+- A line that's read as a legal order or move is carried out, and takes one turn. Any other line
+  changes neither the game nor the computer's random numbers. Reading a line is only tested.
+
+**What the pursuers can learn** (src/secrecy.stet)
+- Take two games that have had the same sounds and the same orders. For as long as both go on and
+  sound the same, a pursuer gets the same first screen and the same reply to any line, wherever the
+  two engines are. The computer gives the same order in both, if it draws the same random numbers.
+- For `hint` and `quit`, the two games need the same seed. A seed fixes the starting row, so someone
+  who knows it can find that out. Nothing is claimed about how long a reply takes.
+
+**What's printed**
+- After an order or `map`, a pursuer's screen gives each post's true pitch. On its map, every square
+  that fits has a mark: a `~`, or a heading and a speed that are true of each likely state there.
+  Drawing those marks as rows of text is only tested.
+- `list` prints every possibility's heading and speed, on a line that names its square.
+- The driver's choices are just the legal moves, each with its true sound, and a choice's row gives X
+  before Y. Putting the menu together from those rows is only tested.
+- Each row of the replay's table, but for an escape, has the true square and velocity, the true
+  pitches and the order that was given. Each frame has the true pitches and that order. Putting the
+  table together is only tested.
+
+These take for granted how a square, a heading, a note and an order are spelled, which is tested.
 
 ## What's only tested
-- Which squares count as open, that legal moves and orders are accepted, and how a game ends.
-- That the list holds nothing extra. It's compared with trying every route, for four turns.
-- That the pursuers learn only what they hear. Their screens and the computer's pursuit aren't given
-  the true engine.
-- Reading commands, and all that's printed, including the pitches on screen and the replay.
+- The rest of what's printed. The tests play 24 games, with all four endings, and compare every
+  screen with the game, a square or a cell at a time. That covers the maps, the brackets and odds in
+  `list`, the menu's other columns, the replay's guesses, and which screen a driver or a watcher is
+  shown when. Other tests check who's said to have won, and the help's numbers.
+- Reading commands, and that `main` passes each line on and prints the whole reply.
+- Which states are likely, and which squares have houses.
+- That no step panics, on generated scripts of commands.
 - How well the computer plays. Its driver escapes its pursuers a little under half the time, and a
-  driver who ignores the sound does so less than a quarter of the time. The referee checks each of
-  its moves at run time, as it does yours.
+  driver who ignores the sound does so less than a quarter of the time.
+
+## What's checked at run time
+The referee checks each of the computer's moves and orders, as it does yours, and the program stops
+if one is illegal. It also stops if a mark is too wide for its square.
