@@ -63,12 +63,12 @@ These hold in every game, whoever plays, for any step that finishes without a pa
   that a legal move leads to, and that fit the sound and whether the chase is still on.
 - Every move keeps to the limits on braking and turning, and crosses no house, wall or barrier.
   Every move that keeps to those rules is allowed.
-- The pursuers give one order a turn. It moves one post at most 2 squares, or sets one barrier within
-  2 squares of a post, or does nothing. No two orders in a row set barriers. Any such order is
-  accepted, unless its square isn't a street, or it would put a post on a post or a barrier on a
+- The pursuers give one order a turn. It moves one post at most 2 squares, or sets one barrier
+  within 2 squares of a post, or does nothing. No two orders in a row set barriers. Any such order
+  is accepted, unless its square isn't a street, or it would put a post on a post or a barrier on a
   barrier.
-- The game's record has the moves and the orders that were carried out, and nothing else moves a post
-  or sets a barrier.
+- The game's record has the moves and the orders that were carried out, and nothing else moves a
+  post or sets a barrier.
 - The game ends just when the engine escapes, is caught, has no legal move or has made 12 moves, and
   the ending that it records is the true one.
 
@@ -88,8 +88,8 @@ These hold in every game, whoever plays, for any step that finishes without a pa
   that fits has a mark: a `~`, or a heading and a speed that are true of each likely state there.
   Drawing those marks as rows of text is only tested.
 - `list` prints every possibility's heading and speed, on a line that names its square.
-- The driver's choices are just the legal moves, each with its true sound, and a choice's row gives X
-  before Y. Putting the menu together from those rows is only tested.
+- The driver's choices are just the legal moves, each with its true sound, and a choice's row gives
+  X before Y. Putting the menu together from those rows is only tested.
 - Each row of the replay's table, but for an escape, has the true square and velocity, the true
   pitches and the order that was given. Each frame has the true pitches and that order. Putting the
   table together is only tested.

@@ -120,6 +120,9 @@ pub fn Engine.next_states(self, barriers: [Square]) -> List<Engine> {
   }
 
   claim every next: Engine { result.has(next) == is_legal_move(self, next, barriers) }
+  claim every next in result {
+    any maneuver: Maneuver { @driven(maneuver, barriers) == next }
+  }
 
   Maneuver.all.filter_map(maneuver => @driven(maneuver, barriers))
 }
