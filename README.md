@@ -85,8 +85,8 @@ These hold in every game, whoever plays, for any step that finishes without a pa
 
 **What's printed**
 - After an order or `map`, a pursuer's screen gives each post's true pitch. On its map, every square
-  that fits has a mark: a `~`, or a heading and a speed that are true of each likely state there.
-  Drawing those marks as rows of text is only tested.
+  that fits has a mark: a `~`, or a heading and a speed that are true of each likely state there,
+  either of which may be a `?`. Drawing those marks as rows of text is only tested.
 - `list` prints every possibility's heading and speed, on a line that names its square.
 - The driver's choices are just the legal moves, each with its true sound, and a choice's row gives
   X before Y. Putting the menu together from those rows is only tested.
