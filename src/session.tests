@@ -1,5 +1,5 @@
 import ./engine { Maneuver }
-import ./helpers { positions, sample_games }
+import ./helpers { cells, positions, sample_games }
 import ./siren
 
 fn opened(role: Role, seed: Int) -> Session {
@@ -322,4 +322,27 @@ test "each refused order is told its own reason" {
 test "the engine can start on any row, as the pursuers' first list supposes" {
   starts = List.filled_by(200, seed => Session.new(:pursue, seed).game.engine)
   expect Set.of(starts) == pursuit.Pursuit.new().possible
+}
+
+fn driven_by(seed: Int, moves: Str) -> Session {
+  var sitting = opened(:drive, seed)
+  for number in moves.words() { _ = sitting.answer(number) }
+  sitting
+}
+
+test "a driver isn't told that no barrier would stop them, just before one does" {
+  var sitting = driven_by(39, "8")
+  expect sitting.told("list").last() == "  c11 →2"
+  expect sitting.says("8", "The pursuers win!")
+}
+
+test "a driver isn't given odds on the square that they're about to leave" {
+  var sitting = driven_by(209, "8 7 2")
+  expect sitting.told("list")[1..] == ["  h2  ↗2"]
+}
+
+test "the twelfth move has no risk, since no order follows it" {
+  var sitting = driven_by(75, "7 1 6 4 6 8 2 5 9 3 6")
+  rows = sitting.told("map").map(line => cells(line))
+  expect rows.has(["6 right", "k4 ↙1", "392 494", "9", "2", "0%", "too late"])
 }
