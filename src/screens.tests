@@ -32,6 +32,12 @@ test "the sample games have the cases that a slip on a screen could hide in" {
   menus = all.filter(played => played.stage == :driving).flat_map(played => menu(played))
   for word in ["escape!", "crash!", "too late"] { expect menus.any(row => row.has(word)) }
 
+  // An engine that a barrier could stop, but for the game being over.
+  expect all.any(played => {
+    played.stage == :over(:wound_down)
+      and played.known.refusal(:set_barrier(played.engine.at)) is none
+  })
+
   ordering = all.filter(played => played.stage == :ordering)
   expect ordering.any(played => unlikely_states(played.known).has(played.engine))
   expect ordering.any(played => shown(pursuers_screen(played), played.engine.at).contains("~"))
@@ -223,7 +229,9 @@ fn prospects(next: Game) -> List<Text> {
   known = next.known
   likely = known.possible.difference(unlikely_states(known))
   threats = town.streets().filter(at => {
-    known.refusal(:set_barrier(at)) is none and next.engine.fate(known.barriers + [at]) != :running
+    next.stage == :ordering
+      and known.refusal(:set_barrier(at)) is none
+      and next.engine.fate(known.barriers + [at]) != :running
   })
 
   spare = Routes.new(known.barriers).spare_turns(next.engine, 12 - next.turns.size)
