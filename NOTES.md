@@ -34,6 +34,8 @@
 - The pursuers always know whether the engine is still running, so a miss shortens their list.
 - States that are too late to escape stay on the list. The computer's guesses and odds leave them
   out, unless no others are left, and treat the rest as equally likely.
+- `list` gives barrier odds only to the pursuers. A driver has each move's risk, which is 0% on the
+  twelfth move.
 - The replay's guess is the likely square that's nearest to the others on average, judged after that
   turn's pitches and before its order.
 - Asking for a hint doesn't change what the computer does later.

@@ -16,8 +16,9 @@ pub data Choice {
   spare_turns: Int?,  // None if it would be too late to escape.
 }
 
+// `known` is as the move would leave it. No order follows the last move.
 fn risk(state: Engine, likely: Set<Engine>, known: Pursuit) -> F64 {
-  if not known.is_barrier_ready { return 0.0 }
+  if not known.is_barrier_ready or known.turns_left() == 0 { return 0.0 }
   stopping = tactics.stopping_squares(state, known.barriers)
   var worst = 0.0
   for square, chance in tactics.stopping_chances(likely, known.barriers) {
@@ -57,7 +58,7 @@ fn consider(state: Engine, maneuver: Maneuver, known: Pursuit, routes: Routes) -
     fate,
     sound,
     cover: tactics.squares_of(likely).size,
-    risk: risk(next, likely, known),
+    risk: risk(next, likely, imagined),
     spare_turns: routes.spare_turns(next, imagined.turns_left()),
   }
 }

@@ -138,7 +138,9 @@ pub fn pursuer_turn(sound: Sound, known: Pursuit) -> List<Text> {
     + [summary]
 }
 
-fn barrier_odds(known: Pursuit, likely: Set<Engine>) -> Text {
+// These hold only on the pursuers' turn. On the driver's, the engine moves before the next barrier.
+pub fn barrier_odds(known: Pursuit) -> Text {
+  likely = likely_states(known)
   best = tactics.stopping_chances(likely, known.barriers)
     .entry_list()
     .filter(entry => known.refusal(:set_barrier(entry.key)) is none)
@@ -208,7 +210,7 @@ pub fn possibilities(known: Pursuit) -> List<Text> {
   }
 
   heading: Text = "The engine is one of these. Any in brackets is too late to escape."
-  [heading] + listed + [barrier_odds(known, likely)]
+  [heading] + listed
 }
 
 pub fn order_line(order: Order) -> Text {

@@ -127,8 +127,7 @@ fn read_state(place: Str, velocity: Str) -> Engine {
 
 // Returns each state that `list` prints, and whether it's in brackets.
 fn read_list(known: Pursuit) -> List<(Engine, Bool)> {
-  lines = possibilities(known)
-  lines[1..lines.size - 1].flat_map(line => {
+  possibilities(known)[1..].flat_map(line => {
     words = line.words().list()
     words[1..].map(word => (read_state(words[0], word.trim_chars(brackets)), word.starts_with("(")))
   })
@@ -162,9 +161,8 @@ test "list offers the best barriers that can be set now, at their true odds" {
       .filter(count => count > 0)
       .sorted_by(count => -count)
 
-    lines = possibilities(known)
-    offers =
-      lines[lines.size - 1].strip_prefix("Best odds for a barrier: ")?.split_text(", ").list()
+    line = barrier_odds(known)
+    offers = line.strip_prefix("Best odds for a barrier: ")?.split_text(", ").list()
     var counts = List<Int>()
     for offer in offers else [] {
       [place, odds] = offer.trim_suffix(".").words().list() else panic("not an offer")

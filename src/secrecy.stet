@@ -61,6 +61,11 @@ pub fn reply_hides_engine(edit a: Session, edit b: Session, line: Str) -> ProofO
   prove if are_alike and typed is some(:list) { told_a == told_b }
   prove if are_alike and typed is some(:map) { told_a == told_b }
   prove if are_alike and typed is some(:hint) { told_a == told_b } by { hint_the_same(a, b) }
+  prove if are_alike and typed is some(:help) { told_a == told_b }
+  prove if are_alike and typed is some(:blank) { told_a == told_b }
+  prove if are_alike and typed is some(:quit) { told_a == told_b }
+  prove if are_alike and typed is some(:number(_)) { told_a == told_b }
+  prove if are_alike and typed is none { told_a == told_b }
   proof_only(not are_alike or told_a == told_b)
 }
 

@@ -85,7 +85,11 @@ pub fn Session.answer(edit self, line: Str) -> List<Text> {
     result == screens.pursuer_turn(@game.true_sound(), @game.known) + @prompt()
   }
 
-  claim if command.parse(line) == :list and @game.stage is not :over(_) {
+  claim if command.parse(line) == :list and @game.stage == :ordering {
+    result == screens.possibilities(@game.known) + [screens.barrier_odds(@game.known)] + @prompt()
+  }
+
+  claim if command.parse(line) == :list and @game.stage == :driving {
     result == screens.possibilities(@game.known) + @prompt()
   }
 
@@ -116,7 +120,7 @@ fn Session.obey(edit self, typed: Command) -> List<Text> {
   match typed {
     :order(order) => if @role == :pursue { @give_order(order) } else { [not_understood] }
     :number(number) => if @role == :drive { @drive(number) } else { [not_understood] }
-    :list => screens.possibilities(@game.known)
+    :list => screens.possibilities(@game.known) + @odds()
     :hint => [@hint()]
     :map => @screen()
     :help => @help()
@@ -208,6 +212,11 @@ fn Session.screen(self) -> List<Text> {
     :driving => screens.driver_turn(@game.engine, @game.known)
     :over(_) => replay.summary(@game) + @outcome()
   }
+}
+
+// A driver finds the odds that matter in the menu, as each move's risk.
+fn Session.odds(self) -> List<Text> {
+  if @game.stage == :ordering { [screens.barrier_odds(@game.known)] } else { [] }
 }
 
 fn Session.help(self) -> List<Text> {

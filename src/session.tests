@@ -347,11 +347,13 @@ test "the twelfth move has no risk, since no order follows it" {
   expect rows.has(["6 right", "k4 ↙1", "392 494", "9", "2", "0%", "too late"])
 }
 
-test "list speaks of barriers just when the game's next step could set one" {
+test "list ends with the odds just when the game's next step could set a barrier" {
   for played in positions(each(0..sample_games)).filter(played => played.stage is not :over(_)) {
     is_order_next = played.stage == :ordering
     var sitting = sitting_at(if is_order_next { :pursue } else { :drive }, played)
-    expect sitting.told("list").count(line => line.contains("barrier"))
-      == if is_order_next { 1 } else { 0 }
+    odds: List<Text> = if is_order_next { [screens.barrier_odds(played.known)] } else { [] }
+    told = sitting.told("list")
+    expect told == screens.possibilities(played.known) + odds
+    expect told.filter(line => line.contains("barrier")) == odds
   }
 }
