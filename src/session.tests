@@ -1,5 +1,5 @@
 import ./engine { Maneuver }
-import ./helpers { cells, positions, sample_games }
+import ./helpers { cells, positions, sample_games, shown, square }
 import ./siren
 
 fn opened(role: Role, seed: Int) -> Session {
@@ -356,4 +356,11 @@ test "list ends with the odds just when the game's next step could set a barrier
     expect told == screens.possibilities(played.known) + odds
     expect told.filter(line => line.contains("barrier")) == odds
   }
+}
+
+test "the replay keeps a step of the route that a barrier was later set on" {
+  var sitting = driven_by(203, "8 4 3 5 4")
+  expect sitting.game.turns[1].engine.at == square("e4")
+  expect sitting.game.orders[2] == :set_barrier(square("e4"))
+  expect shown(sitting.told(each("map", "4")), square("e4")).contains("2")
 }
