@@ -47,7 +47,7 @@ pub fn random_order(known: Pursuit, edit rng: random.Rng) -> Order {
 }
 
 // Picks any move that doesn't crash, if there is one.
-fn aimless_move(played: Game, edit rng: random.Rng) -> Maneuver {
+pub fn aimless_move(played: Game, edit rng: random.Rng) -> Maneuver {
   barriers = played.known.barriers
   legal = Maneuver.all.filter(move => played.engine.driven(move, barriers) is not none)
   safe = legal.filter(move => played.engine.driven(move, barriers)?.fate(barriers) != :crashed)

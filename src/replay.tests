@@ -1,5 +1,8 @@
+import random
 import ./engine { Maneuver }
-import ./helpers { background, cells, positions, post_flag, sample_games, shown, square }
+import ./helpers {
+  aimless_move, background, cells, positions, post_flag, sample_games, shown, square,
+}
 import ./siren
 
 // The engine runs flat out along row 5, and crashes at i5 with a barrier ahead.
@@ -210,4 +213,77 @@ test "a frame's map shows the turn as it happened, and nothing from a later one"
       expect shown(lines, at) == "{post_flag(known, at)}{mark.pad_end(2)}"
     }
   }
+}
+
+// The square that the engine started on, and then the one where each move ended.
+fn route_of(played: Game) -> List<Square> {
+  [played.start.at] + played.turns.map(turn => turn.engine.at)
+}
+
+// Plays a game whose pursuers set every barrier that they can on the route behind the engine.
+fn trailed_game(seed: Int) -> Game {
+  var rng = random.new(seed)
+  var played = Game.new(rng.below(town.height))
+  while played.stage == :driving {
+    played.drive(aimless_move(played, edit rng))
+    if played.stage != :ordering { break }
+    known = played.known
+    trail = route_of(played)
+      .filter(at => at != played.engine.at and known.refusal(:set_barrier(at)) is none)
+    closer = town.streets()
+        .filter(to => known.refusal(:move_post(:x, to)) is none)
+        .min_by(to => to.distance(played.engine.at))
+      else panic("a post can always move")
+    played.give_order(
+      if rng.choice(trail) is some(at) { :set_barrier(at) } else { :move_post(:x, closer) }
+    )
+  }
+
+  played
+}
+
+// Reads a square as a player would. It has to give a turn that really ended there, and to show a
+// barrier just if there is one, unless the turn's two digits leave no room.
+fn expect_step(lines: [Text], at: Square, route: [Square], barriers: [Square]) {
+  cell = shown(lines, at)
+  number = cell.bytes.filter(byte => byte.is_digit()).to_int()
+  expect number is some(turn) and route.get(turn) == at
+  expect cell.contains("#") == (barriers.has(at) and number is some(0..=9))
+}
+
+fn expect_whole_route(played: Game) {
+  route = route_of(played)
+  whole = summary(played)
+  for at in route.filter(at => at.is_in_town()) {
+    expect_step(whole, at, route, played.known.barriers)
+  }
+
+  // In a frame, only the engine and that turn's guess may cover a step.
+  for index, turn in played.turns {
+    lines = frame(played, index + 1)
+    so_far = route[..index + 1]
+    barriers = played.turns.get(index + 1)?.known.barriers else played.known.barriers
+    for at in so_far.filter(at => at != turn.engine.at and guess(turn) != at) {
+      expect_step(lines, at, so_far, barriers)
+    }
+  }
+}
+
+test "wherever the barriers are, the replay shows every step of the route" {
+  games = List.filled_by(sample_games, seed => trailed_game(seed))
+  expect games.count(played => route_of(played).any(at => played.known.barriers.has(at))) >= 12
+  for played in games { expect_whole_route(played) }
+}
+
+test "a step with two digits is shown too, though a barrier is on it" {
+  var played = Game.new(4)
+  for turn in 1..=12 {
+    played.drive(:straight)
+    if turn < 12 {
+      played.give_order(if turn == 11 { :set_barrier(square("k5")) } else { :wait })
+    }
+  }
+
+  expect route_of(played)[10] == square("k5")
+  expect_whole_route(played)
 }
