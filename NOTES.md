@@ -38,5 +38,8 @@
   twelfth move.
 - The replay's guess is the likely square that's nearest to the others on average, judged after that
   turn's pitches and before its order.
+- In the replay, a step of the route that has a barrier on it reads `2#`, or from turn 10 on just its
+  number. A square that the engine stopped on twice has the later number. On one turn's map, the
+  engine and the guess cover whatever else is on their squares.
 - Asking for a hint doesn't change what the computer does later.
 - The end of the input quits, with exit code 0.

@@ -12,10 +12,14 @@ fn guess(turn: Turn) -> Square? {
   if turn.engine.at.is_in_country() { none } else { pursuer.best_guess(turn.known) }
 }
 
-// Numbers the squares where the engine ended each of its first moves, from 0 for its start.
-fn mark_route(edit picture: Chart, played: Game, moves: Size) {
-  picture.mark(played.start.at, "0")
-  for index, turn in played.turns[..moves] { picture.mark(turn.engine.at, "{index + 1}") }
+// Draws the barriers, and numbers the squares where the engine ended each of its first moves, from
+// 0 for its start. A square with both reads "2#", unless the number needs the room.
+fn mark_route(edit picture: Chart, played: Game, moves: Size, barriers: [Square]) {
+  for barrier in barriers { picture.mark(barrier, "##") }
+  route = [played.start.at] + played.turns[..moves].map(turn => turn.engine.at)
+  for number, at in route {
+    picture.mark(at, if barriers.has(at) and number < 10 { "{number}#" } else { "{number}" })
+  }
 }
 
 fn summary_row(played: Game, index: Size) -> List<Text> {
@@ -48,10 +52,8 @@ fn summary_row(played: Game, index: Size) -> List<Text> {
 // The whole game on one map, and a line for each turn.
 pub fn summary(played: Game) -> List<Text> {
   var picture = Chart.new()
-  mark_route(edit picture, played, played.turns.size)
+  mark_route(edit picture, played, played.turns.size, played.known.barriers)
   for square in played.turns.filter_map(turn => guess(turn)) { picture.flag(square, "*") }
-  for barrier in played.known.barriers { picture.mark(barrier, "##") }
-  picture.mark(played.engine.at, "{played.turns.size}")
 
   heads: List<Text> = ["Turn", "Engine", "X   Y", "Squares that fit", "Guess", "Off by", "Order"]
   screens.banner("The fog lifts")
@@ -84,9 +86,9 @@ pub fn frame(played: Game, number: Int) -> List<Text> {
   order = played.orders.get(number - 1)
   var picture = Chart.of(turn.known)
   for state in turn.known.possible { picture.mark(state.at, "?") }
-  mark_route(edit picture, played, number - 1)
-  for barrier in turn.known.barriers { picture.mark(barrier, "##") }
-  if order is some(:set_barrier(at)) { picture.mark(at, "##") }
+  var barriers = copy turn.known.barriers
+  if order is some(:set_barrier(at)) { barriers.push(at) }
+  mark_route(edit picture, played, number - 1, barriers)
 
   guessed = guess(turn)
   if guessed is some(square) { picture.mark(square, "*") }

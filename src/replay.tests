@@ -141,6 +141,15 @@ fn visit(at: Square, start: Square, turns: [Witnessed]) -> Int? {
   if at == start { 0 } else { none }
 }
 
+fn route_mark(visited: Int?, has_barrier: Bool) -> Text? {
+  match (visited, has_barrier) {
+    (none, false) => none
+    (none, true) => "##"
+    (some(number), true) if number <= 9 => "{number}#"
+    (some(number), _) => "{number}"
+  }
+}
+
 test "the summary's map shows the route, the barriers and the guesses, and nothing else" {
   seed = each(0..sample_games)
   (played, turns) = witnessed(seed)
@@ -149,14 +158,7 @@ test "the summary's map shows the route, the barriers and the guesses, and nothi
   guesses = turns.filter_map(turn => turn.guess())
   for at in town.streets() {
     flag = if guesses.has(at) { "*" } else { " " }
-    mark: Text = if played.known.barriers.has(at) and at != played.engine.at {
-      "##"
-    } else if visit(at, start, turns) is some(number) {
-      "{number}"
-    } else {
-      "·"
-    }
-
+    mark = route_mark(visit(at, start, turns), played.known.barriers.has(at)) else "·"
     expect shown(lines, at) == "{flag}{mark.pad_end(2)}"
   }
 }
@@ -194,16 +196,15 @@ test "a frame's map shows the turn as it happened, and nothing from a later one"
   start = positions(seed)[0].engine.at
   for index, turn in turns {
     (state, known, guessed) = (turn.moved.engine, turn.moved.known, turn.guess())
+    barriers = turn.ordered.known.barriers
     lines = frame(played, index + 1)
     for at in town.streets() {
       mark: Text = if at == state.at {
         if guessed == at { "@*" } else { "@{state.heading.arrow}" }
       } else if guessed == at {
         "*"
-      } else if turn.ordered.known.barriers.has(at) {
-        "##"
-      } else if visit(at, start, turns[..index]) is some(number) {
-        "{number}"
+      } else if route_mark(visit(at, start, turns[..index]), barriers.has(at)) is some(step) {
+        step
       } else if turn.fits(at) {
         "?"
       } else {

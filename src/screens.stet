@@ -49,7 +49,8 @@ const driver_page: Str = """
 const replay_page: Str = """
   On the map:  @→ the engine   0 1 2 its route so far     * the computer's guess
                X Y posts       ? other squares that fit   @* a guess that's right
-               ## a barrier    + a street in reach of a barrier
+               ## a barrier    2# a barrier that was set on its route
+               + a street in reach of a barrier
 
   Enter   the next turn      map   the whole route, with every guess
   5       turn 5             help, quit
