@@ -79,7 +79,9 @@ These hold in every game, whoever plays, for any step that finishes without a pa
 **What the pursuers can learn** (src/secrecy.stet)
 - Take two games that have had the same sounds and the same orders. For as long as both go on and
   sound the same, a pursuer gets the same first screen and the same reply to any line, wherever the
-  two engines are. The computer gives the same order in both, if it draws the same random numbers.
+  two engines are.
+- When you drive, the computer's order depends only on what the pursuers know, and on its random
+  numbers. That it doesn't peek in a game that you watch is only tested.
 - For `hint` and `quit`, the two games need the same seed. A seed fixes the starting row, so someone
   who knows it can find that out. Nothing is claimed about how long a reply takes.
 

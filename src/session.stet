@@ -7,7 +7,7 @@ import ./driver
 import ./engine { Engine }
 import ./game { Game }
 import ./pursuer
-import ./pursuit { Order }
+import ./pursuit { Order, Pursuit }
 import ./replay
 import ./screens
 import ./town
@@ -55,6 +55,13 @@ spec fn accepted_move(sitting: Session, typed: Command?) -> Engine? {
   sitting.game.engine.driven(try command.numbered(number), sitting.game.known.barriers)
 }
 
+// The order of a computer that's given no engine. A claim can't make a call that edits, so this
+// does.
+fn blind_order(known: Pursuit, rng: random.Rng) -> Order {
+  var noise = copy rng
+  pursuer.choose(known, edit noise)
+}
+
 pub fn Session.answer(edit self, line: Str) -> List<Text> {
   spec order = accepted_order(old self, command.parse(line))
   spec moved = accepted_move(old self, command.parse(line))
@@ -78,6 +85,12 @@ pub fn Session.answer(edit self, line: Str) -> List<Text> {
     @game.engine == next
       and @game.turns.size == old @game.turns.size + 1
       and @game.stage != :ordering
+  }
+
+  // The computer answers a driver from what the pursuers know, and its own random numbers.
+  claim if moved is not none and @game.orders != old @game.orders {
+    @game.orders
+      == old @game.orders + [blind_order(@game.turns[@game.turns.size - 1].known, old @rng)]
   }
 
   // A pursuer is shown the engine's true sound, and the list as it now stands.
@@ -182,9 +195,38 @@ fn Session.is_computers_turn(self) -> Bool {
   }
 }
 
+// Whether the computer has given the order that was due, if any, and the engine hasn't moved since.
+spec fn has_answered(before: Session, after: Session) -> Bool {
+  identical(after.game.turns, before.game.turns)
+    and if before.game.stage == :ordering {
+      after.game.orders == before.game.orders + [blind_order(before.game.known, before.rng)]
+    } else {
+      after.game.orders == before.game.orders
+    }
+}
+
 // Plays the computer's moves, and shows where that leaves the player.
 fn Session.play_on(edit self) -> List<Text> {
-  while @is_computers_turn() { @play_computer() }
+  claim @role == old @role and @is_finished == old @is_finished and @seed == old @seed
+  claim if @role == :pursue {
+    @game.stage != :driving and @game.orders == old @game.orders and result == @screen()
+  }
+
+  claim if @role == :drive {
+    @game.stage != :ordering and @game.engine == old @game.engine and has_answered(old self, self)
+  }
+
+  while @is_computers_turn() {
+    invariant if @role == :drive {
+      if @game.stage == :ordering {
+        identical(self, old self)
+      } else {
+        has_answered(old self, self)
+      }
+    }
+
+    @play_computer()
+  }
 
   // A watcher follows the game through its replay, and so learns how it ends only at the end.
   if @role == :watch { return @show_turn(1) }

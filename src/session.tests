@@ -364,3 +364,16 @@ test "the replay keeps a step of the route that a barrier was later set on" {
   expect sitting.game.orders[2] == :set_barrier(square("e4"))
   expect shown(sitting.told(each("map", "4")), square("e4")).contains("2")
 }
+
+test "a watched game is played by pursuers who are given only what they know" {
+  seed = each(0..sample_games)
+  var rng = random.new(seed)
+  var played = Game.new(rng.below(town.height))
+  while played.stage == :driving {
+    played.drive(driver.choose(played.engine, played.known, edit rng))
+    if played.stage == :ordering { played.give_order(pursuer.choose(played.known, edit rng)) }
+  }
+
+  watched = opened(:watch, seed).game
+  expect watched.orders == played.orders and watched.engine == played.engine
+}
