@@ -19,13 +19,6 @@ proof fn know_the_same(a: Game, b: Game) {
   }
 }
 
-proof fn hint_the_same(a: Session, b: Session) {
-  require a.role == :pursue and b.role == :pursue and a.seed == b.seed
-  require identical(a.game.known, b.game.known)
-
-  claim a.hint() == b.hint()
-}
-
 // A pursuer's first screen is the same in both, whatever the seeds.
 pub fn opening_hides_engine(seed_a: Int, seed_b: Int) -> ProofOnly<Bool> fails nothing {
   claim result
@@ -49,23 +42,15 @@ pub fn reply_hides_engine(edit a: Session, edit b: Session, line: Str) -> ProofO
     and sound_alike(a.game, b.game)
     and a.is_finished == b.is_finished
     and (a.seed == b.seed or typed is not some(:hint | :quit))
-  proof know_the_same(a.game, b.game)
 
   told_a = a.answer(line)
   told_b = b.answer(line)
 
   spec are_alike = were_alike and sound_alike(a.game, b.game)
   proof know_the_same(a.game, b.game)
-  prove if are_alike { a.is_finished == b.is_finished }
   prove if are_alike and typed is some(:order(_)) { told_a == told_b }
-  prove if are_alike and typed is some(:list) { told_a == told_b }
-  prove if are_alike and typed is some(:map) { told_a == told_b }
-  prove if are_alike and typed is some(:hint) { told_a == told_b } by { hint_the_same(a, b) }
-  prove if are_alike and typed is some(:help) { told_a == told_b }
-  prove if are_alike and typed is some(:blank) { told_a == told_b }
   prove if are_alike and typed is some(:quit) { told_a == told_b }
   prove if are_alike and typed is some(:number(_)) { told_a == told_b }
-  prove if are_alike and typed is none { told_a == told_b }
   proof_only(not are_alike or told_a == told_b)
 }
 
