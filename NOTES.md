@@ -7,6 +7,14 @@
   turns, so listeners tell five notes apart.
 - It doesn't say what the driver knows. Here the driver sees the posts and the barriers, since
   nobody could pick turns that sound alike without knowing who listens.
+- Should hiding by sound matter more? A driver who ignores it, and only keeps out of the posts'
+  reach, escaped in 150 of 400 games, and the computer's driver in 176. Widening the gap would take
+  other rules, or stronger pursuers.
+- Should the pursuers' map show every state? Where a square has a likely state and one that's too
+  late to escape, the arrow is the likely one's. The pursuers win anyway if the engine is the other.
+  Counting both would turn more arrows into `?`.
+- Should the pursuers be told once no state can escape? Then the map and `list` show every state as
+  likely, with no `~` and no brackets, and the game goes on to its end.
 
 ## Rules that must always hold
 1. Each pitch that I hear comes from the engine's true position and velocity.
@@ -30,10 +38,12 @@
 - Posts don't block the engine. One that it's standing on hears 440 Hz.
 - A post can hop over houses and stand on a barrier, but can't share a square with the other post.
 - Barriers stay for the rest of the game.
-- An escape on the twelfth move counts. Otherwise the game ends there, with no last order.
+- An escape on the twelfth move counts. Otherwise the game ends there, with no last order, and as a
+  crash if the engine would have had no next move.
 - The pursuers always know whether the engine is still running, so a miss shortens their list.
 - States that are too late to escape stay on the list. The computer's guesses and odds leave them
   out, unless no others are left, and treat the rest as equally likely.
+- "Too late" also covers an engine that's bound to crash, however many turns are left.
 - `list` gives barrier odds only to the pursuers. A driver has each move's risk, which is 0% on the
   twelfth move.
 - The replay's guess is the likely square that's nearest to the others on average, judged after that
@@ -41,5 +51,7 @@
 - In the replay, a step of the route that has a barrier on it reads `2#`, or from turn 10 on just its
   number. A square that the engine stopped on twice has the later number. On one turn's map, the
   engine and the guess cover whatever else is on their squares.
+- A watcher starts at the replay's first turn, and sees the whole route only by typing `map`, which
+  gives the ending away.
 - Asking for a hint doesn't change what the computer does later.
 - The end of the input quits, with exit code 0.

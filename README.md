@@ -82,13 +82,15 @@ These hold in every game, whoever plays, for any step that finishes without a pa
   two engines are.
 - When you drive, the computer's order depends only on what the pursuers know, and on its random
   numbers. That it doesn't peek in a game that you watch is only tested.
-- For `hint` and `quit`, the two games need the same seed. A seed fixes the starting row, so someone
-  who knows it can find that out. Nothing is claimed about how long a reply takes.
+- For `hint` and `quit`, the two games need the same seed. Someone who knows the seed can find out
+  the whole route, by giving the same orders in a second game and reading its replay. Nothing is
+  claimed about how long a reply takes.
 
 **What's printed**
 - After an order or `map`, a pursuer's screen gives each post's true pitch. On its map, every square
   that fits has a mark: a `~`, or a heading and a speed that are true of each likely state there,
-  either of which may be a `?`. Drawing those marks as rows of text is only tested.
+  either of which may be a `?`. So an arrow can leave out a state that's too late to escape, which
+  only `list` then shows. Drawing those marks as rows of text is only tested.
 - `list` prints every possibility's heading and speed, on a line that names its square.
 - The driver's choices are just the legal moves, each with its true sound, and a choice's row gives
   X before Y. Putting the menu together from those rows is only tested.
@@ -106,8 +108,8 @@ These take for granted how a square, a heading, a note and an order are spelled,
 - Reading commands, and that `main` passes each line on and prints the whole reply.
 - Which states are likely, and which squares have houses.
 - That no step panics, on generated scripts of commands.
-- How well the computer plays. Its driver escapes its pursuers a little under half the time, and a
-  driver who ignores the sound does so less than a quarter of the time.
+- How well the computer plays. In 100 games against its own pursuers, its driver escapes 35 to 65
+  times. A driver who heeds neither the sound nor the posts escapes at most 25 times.
 
 ## What's checked at run time
 The referee checks each of the computer's moves and orders, as it does yours, and the program stops
