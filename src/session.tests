@@ -1,3 +1,4 @@
+import ./chart
 import ./engine { Maneuver }
 import ./helpers { cells, positions, sample_games, shown, square }
 import ./siren
@@ -376,4 +377,64 @@ test "a watched game is played by pursuers who are given only what they know" {
 
   watched = opened(:watch, seed).game
   expect watched.orders == played.orders and watched.engine == played.engine
+}
+
+fn pursued_by(seed: Int, orders: Str) -> Session {
+  var sitting = opened(:pursue, seed)
+  for order in orders.split(';') { _ = sitting.answer(order) }
+  sitting
+}
+
+const no_escape: Text = "The engine can no longer escape."
+
+test "pursuers who can't lose any more are told so, and keep their arrows, odds and hint" {
+  var sitting = pursued_by(102, "x i1;x g3")
+  screen = sitting.told("b e1")
+  expect screen.last_items(2)
+    == ["4 squares fit what you've heard. No barrier this turn.", no_escape]
+  for name in ["a2", "a3", "b1", "b2"] { expect shown(screen, square(name)) == " ↖1" }
+
+  expect sitting.told("list") == [
+    "The engine is one of these. Any in brackets is too late to escape.",
+    "  a2  (↖1)",
+    "  a3  (↖1)",
+    "  b1  (↖1)",
+    "  b2  (↖1)",
+    "No barrier that can be set now would stop a likely one.",
+  ]
+  expect sitting.told("map") == screen
+  expect sitting.told("hint") == ["The computer would type: x e1"]
+}
+
+test "they're told from the turn when the last state is too late, and the game goes on to its end" {
+  var sitting = pursued_by(34, "x i1;x g3;b e5;y i10;b f1")
+  expect sitting.told("x i5").last() == "25 squares fit what you've heard. A barrier is ready."
+  expect sitting.told("list")[17..19] == ["  h6  (↑1)", "  h11 →1"]
+
+  expect sitting.told("b j7").last() == no_escape
+  expect sitting.told("list")[1..5] == ["  e4  (→2)", "  f2  (↘1)", "  f10 (↗1)", "  g3  (↘2)"]
+  for squares in [7, 13, 17] {
+    expect sitting.told("wait").last_items(2)
+      == ["{squares} squares fit what you've heard. A barrier is ready.", no_escape]
+  }
+
+  ending = sitting.told("wait")
+  expect ending.last() == "The clockwork runs down at h7. The pursuers win!"
+  expect not ending.has(no_escape)
+}
+
+test "they aren't told while another state could escape, though the true engine is too late" {
+  var sitting = pursued_by(36, "x j1;x h3;x f3")
+  for (order, readiness) in [("b d1", "No barrier this turn."), ("y i7", "A barrier is ready.")] {
+    expect sitting.told(order).last() == "13 squares fit what you've heard. {readiness}"
+    truth = sitting.game.engine
+    expect sitting.told("list").has("  {truth.at.name()}  ({chart.velocity(truth)})")
+  }
+}
+
+test "a driver's list has brackets too, when every state is too late" {
+  var sitting = driven_by(25, "8 3 4 5 5 5 5 4 8 2 9")
+  expect sitting.told("list")[1..] == ["  n7  (→2)", "  o7  (→2)", "  p4  (↗2)", "  p6  (→2)"]
+  expect not sitting.told("map").has(no_escape)
+  expect sitting.told("4").last() == "The clockwork runs down at q5. The pursuers win!"
 }
