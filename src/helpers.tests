@@ -54,6 +54,31 @@ pub fn aimless_move(played: Game, edit rng: random.Rng) -> Maneuver {
   rng.choice(safe) else rng.choice(legal) else panic("a running engine has a move")
 }
 
+// Tries the routes one by one, and notes each state and count of moves that has led nowhere.
+fn finds_way_out(
+  state: Engine,
+  moves: Int,
+  barriers: [Square],
+  edit dead_ends: Set<(Engine, Int)>,
+) -> Bool {
+  if state.at.is_in_country() { return true }
+  if state.at.column + 3 * moves < 20 or dead_ends.has((state, moves)) { return false }
+  for next in state.next_states(barriers) {
+    if finds_way_out(next, moves - 1, barriers, edit dead_ends) { return true }
+  }
+
+  dead_ends.add((state, moves))
+  false
+}
+
+// The possibilities that have no way out of town by the twelfth move, found without any Routes.
+pub fn late_states(known: Pursuit) -> Set<Engine> {
+  var dead_ends = Set<(Engine, Int)>()
+  known.possible.filter(state => {
+    not finds_way_out(state, 12 - known.turn, known.barriers, edit dead_ends)
+  })
+}
+
 // The screens are tested on the games with seeds below this.
 pub const sample_games = 24
 

@@ -1,7 +1,9 @@
 // These read each screen back as a player would, and compare it with the referee's game.
 import ./engine { Heading, Speed }
 import ./game { Game, Stage }
-import ./helpers { background, cells, engine_at, positions, post_flag, sample_games, shown, square }
+import ./helpers {
+  background, cells, engine_at, late_states, positions, post_flag, sample_games, shown, square,
+}
 import ./siren
 import ./town
 
@@ -9,14 +11,9 @@ fn positions_at(stage: Stage, seed: Int) -> List<Game> {
   positions(seed).filter(played => played.stage == stage)
 }
 
-fn can_escape(state: Engine, routes: Routes, known: Pursuit) -> Bool {
-  routes.spare_turns(state, 12 - known.turn) is not none
-}
-
 // The states that are too late to escape, unless all of them are.
 fn unlikely_states(known: Pursuit) -> Set<Engine> {
-  routes = Routes.new(known.barriers)
-  late = known.possible.filter(state => not can_escape(state, routes, known))
+  late = late_states(known)
   if late == known.possible { Set() } else { late }
 }
 
@@ -41,6 +38,13 @@ test "the sample games have the cases that a slip on a screen could hide in" {
   ordering = all.filter(played => played.stage == :ordering)
   expect ordering.any(played => unlikely_states(played.known).has(played.engine))
   expect ordering.any(played => shown(pursuers_screen(played), played.engine.at).contains("~"))
+
+  // Each side has a turn when every state is too late.
+  for stage in [Stage.ordering, Stage.driving] {
+    expect all.any(played => {
+      played.stage == stage and late_states(played.known) == played.known.possible
+    })
+  }
 }
 
 fn pursuers_screen(played: Game) -> List<Text> {
@@ -72,7 +76,7 @@ test "the pursuers' screen gives the turn, the true pitches and how many squares
     }
 
     fitting = town.streets().count(at => played.known.possible.any(state => state.at == at))
-    summary = lines[lines.size - 1]
+    summary = lines[18]  // It comes straight after the map.
     expect summary.starts_with("{fitting} square")
     expect summary.ends_with("A barrier is ready.")
       == (played.orders.last() is not some(:set_barrier(_)))
@@ -142,7 +146,7 @@ test "list prints every possibility once, with brackets on those that are too la
     expect Set.of(listed.map(((state, _)) => state)) == played.known.possible
 
     bracketed = listed.filter(((_, is_bracketed)) => is_bracketed).map(((state, _)) => state)
-    expect Set.of(bracketed) == unlikely_states(played.known)
+    expect Set.of(bracketed) == late_states(played.known)
   }
 }
 

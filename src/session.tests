@@ -1,6 +1,6 @@
 import ./chart
 import ./engine { Maneuver }
-import ./helpers { cells, positions, sample_games, shown, square }
+import ./helpers { cells, late_states, positions, sample_games, shown, square }
 import ./siren
 
 fn opened(role: Role, seed: Int) -> Session {
@@ -437,4 +437,28 @@ test "a driver's list has brackets too, when every state is too late" {
   expect sitting.told("list")[1..] == ["  n7  (→2)", "  o7  (→2)", "  p4  (↗2)", "  p6  (→2)"]
   expect not sitting.told("map").has(no_escape)
   expect sitting.told("4").last() == "The clockwork runs down at q5. The pursuers win!"
+}
+
+test "only a pursuer's screen says that there's no escape, and just when every state is too late" {
+  seed = each(0..sample_games)
+  for played in positions(seed) {
+    role: Role = match played.stage {
+      :ordering => :pursue
+      :driving => :drive
+      :over(_) => Role.all[seed % 3]
+    }
+
+    is_due = played.stage == :ordering and late_states(played.known) == played.known.possible
+    var sitting = sitting_at(role, played)
+    screen = sitting.told("map")
+    expect screen.count(line => line == no_escape) == if is_due { 1 } else { 0 }
+    if is_due {
+      expect screen.last() == no_escape and screen[screen.size - 2].contains("what you've heard.")
+    }
+
+    for line in ["list", "help", "x a99"] { expect not sitting.told(line).has(no_escape) }
+    if played.stage is :over(_) {
+      for _ in played.turns { expect not sitting.told("").has(no_escape) }
+    }
+  }
 }
