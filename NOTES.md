@@ -13,8 +13,6 @@
 - Should the pursuers' map show every state? Where a square has a likely state and one that's too
   late to escape, the arrow is the likely one's. The pursuers win anyway if the engine is the other.
   Counting both would turn more arrows into `?`.
-- Should the pursuers be told once no state can escape? Then the map and `list` show every state as
-  likely, with no `~` and no brackets, and the game goes on to its end.
 
 ## Rules that must always hold
 1. Each pitch that I hear comes from the engine's true position and velocity.
@@ -22,11 +20,13 @@
 3. The engine obeys its limits on braking and turning, whoever is driving, and never drives through
    a house or a barrier.
 4. The pursuers, human or computer, learn nothing about the engine but what they hear, and whether
-   it's still running.
+   it's still running. The brackets in `list`, and the line that says that it can no longer escape,
+   follow from what they've heard and ordered.
 5. The pursuers obey their limits too: one order a turn, a short walk, and never two barriers
    running.
 6. A mistyped or refused command never costs me a turn.
 7. The replay shows what really happened.
+8. Once I'm told that the engine can no longer escape, it never does, whatever either side plays.
 
 ## Other rules that a player would notice
 - The engine's starting row is drawn at random, even for a human driver.
@@ -44,6 +44,10 @@
 - States that are too late to escape stay on the list. The computer's guesses and odds leave them
   out, unless no others are left, and treat the rest as equally likely.
 - "Too late" also covers an engine that's bound to crash, however many turns are left.
+- Either side's `list` puts a state in brackets just when it's too late, even if that's every state.
+- Whenever every state is too late, a pursuer's screen ends with "The engine can no longer escape."
+  Its map then has arrows in place of `~`, and the game goes on to its usual end. It isn't enough
+  that the true engine is too late. A driver, a watcher and the replay never get the line.
 - `list` gives barrier odds only to the pursuers. A driver has each move's risk, which is 0% on the
   twelfth move.
 - The replay's guess is the likely square that's nearest to the others on average, judged after that

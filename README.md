@@ -47,7 +47,8 @@ within 12 moves. Each turn has three parts.
    barrier within 2 squares of a post, though not two turns running. `wait` does nothing.
 
 The pursuers win if a barrier lands on the engine, if it can't avoid a crash, or if it runs out of
-moves. A barrier one or two squares ahead of an engine at speed 3 always stops it.
+moves. A barrier one or two squares ahead of an engine at speed 3 always stops it. Once every
+possibility is too late to get out, the pursuers are told so, and may still try to catch the engine.
 
 `list` prints every possibility, `hint` says what the computer would do, and there are `map`, `help`
 and `quit`. After the game, the replay lays the computer's guesses over the true route: all at once,

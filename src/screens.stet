@@ -127,16 +127,22 @@ fn pursuers_chart(known: Pursuit, likely: Set<Engine>) -> Chart {
 
 pub fn pursuer_turn(sound: Sound, known: Pursuit) -> List<Text> {
   claim result[2..4] == sound_lines(sound, known)
-  claim result[4..result.size - 1] == pursuers_chart(known, likely_states(known)).lines()
+  claim result[4..18] == pursuers_chart(known, likely_states(known)).lines()
 
-  picture = pursuers_chart(known, likely_states(known))
+  routes = Routes.new(known.barriers)
+  picture = pursuers_chart(known, routes.likely(known.possible, known.turns_left()))
   squares = tactics.squares_of(known.possible).size
   summary =
     "{squares.with_noun("square fits", "squares fit")} what you've heard. " + readiness(known)
-  banner("Turn {known.turn} of {pursuit.max_turns}")
+  var lines = banner("Turn {known.turn} of {pursuit.max_turns}")
     + sound_lines(sound, known)
     + picture.lines()
     + [summary]
+  if routes.hopeful(known.possible, known.turns_left()).is_empty() {
+    lines.push("The engine can no longer escape.")
+  }
+
+  lines
 }
 
 // These hold only on the pursuers' turn. On the driver's, the engine moves before the next barrier.
@@ -182,12 +188,12 @@ spec fn has_row(rows: [ListRow], state: Engine) -> Bool {
   any row in rows { row.square == state.at and row.states.has(state) }
 }
 
-fn list_line(row: ListRow, likely: Set<Engine>) -> Text {
+fn list_line(row: ListRow, hopeful: Set<Engine>) -> Text {
   claim result.starts_with(label(row.square))
   claim every state in row.states { result.contains(chart.velocity(state)) }
 
   velocities = row.states.map(state => {
-    if likely.has(state) { chart.velocity(state) } else { "({chart.velocity(state)})" }
+    if hopeful.has(state) { chart.velocity(state) } else { "({chart.velocity(state)})" }
   })
 
   label(row.square) + velocities.join(" ")
@@ -201,9 +207,9 @@ pub fn possibilities(known: Pursuit) -> List<Text> {
     }
   }
 
-  likely = likely_states(known)
+  hopeful = Routes.new(known.barriers).hopeful(known.possible, known.turns_left())
   rows = list_rows(known.possible)
-  listed = rows.map(row => list_line(row, likely))
+  listed = rows.map(row => list_line(row, hopeful))
   prove every state in known.possible {
     any line in listed {
       line.starts_with(label(state.at)) and line.contains(chart.velocity(state))

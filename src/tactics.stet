@@ -48,9 +48,14 @@ pub fn Routes.spare_turns(self, state: Engine, turns_left: Int) -> Int? {
   if needed <= turns_left { turns_left - needed } else { none }
 }
 
+// Keeps the states that aren't too late to escape.
+pub fn Routes.hopeful(self, states: Set<Engine>, turns_left: Int) -> Set<Engine> {
+  states.filter(state => @spare_turns(state, turns_left) is not none)
+}
+
 // A driver means to escape, so the likely states are those that still can, if there are any.
 pub fn Routes.likely(self, states: Set<Engine>, turns_left: Int) -> Set<Engine> {
-  hopeful = states.filter(state => @spare_turns(state, turns_left) is not none)
+  hopeful = @hopeful(states, turns_left)
   if hopeful.is_empty() { states } else { hopeful }
 }
 
