@@ -462,3 +462,22 @@ test "only a pursuer's screen says that there's no escape, and just when every s
     }
   }
 }
+
+test "a driver's twelfth screen doesn't warn of a barrier, since no order follows it" {
+  var sitting = driven_by(9, "9 3 5 4 6 7 1 9 7")
+  expect sitting.told("5").has("You're at o11, heading east at speed 3. A barrier is ready.")
+  for line in ["5", "map"] {
+    screen = sitting.told(line)
+    expect screen.has("You're at r11, heading east at speed 3. This is your last move.")
+    expect not screen.any(row => row.contains("+"))
+    expect shown(screen, square("h2")) == "X· " and shown(screen, square("e5")) == " ##"
+  }
+
+  expect sitting.says("5", "the driver wins!")
+}
+
+test "the twelfth screen says that it's the last move when no barrier is ready, too" {
+  var sitting = driven_by(25, "8 3 4 5 5 5 5 4 8 2")
+  expect sitting.told("9").has("You're at o7, heading east at speed 2. This is your last move.")
+  expect not sitting.game.known.is_barrier_ready
+}
