@@ -39,6 +39,10 @@ test "the sample games have the cases that a slip on a screen could hide in" {
   expect ordering.any(played => unlikely_states(played.known).has(played.engine))
   expect ordering.any(played => shown(pursuers_screen(played), played.engine.at).contains("~"))
 
+  // A driver comes to the twelfth move both with and without a barrier ready.
+  twelfth = all.filter(played => played.stage == :driving and played.turns.size == 11)
+  expect Set.of(twelfth.map(played => played.known.is_barrier_ready)).size == 2
+
   // Each side has a turn when every state is too late.
   for stage in [Stage.ordering, Stage.driving] {
     expect all.any(played => {
@@ -271,10 +275,23 @@ test "the driver's map shows the engine, where each move ends, and where else it
     (state, known) = (played.engine, played.known)
     lines = driver_turn(state, known)
     expect lines[1].starts_with("══ Turn {played.turns.size + 1} of 12 ")
-    place = "You're at {state.at.name()}, heading {state.heading.name} at speed {state.speed}. "
-    expect lines.has(place + readiness(known))
 
-    ends = Map.of_pairs(tried_moves(played).map((number, next) => (next.engine.at, number)))
+    // It warns of a barrier only if the pursuers have an order left to set one with.
+    is_order_left = played.orders.size < 11
+    warning = if not is_order_left {
+      "This is your last move."
+    } else if played.orders.last() is some(:set_barrier(_)) {
+      "No barrier this turn."
+    } else {
+      "A barrier is ready."
+    }
+
+    place = "You're at {state.at.name()}, heading {state.heading.name} at speed {state.speed}."
+    expect lines.has("{place} {warning}")
+
+    tried = tried_moves(played)
+    expect is_order_left or tried.all((_, next) => next.stage is :over(_))
+    ends = Map.of_pairs(tried.map((number, next) => (next.engine.at, number)))
     for at in town.streets() {
       mark: Text = if at == state.at {
         "@{state.heading.arrow}"
@@ -282,8 +299,10 @@ test "the driver's map shows the engine, where each move ends, and where else it
         "{number} "
       } else if known.possible.any(other => other.at == at) {
         "? "
-      } else {
+      } else if is_order_left or known.barriers.has(at) {
         background(known, at)
+      } else {
+        "· "
       }
 
       expect shown(lines, at) == "{post_flag(known, at)}{mark}"
