@@ -50,6 +50,8 @@
   that the true engine is too late. A driver, a watcher and the replay never get the line.
 - `list` gives barrier odds only to the pursuers. A driver has each move's risk, which is 0% on the
   twelfth move.
+- A driver's twelfth screen says "This is your last move." in place of whether a barrier is ready,
+  and its map has no `+`. The replay's twelfth turn still has them.
 - The replay's guess is the likely square that's nearest to the others on average, judged after that
   turn's pitches and before its order.
 - In the replay, a step of the route that has a barrier on it reads `2#`, or from turn 10 on just its

@@ -8,10 +8,10 @@ pub type Chart { flags: Map<Square, Text> = Map(), pub readonly marks: Map<Squar
 
 pub fn Chart.new() -> Chart { Chart {} }
 
-// Starts with the posts, the barriers, and the streets where the next order could put one.
-pub fn Chart.of(known: Pursuit) -> Chart {
+// Starts with the posts and the barriers. Their reach is the streets where an order could put one.
+pub fn Chart.of(known: Pursuit, shows_reach: Bool = true) -> Chart {
   var chart = Chart.new()
-  if known.is_barrier_ready {
+  if shows_reach and known.is_barrier_ready {
     for street in town.streets() {
       if known.posts.can_reach(street) { chart.mark(street, "+") }
     }

@@ -253,7 +253,10 @@ fn choice_row(choice: Choice, offered: [Choice]) -> List<Text> {
 
 pub fn driver_turn(state: Engine, known: Pursuit) -> List<Text> {
   offered = driver.choices(state, known)
-  var picture = Chart.of(known)
+
+  // No order follows the last move, so there's no barrier to warn of.
+  is_last_move = known.turns_left() == 1
+  var picture = Chart.of(known, shows_reach: not is_last_move)
   for other in known.possible { picture.mark(other.at, "?") }
   for choice in offered {
     picture.mark(choice.engine.at, "{command.number_of(choice.maneuver)}")
@@ -263,7 +266,7 @@ pub fn driver_turn(state: Engine, known: Pursuit) -> List<Text> {
 
   heads: List<Text> = ["Move", "To", "X   Y", "Sounds like", "Cover", "Risk", "Spare turns"]
   summary = "You're at {state.at.name()}, heading {state.heading.name} at speed {state.speed}. "
-    + readiness(known)
+    + if is_last_move { "This is your last move." } else { readiness(known) }
   banner("Turn {known.turn + 1} of {pursuit.max_turns}")
     + picture.lines()
     + [summary]

@@ -470,7 +470,7 @@ test "a driver's twelfth screen doesn't warn of a barrier, since no order follow
     screen = sitting.told(line)
     expect screen.has("You're at r11, heading east at speed 3. This is your last move.")
     expect not screen.any(row => row.contains("+"))
-    expect shown(screen, square("h2")) == "X· " and shown(screen, square("e5")) == " ##"
+    expect shown(screen, square("i2")) == "X· " and shown(screen, square("e5")) == " ##"
   }
 
   expect sitting.says("5", "the driver wins!")
