@@ -1,18 +1,7 @@
 # Notes
 
 ## Open questions about the spec
-- It gives no numbers, and doesn't say how a game ends. The town, the limits and the endings are
-  our own, chosen so that the computer is about an even match for itself.
-- It doesn't say how finely a pitch is heard. An exact one gives the engine away in two or three
-  turns, so listeners tell five notes apart.
-- It doesn't say what the driver knows. Here the driver sees the posts and the barriers, since
-  nobody could pick turns that sound alike without knowing who listens.
-- Should hiding by sound matter more? A driver who ignores it, and only keeps out of the posts'
-  reach, escaped in 150 of 400 games, and the computer's driver in 176. Widening the gap would take
-  other rules, or stronger pursuers.
-- Should the pursuers' map show every state? Where a square has a likely state and one that's too
-  late to escape, the arrow is the likely one's. The pursuers win anyway if the engine is the other.
-  Counting both would turn more arrows into `?`.
+None.
 
 ## Rules that must always hold
 1. Each pitch that I hear comes from the engine's true position and velocity.
@@ -30,6 +19,10 @@
 
 ## Other rules that a player would notice
 - The engine's starting row is drawn at random, even for a human driver.
+- A seed repeats a game, so it may give the route away.
+- The driver sees the posts and the barriers.
+- Hiding by sound needn't count for much. A driver who only avoids the posts may do nearly as well
+  as the computer.
 - A diagonal step counts as one square, for speed and for the posts' ranges. Pitch uses true
   distances, so a diagonal engine closes about 1.4 times as fast.
 - The engine can slip diagonally between two obstacles that touch at a corner.
@@ -44,6 +37,7 @@
 - States that are too late to escape stay on the list. The computer's guesses and odds leave them
   out, unless no others are left, and treat the rest as equally likely.
 - "Too late" also covers an engine that's bound to crash, however many turns are left.
+- An arrow on the pursuers' map speaks only for the likely states on its square. `list` has the rest.
 - Either side's `list` puts a state in brackets just when it's too late, even if that's every state.
 - Whenever every state is too late, a pursuer's screen ends with "The engine can no longer escape."
   Its map then has arrows in place of `~`, and the game goes on to its usual end. It isn't enough
@@ -58,6 +52,6 @@
   number. A square that the engine stopped on twice has the later number. On one turn's map, the
   engine and the guess cover whatever else is on their squares.
 - A watcher starts at the replay's first turn, and sees the whole route only by typing `map`, which
-  gives the ending away.
+  asks for the ending too.
 - Asking for a hint doesn't change what the computer does later.
 - The end of the input quits, with exit code 0.
