@@ -1,42 +1,156 @@
 // What both computer players work out about a list of possibilities: which states can still get
 // out of town, and where a barrier would stop them.
+part search_proof
+
 import ./engine { Engine, Heading }
 import ./town { Square }
+
+// Whether legal moves can take the engine out of town in this many or fewer, past these barriers.
+pub spec fn has_way_out(state: Engine, barriers: [Square], moves: Int) -> Bool {
+  decreases moves
+
+  if moves <= 0 { return moves == 0 and state.at.column >= 20 }
+  state.at.column >= 20 or any next: Engine {
+    engine.is_legal_move(state, next, barriers) and has_way_out(next, barriers, moves - 1)
+  }
+}
+
+pub spec fn is_on_street(state: Engine) -> Bool { town.is_paved(state.at.column, state.at.row) }
 
 // The fewest moves in which each state can escape, if no more barriers are set.
 pub type Routes { moves_needed: Map<Engine, Int> }
 
+spec fn needs_at_most(moves_needed: Map<Engine, Int>, state: Engine, moves: Int) -> Bool {
+  moves_needed.get(state) is some(needed) and needed <= moves
+}
+
+pub spec fn Routes.is_in_time(self, state: Engine, moves: Int) -> Bool {
+  needs_at_most(@moves_needed, state, moves)
+}
+
 fn all_states() -> List<Engine> {
-  var states = List<Engine>()
-  for at in town.streets() {
-    for heading in Heading.all {
-      for speed in 1..=engine.top_speed { states.push(Engine { at, heading, speed }) }
+  claim every state: Engine {
+    if is_on_street(state) { result.has(state) }
+  }
+
+  town.streets().flat_map(at => states_on(at))
+}
+
+fn states_on(at: Square) -> List<Engine> {
+  claim every state: Engine {
+    if state.at == at { result.has(state) }
+  }
+
+  Heading.all.flat_map(heading => {
+    List.filled_by(engine.top_speed, index => Engine { at, heading, speed: index + 1 })
+  })
+}
+
+spec fn is_listed(comes_from: Map<Engine, List<Engine>>, earlier: Engine, next: Engine) -> Bool {
+  comes_from.get(next) is some(states) and states.has(earlier)
+}
+
+// Lists the legal moves from the streets, under the state that each ends in.
+fn moves_backward(barriers: [Square]) -> Map<Engine, List<Engine>> {
+  claim every earlier: Engine {
+    every next: Engine {
+      if is_listed(result, earlier, next) { engine.is_legal_move(earlier, next, barriers) }
     }
   }
 
-  states
+  claim every earlier: Engine {
+    every next: Engine {
+      if is_on_street(earlier) and engine.is_legal_move(earlier, next, barriers) {
+        is_listed(result, earlier, next)
+      }
+    }
+  }
+
+  var comes_from = Map<Engine, List<Engine>>()
+  states = all_states()
+  for index, state in states {
+    invariant has_moves_from(comes_from, states[..index], barriers)
+
+    next_states = state.next_states(barriers)
+    for count, next in next_states {
+      invariant has_moves_from(comes_from, states[..index], barriers)
+      invariant every done in next_states[..count] { is_listed(comes_from, state, done) }
+
+      comes_from.get_or_insert(next, []).push(state)
+    }
+  }
+
+  comes_from
 }
 
 // Searches breadth first, backward from the country.
 pub fn Routes.new(barriers: [Square]) -> Routes {
-  var comes_from = Map<Engine, List<Engine>>()
-  for state in all_states() {
-    for next in state.next_states(barriers) { comes_from.get_or_insert(next, []).push(state) }
+  claim every state: Engine {
+    every moves: Int {
+      if is_on_street(state) {
+        result.is_in_time(state, moves) == has_way_out(state, barriers, moves)
+      }
+    }
   }
 
+  comes_from = moves_backward(barriers)
   var moves_needed = Map<Engine, Int>(), queue = Deque<Engine>()
-  for state in comes_from.keys().filter(state => state.at.is_in_country()) {
+  exits = comes_from.keys().filter(state => state.at.is_in_country())
+  for index, state in exits {
+    invariant queue.items() == exits[..index]
+    invariant every done in exits[..index] { moves_needed.get(done) == 0 }
+    invariant every done, moves in moves_needed { moves == 0 and exits[..index].has(done) }
+
     moves_needed[state] = 0
     queue.push_back(state)
   }
 
   while queue.pop_front() is some(state) {
+    invariant every exit in exits { moves_needed.get(exit) == 0 }
+    invariant are_enough(moves_needed, barriers)
+    invariant is_in_order(queue.items(), moves_needed)
+    invariant every found, moves in moves_needed {
+      queue.items().has(found) or is_searched(found, moves, moves_needed, comes_from)
+    }
+
+    spec level = moves_needed[state]
     earlier_states = comes_from.get(state) else continue
-    for earlier in earlier_states {
+    for index, earlier in earlier_states {
+      invariant every exit in exits { moves_needed.get(exit) == 0 }
+      invariant are_enough(moves_needed, barriers)
+      invariant moves_needed.get(state) == level
+      invariant is_in_order(queue.items(), moves_needed)
+      invariant every _, moves in moves_needed { moves <= level + 1 }
+      invariant every waiting in queue.items() {
+        moves_needed.get(waiting) is some(moves) and level <= moves
+      }
+
+      invariant every found, moves in moves_needed {
+        found == state
+          or queue.items().has(found)
+          or is_searched(found, moves, moves_needed, comes_from)
+      }
+
+      invariant every done in earlier_states[..index] { moves_needed.has(done) }
+
       if moves_needed.has(earlier) { continue }
+      prove is_listed(comes_from, earlier, state)
+      prove engine.is_legal_move(earlier, state, barriers)
+      prove has_way_out(earlier, barriers, level + 1)
       moves_needed[earlier] = moves_needed[state] + 1
       queue.push_back(earlier)
     }
+  }
+
+  prove misses_no_move(moves_needed, barriers)
+  prove every state: Engine {
+    every moves: Int {
+      if is_on_street(state) {
+        needs_at_most(moves_needed, state, moves) == has_way_out(state, barriers, moves)
+      }
+    }
+  } by {
+    table_is_exact(moves_needed, barriers, state, moves)
   }
 
   Routes { moves_needed }
@@ -44,12 +158,18 @@ pub fn Routes.new(barriers: [Square]) -> Routes {
 
 // Returns how many turns the engine could waste and still escape, or none if it's too late.
 pub fn Routes.spare_turns(self, state: Engine, turns_left: Int) -> Int? {
+  claim (result is not none) == @is_in_time(state, turns_left)
+
   needed = try @moves_needed.get(state)
   if needed <= turns_left { turns_left - needed } else { none }
 }
 
 // Keeps the states that aren't too late to escape.
 pub fn Routes.hopeful(self, states: Set<Engine>, turns_left: Int) -> Set<Engine> {
+  claim every state: Engine {
+    result.has(state) == (states.has(state) and @is_in_time(state, turns_left))
+  }
+
   states.filter(state => @spare_turns(state, turns_left) is not none)
 }
 

@@ -56,9 +56,24 @@ pub fn Square.distance(self, other: Square) -> Int {
 }
 
 pub fn streets() -> List<Square> {
+  claim every square: Square { result.has(square) == is_paved(square.column, square.row) }
+
   var found = List<Square>()
   for row in 0..height {
-    for column in 0..width { found.push(Square { column, row }) }
+    invariant every square: Square {
+      if square.is_in_town() and square.row < row { found.has(square) }
+    }
+
+    for column in 0..width {
+      invariant every square: Square {
+        if square.is_in_town()
+            and (square.row < row or (square.row == row and square.column < column)) {
+          found.has(square)
+        }
+      }
+
+      found.push(Square { column, row })
+    }
   }
 
   found.filter(square => square.is_street())
