@@ -125,9 +125,23 @@ fn pursuers_chart(known: Pursuit, likely: Set<Engine>) -> Chart {
   picture
 }
 
+// No legal moves would get it out of town by the twelfth, even if no more barriers were set.
+pub spec fn is_too_late(state: Engine, known: Pursuit) -> Bool {
+  not tactics.has_way_out(state, known.barriers, 12 - known.turn)
+}
+
+pub spec fn says_no_escape(screen: [Text]) -> Bool {
+  screen.last() == "The engine can no longer escape."
+}
+
 pub fn pursuer_turn(sound: Sound, known: Pursuit) -> List<Text> {
   claim result[2..4] == sound_lines(sound, known)
   claim result[4..18] == pursuers_chart(known, likely_states(known)).lines()
+
+  // While the chase is on, every possibility is on a street.
+  claim if every state in known.possible { tactics.is_on_street(state) } {
+    says_no_escape(result) == every state in known.possible { is_too_late(state, known) }
+  }
 
   routes = Routes.new(known.barriers)
   picture = pursuers_chart(known, routes.likely(known.possible, known.turns_left()))
@@ -138,9 +152,13 @@ pub fn pursuer_turn(sound: Sound, known: Pursuit) -> List<Text> {
     + sound_lines(sound, known)
     + picture.lines()
     + [summary]
-  if routes.hopeful(known.possible, known.turns_left()).is_empty() {
-    lines.push("The engine can no longer escape.")
+  prove not says_no_escape(lines)
+  hopeful = routes.hopeful(known.possible, known.turns_left())
+  prove every state in hopeful {
+    known.possible.has(state) and (not tactics.is_on_street(state) or not is_too_late(state, known))
   }
+
+  if hopeful.is_empty() { lines.push("The engine can no longer escape.") }
 
   lines
 }
@@ -188,12 +206,15 @@ spec fn has_row(rows: [ListRow], state: Engine) -> Bool {
   any row in rows { row.square == state.at and row.states.has(state) }
 }
 
+fn bracketed(state: Engine) -> Text { "({chart.velocity(state)})" }
+
 fn list_line(row: ListRow, hopeful: Set<Engine>) -> Text {
   claim result.starts_with(label(row.square))
   claim every state in row.states { result.contains(chart.velocity(state)) }
+  claim every state in row.states { hopeful.has(state) or result.contains(bracketed(state)) }
 
   velocities = row.states.map(state => {
-    if hopeful.has(state) { chart.velocity(state) } else { "({chart.velocity(state)})" }
+    if hopeful.has(state) { chart.velocity(state) } else { bracketed(state) }
   })
 
   label(row.square) + velocities.join(" ")
@@ -207,12 +228,33 @@ pub fn possibilities(known: Pursuit) -> List<Text> {
     }
   }
 
+  // One that's too late is in brackets, whatever else is on the list.
+  claim every state in known.possible {
+    if tactics.is_on_street(state) and is_too_late(state, known) {
+      any line in result {
+        line.starts_with(label(state.at)) and line.contains(bracketed(state))
+      }
+    }
+  }
+
   hopeful = Routes.new(known.barriers).hopeful(known.possible, known.turns_left())
   rows = list_rows(known.possible)
   listed = rows.map(row => list_line(row, hopeful))
   prove every state in known.possible {
     any line in listed {
       line.starts_with(label(state.at)) and line.contains(chart.velocity(state))
+    }
+  }
+
+  prove every state in known.possible {
+    if tactics.is_on_street(state) and is_too_late(state, known) { not hopeful.has(state) }
+  }
+
+  prove every state in known.possible {
+    if not hopeful.has(state) {
+      any line in listed {
+        line.starts_with(label(state.at)) and line.contains(bracketed(state))
+      }
     }
   }
 
