@@ -80,12 +80,19 @@ These hold in every game, whoever plays, for any step that finishes without a pa
 **What the pursuers can learn** (src/secrecy.stet)
 - Take two games that have had the same sounds and the same orders. For as long as both go on and
   sound the same, a pursuer gets the same first screen and the same reply to any line, wherever the
-  two engines are.
+  two engines are. That includes the brackets, and whether they're told that it can't escape.
 - When you drive, the computer's order depends only on what the pursuers know, and on its random
   numbers. That it doesn't peek in a game that you watch is only tested.
 - For `hint` and `quit`, the two games need the same seed. Someone who knows the seed can find out
   the whole route, by giving the same orders in a second game and reading its replay. Nothing is
   claimed about how long a reply takes.
+
+**Too late to escape** (src/tactics.stet, src/screens.stet, src/no_escape.stet)
+- A state is too late if no legal moves would get it out of town by the twelfth, even with no more
+  barriers. `list` prints each such state in brackets. That no other has them is only tested.
+- A pursuer's screen ends with "The engine can no longer escape." just when every state on the list
+  is too late. After that the engine never escapes, whatever either side plays. That the line is
+  printed nowhere else is only tested.
 
 **What's printed**
 - After an order or `map`, a pursuer's screen gives each post's true pitch. On its map, every square
@@ -104,8 +111,9 @@ These take for granted how a square, a heading, a note and an order are spelled,
 ## What's only tested
 - The rest of what's printed. The tests play 24 games, with all four endings, and compare every
   screen with the game, a square or a cell at a time. That covers the maps, the brackets and odds in
-  `list`, the menu's other columns, the replay's guesses, and which screen a driver or a watcher is
-  shown when. Other tests check who's said to have won, and the help's numbers.
+  `list`, the menu's other columns, a driver's warnings of barriers and of the last move, the
+  replay's guesses, and which screen a driver or a watcher is shown when. Other tests check who's
+  said to have won, and the help's numbers.
 - Reading commands, and that `main` passes each line on and prints the whole reply.
 - Which states are likely, and which squares have houses.
 - That no step panics, on generated scripts of commands.

@@ -1,5 +1,5 @@
 // One sitting at the game: takes each line that the player types, and returns the lines to print.
-part secrecy
+part no_escape, secrecy
 
 import random
 import ./command { Command }
@@ -10,6 +10,7 @@ import ./pursuer
 import ./pursuit { Order, Pursuit }
 import ./replay
 import ./screens
+import ./tactics
 import ./town
 
 const not_understood: Text = "I don't understand that. Type help for the commands."

@@ -1,0 +1,68 @@
+// Proves that an engine never escapes once the pursuers have been told that it can't. Nothing calls
+// this code.
+part of session
+
+spec fn has_all(barriers: [town.Square], fewer: [town.Square]) -> Bool {
+  every barrier in fewer { barriers.has(barrier) }
+}
+
+proof fn barriers_open_no_way(
+  state: Engine,
+  fewer: [town.Square],
+  more: [town.Square],
+  moves: Int,
+) {
+  require has_all(more, fewer)
+  decreases moves
+  claim if tactics.has_way_out(state, more, moves) { tactics.has_way_out(state, fewer, moves) }
+
+  if moves > 0 {
+    prove every next: Engine {
+      if engine.is_legal_move(state, next, more) { engine.is_legal_move(state, next, fewer) }
+    }
+
+    prove every next: Engine {
+      if tactics.has_way_out(next, more, moves - 1) { tactics.has_way_out(next, fewer, moves - 1) }
+    } by {
+      barriers_open_no_way(next, fewer, more, moves - 1)
+    }
+  }
+}
+
+// An engine that escaped had a way out after each of its moves: the rest of its route.
+proof fn route_was_open(played: Game, index: Int) {
+  require played.stage == :over(:escaped), 0 <= index < played.turns.size
+  decreases played.turns.size - index
+  claim tactics.has_way_out(
+    played.turns[index].engine,
+    played.turns[index].known.barriers,
+    11 - index,
+  )
+
+  if index + 1 < played.turns.size {
+    (turn, next) = (played.turns[index], played.turns[index + 1])
+    route_was_open(played, index + 1)
+    prove engine.is_legal_move(turn.engine, next.engine, next.known.barriers)
+    prove tactics.has_way_out(turn.engine, next.known.barriers, 11 - index)
+    prove pursuit.is_carried_out(turn.known, played.orders[index], next.known)
+    barriers_open_no_way(turn.engine, turn.known.barriers, next.known.barriers, 11 - index)
+  }
+}
+
+// `later` is any game that begins with the same turns, whatever either side has played since.
+pub proof fn no_escape_is_final(told: Game, later: Game) {
+  require told.stage == :ordering
+  require told.turns.size <= later.turns.size
+  require identical(later.turns[..told.turns.size], told.turns)
+  claim if screens.says_no_escape(screens.pursuer_turn(told.true_sound(), told.known)) {
+    later.stage != :over(:escaped)
+  }
+
+  last = told.turns.size - 1
+  prove identical(later.turns[last], told.turns[last])
+  prove told.turns[last].engine == told.engine and identical(told.turns[last].known, told.known)
+  if later.stage == :over(:escaped) {
+    route_was_open(later, last)
+    prove not screens.is_too_late(told.engine, told.known)
+  }
+}
