@@ -18,10 +18,6 @@ proof fn barriers_open_no_way(
 
   if moves > 0 {
     prove every next: Engine {
-      if engine.is_legal_move(state, next, more) { engine.is_legal_move(state, next, fewer) }
-    }
-
-    prove every next: Engine {
       if tactics.has_way_out(next, more, moves - 1) { tactics.has_way_out(next, fewer, moves - 1) }
     } by {
       barriers_open_no_way(next, fewer, more, moves - 1)
@@ -42,9 +38,6 @@ proof fn route_was_open(played: Game, index: Int) {
   if index + 1 < played.turns.size {
     (turn, next) = (played.turns[index], played.turns[index + 1])
     route_was_open(played, index + 1)
-    prove engine.is_legal_move(turn.engine, next.engine, next.known.barriers)
-    prove tactics.has_way_out(turn.engine, next.known.barriers, 11 - index)
-    prove pursuit.is_carried_out(turn.known, played.orders[index], next.known)
     barriers_open_no_way(turn.engine, turn.known.barriers, next.known.barriers, 11 - index)
   }
 }
@@ -59,8 +52,6 @@ pub proof fn no_escape_is_final(told: Game, later: Game) {
   }
 
   last = told.turns.size - 1
-  prove identical(later.turns[last], told.turns[last])
-  prove told.turns[last].engine == told.engine and identical(told.turns[last].known, told.known)
   if later.stage == :over(:escaped) {
     route_was_open(later, last)
     prove not screens.is_too_late(told.engine, told.known)
