@@ -37,7 +37,8 @@ None.
 - States that are too late to escape stay on the list. The computer's guesses and odds leave them
   out, unless no others are left, and treat the rest as equally likely.
 - "Too late" also covers an engine that's bound to crash, however many turns are left.
-- An arrow on the pursuers' map speaks only for the likely states on its square. `list` has the rest.
+- An arrow on the pursuers' map speaks only for the likely states on its square, and `list` has
+  the rest.
 - Either side's `list` puts a state in brackets just when it's too late, even if that's every state.
 - Whenever every state is too late, a pursuer's screen ends with "The engine can no longer escape."
   Its map then has arrows in place of `~`, and the game goes on to its usual end. It isn't enough

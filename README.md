@@ -89,7 +89,7 @@ These hold in every game, whoever plays, for any step that finishes without a pa
 
 **Too late to escape** (src/tactics.stet, src/screens.stet, src/no_escape.stet)
 - A state is too late if no legal moves would get it out of town by the twelfth, even with no more
-  barriers. `list` prints each such state in brackets. That no other has them is only tested.
+  barriers. `list` prints each such possibility in brackets. That no other has them is only tested.
 - A pursuer's screen ends with "The engine can no longer escape." just when every state on the list
   is too late. After that the engine never escapes, whatever either side plays. That the line is
   printed nowhere else is only tested.
@@ -106,7 +106,8 @@ These hold in every game, whoever plays, for any step that finishes without a pa
   pitches and the order that was given. Each frame has the true pitches and that order. Putting the
   table together is only tested.
 
-These take for granted how a square, a heading, a note and an order are spelled, which is tested.
+These take for granted how a square, a heading, a note, an order and a state in brackets are
+spelled, which is tested.
 
 ## What's only tested
 - The rest of what's printed. The tests play 24 games, with all four endings, and compare every
