@@ -4,6 +4,8 @@
 None.
 
 ## Rules that must always hold
+These hold in every town that I'm allowed to play.
+
 1. Each pitch that I hear comes from the engine's true position and velocity.
 2. The engine's true state is never dropped from the pursuers' list of possibilities.
 3. The engine obeys its limits on braking and turning, whoever is driving, and never drives through
@@ -16,9 +18,11 @@ None.
 6. A mistyped or refused command never costs me a turn.
 7. The replay shows what really happened.
 8. Once I'm told that the engine can no longer escape, it never does, whatever either side plays.
+9. The engine could escape from every start within 12 moves, if no barrier were set.
 
 ## Other rules that a player would notice
-- The engine's starting row is drawn at random, even for a human driver.
+- The starts are the streets in column a, with or without a post. The engine's is drawn evenly from
+  them, even for a human driver, and the pursuers' list begins with just those.
 - A seed repeats a game, so it may give the route away.
 - The driver sees the posts and the barriers.
 - Hiding by sound needn't count for much. A driver who only avoids the posts may do nearly as well
@@ -56,3 +60,20 @@ None.
   asks for the ending too.
 - Asking for a hint doesn't change what the computer does later.
 - The end of the input quits, with exit code 0.
+- On every map, a row with a house in column t ends at that house, with no `»`. The engine can still
+  leave town past that house's corner.
+- A bad town gets exit code 2 and one line on standard error, for just the first of these faults:
+  the file can't be read; a line is wrong, missing or extra; post X, or else post Y, is missing or
+  repeated; there's no start; a start has no escape. It names the first such line, or the
+  northernmost such start.
+- A plan's lines end in LF or CRLF, and the last needs no ending. A blank twelfth line is extra, and
+  a byte-order mark, a lone CR or a small `x` is a wrong character.
+- A `--town` of digits alone is a number from 1 to 9999, so `007` is town 7. `new` is one of those,
+  picked at random and not from the seed. Anything else, even `-3` or `New`, names a file.
+- A numbered town depends on its number alone. It has 20 to 45 houses, each sharing a side with
+  another, and wouldn't be refused as a file. The posts' squares vary.
+- No two of towns 1 to 200 are alike, and in the games `watch --town N --seed N` each side wins at
+  least 60 of the 200.
+- `plan` prints the chosen town with LF endings and nothing else, reads no input, and ignores a seed.
+  The saved plan gives the same game as its town, but for the last line.
+- After `--town`, the last line names the town too: by its number, or by the file's name as typed.
