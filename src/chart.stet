@@ -2,17 +2,21 @@
 // and then a mark of up to two.
 import ./engine { Engine }
 import ./pursuit { Post, Pursuit }
-import ./town { Square }
+import ./town { Square, Town }
 
-pub type Chart { flags: Map<Square, Text> = Map(), pub readonly marks: Map<Square, Text> = Map() }
+pub type Chart {
+  town: Town,
+  flags: Map<Square, Text> = Map(),
+  pub readonly marks: Map<Square, Text> = Map(),
+}
 
-pub fn Chart.new() -> Chart { Chart {} }
+pub fn Chart.new(town: Town) -> Chart { Chart { town } }
 
 // Starts with the posts and the barriers. Their reach is the streets where an order could put one.
 pub fn Chart.of(known: Pursuit, shows_reach: Bool = true) -> Chart {
-  var chart = Chart.new()
+  var chart = Chart.new(known.town)
   if shows_reach and known.is_barrier_ready {
-    for street in town.streets() {
+    for street in known.town.streets() {
       if known.posts.can_reach(street) { chart.mark(street, "+") }
     }
   }
@@ -28,7 +32,7 @@ pub fn Chart.mark(edit self, square: Square, mark: Str) { @marks[square] = mark 
 pub fn Chart.flag(edit self, square: Square, flag: Str) { @flags[square] = flag }
 
 fn Chart.cell(self, square: Square) -> Text {
-  if square.is_house() { return "███" }
+  if square.is_house(@town) { return "███" }
   mark = @marks.get(square) else "·"
   cell = "{@flags.get(square) else " "}{mark.pad_end(2)}"
   if cell.char_count() != 3 { panic("a flag is one character, and a mark at most two") }

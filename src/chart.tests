@@ -1,7 +1,7 @@
-import ./helpers { engine_at, square }
+import ./helpers { engine_at, home, square }
 
 test "a chart shows houses, posts, barriers and the posts' reach" {
-  var known = Pursuit.new()
+  var known = Pursuit.new(home)
   known.carry_out(:set_barrier(square("j3")))
   known.carry_out(:wait)
   var chart = Chart.of(known)

@@ -7,7 +7,7 @@ test "case and spacing don't matter" {
 }
 
 test "every order reads back as it's spelled" {
-  for at in town.streets() {
+  for at in town.home.streets() {
     for order in [Order.wait, :move_post(:x, at), :move_post(:y, at), :set_barrier(at)] {
       expect parse(spell(order)) == :order(order)
     }

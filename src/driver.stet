@@ -19,9 +19,9 @@ pub data Choice {
 // `known` is as the move would leave it. No order follows the last move.
 fn risk(state: Engine, likely: Set<Engine>, known: Pursuit) -> F64 {
   if not known.is_barrier_ready or known.turns_left() == 0 { return 0.0 }
-  stopping = tactics.stopping_squares(state, known.barriers)
+  stopping = tactics.stopping_squares(state, known.town, known.barriers)
   var worst = 0.0
-  for square, chance in tactics.stopping_chances(likely, known.barriers) {
+  for square, chance in tactics.stopping_chances(likely, known.town, known.barriers) {
     if stopping.has(square) and known.posts.can_reach(square) { worst = max(worst, chance) }
   }
 
@@ -30,22 +30,22 @@ fn risk(state: Engine, likely: Set<Engine>, known: Pursuit) -> F64 {
 
 // A legal move, with the sound and the fate that it would really have.
 spec fn is_true_choice(choice: Choice, state: Engine, known: Pursuit) -> Bool {
-  engine.is_legal_move(state, choice.engine, known.barriers)
+  engine.is_legal_move(state, choice.engine, known.town, known.barriers)
     and choice.sound == known.posts.sound_of(choice.engine)
-    and choice.fate == engine.true_fate(choice.engine, known.barriers)
+    and choice.fate == engine.true_fate(choice.engine, known.town, known.barriers)
 }
 
 fn consider(state: Engine, maneuver: Maneuver, known: Pursuit, routes: Routes) -> Choice? {
-  claim (result is none) == (state.driven(maneuver, known.barriers) is none)
+  claim (result is none) == (state.driven(maneuver, known.town, known.barriers) is none)
   claim if result is some(choice) {
     is_true_choice(choice, state, known)
       and choice.maneuver == maneuver
       and state.steered(maneuver) == choice.engine
   }
 
-  next = try state.driven(maneuver, known.barriers)
+  next = try state.driven(maneuver, known.town, known.barriers)
   sound = known.posts.hear(next)
-  fate = next.fate(known.barriers)
+  fate = next.fate(known.town, known.barriers)
 
   var imagined = copy known
   imagined.listen(sound)
@@ -69,12 +69,12 @@ pub fn choices(state: Engine, known: Pursuit) -> List<Choice> {
   }
 
   claim every maneuver: Maneuver {
-    if state.driven(maneuver, known.barriers) is not none {
+    if state.driven(maneuver, known.town, known.barriers) is not none {
       result.any(choice => choice.maneuver == maneuver)
     }
   }
 
-  routes = Routes.new(known.barriers)
+  routes = Routes.new(known.town, known.barriers)
   Maneuver.all.filter_map(maneuver => consider(state, maneuver, known, routes))
 }
 

@@ -1,9 +1,9 @@
-import ./game { Game }
+import ./helpers { home, home_game }
 
 test "the choices are the legal moves, with what the pursuers would really hear" {
-  start = Game.new(each(0, 2, 5))
+  start = home_game(each(0, 2, 5))
   offered = choices(start.engine, start.known)
-  expect offered.map(choice => choice.engine) == start.engine.next_states([])
+  expect offered.map(choice => choice.engine) == start.engine.next_states(home, [])
   for choice in offered {
     var played = copy start
     played.drive(choice.maneuver)
@@ -13,7 +13,7 @@ test "the choices are the legal moves, with what the pursuers would really hear"
 }
 
 test "the computer mostly picks a move that sounds like the most others" {
-  start = Game.new(0)
+  start = home_game(0)
   offered = choices(start.engine, start.known)
   expect offered.map(choice => (choice.maneuver, choice.cover))
     == [(:straight, 9), (:right, 15), (:rush, 15), (:rush_right, 15)]
@@ -26,7 +26,7 @@ test "the computer mostly picks a move that sounds like the most others" {
 
 test "the computer always escapes from pursuers who do nothing" {
   row = each(0..11)
-  var rng = random.new(row), played = Game.new(row)
+  var rng = random.new(row), played = home_game(row)
   while played.stage == :driving {
     played.drive(choose(played.engine, played.known, edit rng))
     if played.stage == :ordering { played.give_order(:wait) }

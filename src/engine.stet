@@ -1,5 +1,5 @@
 // How the fire engine moves, and its limits on braking and turning.
-import ./town { Square }
+import ./town { Square, Town }
 
 pub const top_speed = 3
 
@@ -47,7 +47,7 @@ pub spec fn obeys_limits(before: Engine, after: Engine) -> Bool {
 }
 
 // Whether the square that's this many steps behind the engine is open.
-spec fn is_open_behind(state: Engine, steps: Int, barriers: [Square]) -> Bool {
+spec fn is_open_behind(state: Engine, steps: Int, town: Town, barriers: [Square]) -> Bool {
   town.is_open(
     state.at.column - steps * state.heading.east_step,
     state.at.row - steps * state.heading.south_step,
@@ -56,11 +56,11 @@ spec fn is_open_behind(state: Engine, steps: Int, barriers: [Square]) -> Bool {
 }
 
 // A move within the limits, which crosses no house, wall or barrier.
-pub spec fn is_legal_move(before: Engine, after: Engine, barriers: [Square]) -> Bool {
+pub spec fn is_legal_move(before: Engine, after: Engine, town: Town, barriers: [Square]) -> Bool {
   claim if result { town.is_open(after.at.column, after.at.row, barriers) }
 
   obeys_limits(before, after)
-    and every steps in 0..after.speed { is_open_behind(after, steps, barriers) }
+    and every steps in 0..after.speed { is_open_behind(after, steps, town, barriers) }
 }
 
 pub fn starting_on(row: Int) -> Engine {
@@ -98,48 +98,51 @@ pub fn Engine.tracks(self) -> List<Square> {
 }
 
 // Returns the engine after a maneuver, or none if that's beyond its limits or the way is blocked.
-pub fn Engine.driven(self, maneuver: Maneuver, barriers: [Square]) -> Engine? {
+pub fn Engine.driven(self, maneuver: Maneuver, town: Town, barriers: [Square]) -> Engine? {
   claim if result is some(next) {
-    obeys_limits(self, next) and next.tracks().all(square => square.is_drivable(barriers))
+    obeys_limits(self, next) and next.tracks().all(square => square.is_drivable(town, barriers))
   }
 
   claim if @steered(maneuver) is some(next) {
-    result == if is_legal_move(self, next, barriers) { next } else { none }
+    result == if is_legal_move(self, next, town, barriers) { next } else { none }
   }
 
   claim if @steered(maneuver) is none { result is none }
 
   next = try @steered(maneuver)
-  if next.tracks().all(square => square.is_drivable(barriers)) { next } else { none }
+  if next.tracks().all(square => square.is_drivable(town, barriers)) { next } else { none }
 }
 
 // Lists every state that the engine can be in after one more move.
-pub fn Engine.next_states(self, barriers: [Square]) -> List<Engine> {
+pub fn Engine.next_states(self, town: Town, barriers: [Square]) -> List<Engine> {
   claim every maneuver: Maneuver {
-    if @driven(maneuver, barriers) is some(next) { result.has(next) }
+    if @driven(maneuver, town, barriers) is some(next) { result.has(next) }
   }
 
-  claim every next: Engine { result.has(next) == is_legal_move(self, next, barriers) }
+  claim every next: Engine {
+    result.has(next) == is_legal_move(self, next, town, barriers)
+  }
+
   claim every next in result {
-    any maneuver: Maneuver { @driven(maneuver, barriers) == next }
+    any maneuver: Maneuver { @driven(maneuver, town, barriers) == next }
   }
 
-  Maneuver.all.filter_map(maneuver => @driven(maneuver, barriers))
+  Maneuver.all.filter_map(maneuver => @driven(maneuver, town, barriers))
 }
 
 // An engine has crashed as soon as every move that's left to it would hit something.
 pub type Fate = running | escaped | caught | crashed
 
-pub spec fn true_fate(state: Engine, barriers: [Square]) -> Fate {
+pub spec fn true_fate(state: Engine, town: Town, barriers: [Square]) -> Fate {
   if state.at.column >= 20 { return :escaped }
   if barriers.has(state.at) { return :caught }
-  if any next: Engine { is_legal_move(state, next, barriers) } { :running } else { :crashed }
+  if any next: Engine { is_legal_move(state, next, town, barriers) } { :running } else { :crashed }
 }
 
-pub fn Engine.fate(self, barriers: [Square]) -> Fate {
-  claim result == true_fate(self, barriers)
+pub fn Engine.fate(self, town: Town, barriers: [Square]) -> Fate {
+  claim result == true_fate(self, town, barriers)
 
   if @at.is_in_country() { return :escaped }
   if barriers.has(@at) { return :caught }
-  if @next_states(barriers).is_empty() { :crashed } else { :running }
+  if @next_states(town, barriers).is_empty() { :crashed } else { :running }
 }

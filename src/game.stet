@@ -2,7 +2,7 @@
 import ./engine { Engine, Maneuver }
 import ./pursuit { Order, Pursuit, Sound }
 import ./siren
-import ./town { Square }
+import ./town { Square, Town }
 
 pub type Ending = escaped | caught | crashed | wound_down
 pub type Stage = driving | ordering | over(Ending)
@@ -24,6 +24,9 @@ pub type Game {
   claim @known.possible.has(@engine)
   claim every turn in @turns { turn.known.possible.has(turn.engine) }
 
+  // The town never changes.
+  claim every turn in @turns { turn.known.town == @known.town }
+
   // Each pitch came from the true position and velocity.
   claim every turn in @turns {
     turn.sound.x == siren.true_pitch(turn.engine, turn.known.posts.x)
@@ -38,7 +41,12 @@ pub type Game {
 
   // None of them went through a house, a wall, or a barrier that stood at the time.
   claim every index, turn in @turns {
-    engine.is_legal_move(state_after(@start, @turns, index), turn.engine, turn.known.barriers)
+    engine.is_legal_move(
+      state_after(@start, @turns, index),
+      turn.engine,
+      turn.known.town,
+      turn.known.barriers,
+    )
   }
 
   // Moves and orders alternate, so there's one order a turn, unless the move ended the game.
@@ -62,7 +70,7 @@ pub type Game {
 
   // The game is over just when the engine has escaped, been stopped, or made its twelfth move.
   claim @known.turn == @turns.size <= 12
-  claim match engine.true_fate(@engine, @known.barriers) {
+  claim match engine.true_fate(@engine, @known.town, @known.barriers) {
     :escaped => @stage == :over(:escaped)
     :caught => @stage == :over(:caught)
     :crashed => @stage == :over(:crashed)
@@ -77,26 +85,28 @@ pub type Game {
 
   // While the chase is on, every possibility is on a street, where a map can show it.
   claim if @stage is not :over(_) {
-    every state in @known.possible { town.is_paved(state.at.column, state.at.row) }
+    every state in @known.possible { @known.town.is_paved(state.at.column, state.at.row) }
   }
 
   // While the chase is on, all that the pursuers know follows from the sounds and their own orders.
-  claim if @stage is not :over(_) { identical(deduced(sounds_of(@turns), @orders), some(@known)) }
+  claim if @stage is not :over(_) {
+    identical(deduced(@known.town, sounds_of(@turns), @orders), some(@known))
+  }
 
 pub spec fn sounds_of(turns: [Turn]) -> [Sound] { turns.map(turn => turn.sound) }
 
 // What the pursuers know of a running engine, worked out without it. A claim can't call a method
 // that edits, so the two functions below make those calls for it.
-spec fn deduced(sounds: [Sound], orders: [Order]) -> Pursuit? {
+spec fn deduced(town: Town, sounds: [Sound], orders: [Order]) -> Pursuit? {
   decreases sounds.size + orders.size
 
   if sounds.size > orders.size {
-    earlier = try deduced(sounds[..sounds.size - 1], orders)
+    earlier = try deduced(town, sounds[..sounds.size - 1], orders)
     return after_move(earlier, sounds[sounds.size - 1])
   }
 
-  order = orders.last() else return Pursuit.new()
-  after_order(try deduced(sounds, orders[..orders.size - 1]), order)
+  order = orders.last() else return Pursuit.new(town)
+  after_order(try deduced(town, sounds, orders[..orders.size - 1]), order)
 }
 
 fn after_move(known: Pursuit, sound: Sound) -> Pursuit? {
@@ -119,8 +129,8 @@ spec fn known_after(orders: Int, turns: [Turn], now: Pursuit) -> Pursuit {
 }
 
 spec fn is_first_setup(known: Pursuit) -> Bool {
-  known.posts.x == Square { column: 10, row: 2 }
-    and known.posts.y == Square { column: 10, row: 8 }
+  known.posts.x == known.town.post_x
+    and known.posts.y == known.town.post_y
     and known.barriers.is_empty()
     and known.is_barrier_ready
 }
@@ -131,14 +141,15 @@ spec fn state_after(start: Engine, turns: [Turn], moves: Int) -> Engine {
 
 pub spec fn Game.true_sound(self) -> Sound { @known.posts.sound_of(@engine) }
 
-pub fn Game.new(row: Row) -> Game {
+pub fn Game.new(town: Town, row: Row) -> Game {
   claim result.engine == engine.starting_on(row) and result.turns.is_empty()
+  claim result.known.town == town
 
   start = engine.starting_on(row)
 
   // It hasn't crashed already, since it can always go straight on.
-  prove engine.is_legal_move(start, Engine { ..start, at: Square { column: 1, row } }, [])
-  Game { start, engine: start, known: Pursuit.new(), stage: :driving, turns: [], orders: [] }
+  prove engine.is_legal_move(start, Engine { ..start, at: Square { column: 1, row } }, town, [])
+  Game { start, engine: start, known: Pursuit.new(town), stage: :driving, turns: [], orders: [] }
 }
 
 fn ending(fate: engine.Fate, turns_left: Int) -> Ending? {
@@ -152,10 +163,10 @@ fn ending(fate: engine.Fate, turns_left: Int) -> Ending? {
 
 pub fn Game.drive(edit self, maneuver: Maneuver) {
   require @stage == :driving
-  claim fails == ((old @engine).driven(maneuver, old @known.barriers) is none)
+  claim fails == ((old @engine).driven(maneuver, old @known.town, old @known.barriers) is none)
   claim if fails { identical(self, old self) }
   claim if succeeds {
-    @engine.tracks().all(square => square.is_drivable(@known.barriers))
+    @engine.tracks().all(square => square.is_drivable(@known.town, @known.barriers))
   }
 
   // The move that was asked for is made and recorded, and the past isn't rewritten.
@@ -164,7 +175,7 @@ pub fn Game.drive(edit self, maneuver: Maneuver) {
     @turns.size == (old @turns).size + 1 and identical(@turns[..@turns.size - 1], old @turns)
   }
 
-  claim @start == old @start and @orders == old @orders
+  claim @start == old @start and @orders == old @orders and @known.town == old @known.town
 
   // The list holds just the states that the pursuers can't tell from the true one.
   claim if succeeds {
@@ -172,24 +183,24 @@ pub fn Game.drive(edit self, maneuver: Maneuver) {
       @known.possible.has(state)
         == ((old @known).forecast().has(state)
           and @known.posts.sound_of(state) == @true_sound()
-          and engine.true_fate(state, @known.barriers)
-            == engine.true_fate(@engine, @known.barriers))
+          and engine.true_fate(state, @known.town, @known.barriers)
+            == engine.true_fate(@engine, @known.town, @known.barriers))
     }
   }
 
-  barriers = @known.barriers
-  next = @engine.driven(maneuver, barriers) else fail IllegalMove {}
+  (town, barriers) = (@known.town, @known.barriers)
+  next = @engine.driven(maneuver, town, barriers) else fail IllegalMove {}
   sound = @known.posts.hear(next)
-  fate = next.fate(barriers)
+  fate = next.fate(town, barriers)
 
-  prove engine.is_legal_move(@engine, next, barriers)
+  prove engine.is_legal_move(@engine, next, town, barriers)
   @engine = next
   @known.listen(sound)
   prove @known.possible.has(next)
   @known.keep_fate(fate)
   prove every state in @known.possible {
-    town.is_open(state.at.column, state.at.row, @known.barriers)
-      and engine.true_fate(state, @known.barriers) == fate
+    @known.town.is_open(state.at.column, state.at.row, @known.barriers)
+      and engine.true_fate(state, @known.town, @known.barriers) == fate
   }
 
   @turns.push(Turn { engine: next, sound, known: @known })
@@ -204,20 +215,20 @@ pub fn Game.give_order(edit self, order: Order) {
 
   // The order that was given is recorded, and the past isn't rewritten.
   claim if succeeds { @orders == old @orders + [order] }
-  claim @start == old @start and identical(@turns, old @turns)
+  claim @start == old @start and identical(@turns, old @turns) and @known.town == old @known.town
 
   // An order takes off the list just the states that would have met another fate.
   claim if succeeds {
     every state: Engine {
       @known.possible.has(state)
         == ((old @known).possible.has(state)
-          and engine.true_fate(state, @known.barriers)
-            == engine.true_fate(@engine, @known.barriers))
+          and engine.true_fate(state, @known.town, @known.barriers)
+            == engine.true_fate(@engine, @known.town, @known.barriers))
     }
   }
 
   @known.carry_out(order)
-  fate = @engine.fate(@known.barriers)
+  fate = @engine.fate(@known.town, @known.barriers)
   @known.keep_fate(fate)
   @orders.push(order)
   @stage = if ending(fate, @known.turns_left()) is some(end) { :over(end) } else { :driving }

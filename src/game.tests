@@ -1,9 +1,9 @@
 import random
-import ./helpers { engine_at, random_order, square }
+import ./helpers { engine_at, home_game, random_order, square }
 
 // Drives these maneuvers while the pursuers wait. It stops before their last order.
 fn after_driving(row: Row, maneuvers: [Maneuver]) -> Game {
-  var game = Game.new(row)
+  var game = home_game(row)
   for maneuver in maneuvers {
     if game.stage == :ordering { game.give_order(:wait) }
     game.drive(maneuver)
@@ -43,7 +43,7 @@ test "a barrier stops the engine if it lands on it, or too close ahead" {
 }
 
 test "a refused move or order leaves it the same side's turn" {
-  var game = Game.new(0)
+  var game = home_game(0)
   expect game.drive(each(:left, :brake)) fails IllegalMove {}
   game.drive(:straight)
   expect game.give_order(:set_barrier(square("b1"))) fails :out_of_reach
@@ -53,9 +53,11 @@ test "a refused move or order leaves it the same side's turn" {
 // Plays both sides at random, for up to this many turns.
 fn random_game(seed: Int, turns: Int) -> Game {
   var rng = random.new(seed)
-  var game = Game.new(rng.below(town.height))
+  var game = home_game(rng.below(town.height))
   while game.stage == :driving and game.turns.size < turns {
-    legal = Maneuver.all.filter(move => game.engine.driven(move, game.known.barriers) is not none)
+    legal = Maneuver.all.filter(
+      move => game.engine.driven(move, game.known.town, game.known.barriers) is not none
+    )
     game.drive(rng.choice(legal) else panic("a running engine has a move"))
     if game.stage == :ordering { game.give_order(random_order(game.known, edit rng)) }
   }
@@ -86,7 +88,7 @@ fn try_every_route(real: Game, other: Game, edit endings: Set<Engine>) {
 test "the list holds just the ends of the routes that sound the same, whichever was driven" {
   real = random_game(each(0..20), turns: 4)
   var endings = Set<Engine>()
-  for row in 0..town.height { try_every_route(real, Game.new(row), edit endings) }
+  for row in 0..town.height { try_every_route(real, home_game(row), edit endings) }
   expect endings == real.known.possible
 }
 

@@ -4,7 +4,11 @@ import ./engine { Engine, Heading, Maneuver, Speed }
 import ./game { Game }
 import ./pursuer
 import ./pursuit { Order, Pursuit }
-import ./town { Square }
+import ./town { Square, Town }
+
+pub const home: Town = town.home
+
+pub fn home_game(row: game.Row) -> Game { Game.new(home, row) }
 
 pub fn square(name: Str) -> Square { town.parse_square(name) else panic("no such square") }
 
@@ -35,7 +39,7 @@ pub fn cells(line: Str) -> List<Text> {
 
 pub fn random_order(known: Pursuit, edit rng: random.Rng) -> Order {
   loop {
-    at = rng.choice(town.streets()) else panic("the town has streets")
+    at = rng.choice(known.town.streets()) else panic("the town has streets")
     order: Order = match rng.below(3) {
       0 => :move_post(:x, at)
       1 => :move_post(:y, at)
@@ -48,9 +52,11 @@ pub fn random_order(known: Pursuit, edit rng: random.Rng) -> Order {
 
 // Picks any move that doesn't crash, if there is one.
 pub fn aimless_move(played: Game, edit rng: random.Rng) -> Maneuver {
-  barriers = played.known.barriers
-  legal = Maneuver.all.filter(move => played.engine.driven(move, barriers) is not none)
-  safe = legal.filter(move => played.engine.driven(move, barriers)?.fate(barriers) != :crashed)
+  (town, barriers) = (played.known.town, played.known.barriers)
+  legal = Maneuver.all.filter(move => played.engine.driven(move, town, barriers) is not none)
+  safe = legal.filter(
+    move => played.engine.driven(move, town, barriers)?.fate(town, barriers) != :crashed
+  )
   rng.choice(safe) else rng.choice(legal) else panic("a running engine has a move")
 }
 
@@ -58,13 +64,14 @@ pub fn aimless_move(played: Game, edit rng: random.Rng) -> Maneuver {
 fn finds_way_out(
   state: Engine,
   moves: Int,
+  town: Town,
   barriers: [Square],
   edit dead_ends: Set<(Engine, Int)>,
 ) -> Bool {
   if state.at.is_in_country() { return true }
   if state.at.column + 3 * moves < 20 or dead_ends.has((state, moves)) { return false }
-  for next in state.next_states(barriers) {
-    if finds_way_out(next, moves - 1, barriers, edit dead_ends) { return true }
+  for next in state.next_states(town, barriers) {
+    if finds_way_out(next, moves - 1, town, barriers, edit dead_ends) { return true }
   }
 
   dead_ends.add((state, moves))
@@ -75,7 +82,7 @@ fn finds_way_out(
 pub fn late_states(known: Pursuit) -> Set<Engine> {
   var dead_ends = Set<(Engine, Int)>()
   known.possible.filter(state => {
-    not finds_way_out(state, 12 - known.turn, known.barriers, edit dead_ends)
+    not finds_way_out(state, 12 - known.turn, known.town, known.barriers, edit dead_ends)
   })
 }
 
@@ -86,7 +93,7 @@ pub const sample_games = 24
 // driver runs late, and only a good one gets far.
 pub fn positions(seed: Int) -> List<Game> {
   var rng = random.new(seed)
-  var played = Game.new(rng.below(town.height))
+  var played = home_game(rng.below(town.height))
   var seen: List<Game> = [played]
   while played.stage is not :over(_) {
     if played.stage == :ordering {

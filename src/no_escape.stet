@@ -2,25 +2,30 @@
 // this code.
 part of session
 
-spec fn has_all(barriers: [town.Square], fewer: [town.Square]) -> Bool {
+spec fn has_all(barriers: [Square], fewer: [Square]) -> Bool {
   every barrier in fewer { barriers.has(barrier) }
 }
 
 proof fn barriers_open_no_way(
   state: Engine,
-  fewer: [town.Square],
-  more: [town.Square],
+  town: Town,
+  fewer: [Square],
+  more: [Square],
   moves: Int,
 ) {
   require has_all(more, fewer)
   decreases moves
-  claim if tactics.has_way_out(state, more, moves) { tactics.has_way_out(state, fewer, moves) }
+  claim if tactics.has_way_out(state, town, more, moves) {
+    tactics.has_way_out(state, town, fewer, moves)
+  }
 
   if moves > 0 {
     prove every next: Engine {
-      if tactics.has_way_out(next, more, moves - 1) { tactics.has_way_out(next, fewer, moves - 1) }
+      if tactics.has_way_out(next, town, more, moves - 1) {
+        tactics.has_way_out(next, town, fewer, moves - 1)
+      }
     } by {
-      barriers_open_no_way(next, fewer, more, moves - 1)
+      barriers_open_no_way(next, town, fewer, more, moves - 1)
     }
   }
 }
@@ -31,6 +36,7 @@ proof fn route_was_open(played: Game, index: Int) {
   decreases played.turns.size - index
   claim tactics.has_way_out(
     played.turns[index].engine,
+    played.known.town,
     played.turns[index].known.barriers,
     11 - index,
   )
@@ -38,7 +44,13 @@ proof fn route_was_open(played: Game, index: Int) {
   if index + 1 < played.turns.size {
     (turn, next) = (played.turns[index], played.turns[index + 1])
     route_was_open(played, index + 1)
-    barriers_open_no_way(turn.engine, turn.known.barriers, next.known.barriers, 11 - index)
+    barriers_open_no_way(
+      turn.engine,
+      played.known.town,
+      turn.known.barriers,
+      next.known.barriers,
+      11 - index,
+    )
   }
 }
 

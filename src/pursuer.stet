@@ -7,7 +7,7 @@ import ./town { Square }
 
 // Returns the likely square that's nearest to all the likely states, on average.
 pub fn best_guess(known: Pursuit) -> Square {
-  likely = Routes.new(known.barriers).likely(known.possible, known.turns_left()).keys()
+  likely = Routes.new(known.town, known.barriers).likely(known.possible, known.turns_left()).keys()
   central = likely.min_by(guess => likely.sum(other => guess.at.distance(other.at)))
     else panic("the true state is always on the list")
   central.at
@@ -29,7 +29,7 @@ fn best_placement(known: Pursuit, routes: Routes, edit rng: random.Rng) -> Order
   ahead = routes.likely(known.forecast(), known.turns_left() - 1)
   var best = Order.wait, best_value = placement_value(known.posts, ahead)
   for post in Post.all {
-    for to in town.streets() {
+    for to in known.town.streets() {
       if known.refusal(:move_post(post, to)) is not none { continue }
       value = placement_value(known.posts.moved(post, to), ahead) + 0.02 * rng.float()
       if value > best_value {
@@ -45,9 +45,9 @@ fn best_placement(known: Pursuit, routes: Routes, edit rng: random.Rng) -> Order
 // Sets the best barrier that has any chance, since holding out for better odds wins fewer games.
 // The noise keeps a driver from winning every game by one route.
 pub fn choose(known: Pursuit, edit rng: random.Rng) -> Order {
-  routes = Routes.new(known.barriers)
+  routes = Routes.new(known.town, known.barriers)
   likely = routes.likely(known.possible, known.turns_left())
-  barriers = tactics.stopping_chances(likely, known.barriers)
+  barriers = tactics.stopping_chances(likely, known.town, known.barriers)
     .map((square, chance) => (Order.set_barrier(square), chance + 0.02 * rng.float()))
     .filter(((order, _)) => known.refusal(order) is none)
 

@@ -1,6 +1,6 @@
 import ./driver
 import ./game { Game }
-import ./helpers { positions, sample_games }
+import ./helpers { home, home_game, positions, sample_games }
 
 type Driver = computer | careless | flat_out
 
@@ -22,7 +22,7 @@ fn escapes_in_100(opponent: Driver) -> Int {
   var escapes = 0
   for seed in 0..100 {
     var rng = random.new(seed)
-    var played = Game.new(rng.below(town.height))
+    var played = home_game(rng.below(town.height))
     while played.stage == :driving {
       played.drive(opponent.choose(played, edit rng))
       if played.stage == :ordering { played.give_order(choose(played.known, edit rng)) }
@@ -45,13 +45,14 @@ test "it usually stops a driver who doesn't hide" {
 }
 
 test "its first guess is the middle of the starting column" {
-  expect best_guess(Pursuit.new()).name() == "a6"
+  expect best_guess(Pursuit.new(home)).name() == "a6"
 }
 
 test "its guess is a likely square, and no other is nearer to the likely states" {
   for played in positions(each(0..sample_games)) {
     known = played.known
-    likely = Routes.new(known.barriers).likely(known.possible, 12 - played.turns.size).keys()
+    likely =
+      Routes.new(known.town, known.barriers).likely(known.possible, 12 - played.turns.size).keys()
     guess = best_guess(known)
     expect likely.any(state => state.at == guess)
 

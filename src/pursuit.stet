@@ -1,8 +1,8 @@
-// All that the pursuers know and own: their posts, their barriers and their list of possibilities.
-// The true engine isn't here, so code that's given only a Pursuit can't peek at it.
+// All that the pursuers know and own: the town, their posts, their barriers and their list of
+// possibilities. The true engine isn't here, so code that's given only a Pursuit can't peek at it.
 import ./engine { Engine, Fate, Maneuver }
 import ./siren { Pitch }
-import ./town { Square }
+import ./town { Square, Town, height }
 
 pub const max_turns = 12     // Then the engine's clockwork has run down.
 pub const walking_range = 2  // How far a post moves in one turn.
@@ -53,6 +53,7 @@ pub table Refusal | message: Str {
 }
 
 pub type Pursuit {
+  pub readonly town: Town,
   pub readonly turn: Int,  // How many moves the engine has made.
   pub readonly posts: Posts,
   pub readonly barriers: List<Square>,
@@ -60,16 +61,16 @@ pub type Pursuit {
   pub readonly possible: Set<Engine>,
 }
 
-pub fn Pursuit.new() -> Pursuit {
-  claim every row in 0..town.height { result.possible.has(engine.starting_on(row)) }
+pub fn Pursuit.new(town: Town) -> Pursuit {
+  claim every row in 0..height { result.possible.has(engine.starting_on(row)) }
   claim every state in result.possible {
     0 <= state.at.row < 11 and state == engine.starting_on(state.at.row)
   }
 
   var possible = Set<Engine>()
-  for row in 0..town.height { possible.add(engine.starting_on(row)) }
-  posts = Posts { x: Square { column: 10, row: 2 }, y: Square { column: 10, row: 8 } }
-  Pursuit { turn: 0, posts, barriers: [], possible }
+  for row in 0..height { possible.add(engine.starting_on(row)) }
+  posts = Posts { x: town.post_x, y: town.post_y }
+  Pursuit { town, turn: 0, posts, barriers: [], possible }
 }
 
 pub fn Pursuit.turns_left(self) -> Int { max_turns - @turn }
@@ -78,18 +79,19 @@ pub fn Pursuit.turns_left(self) -> Int { max_turns - @turn }
 pub fn Pursuit.forecast(self) -> Set<Engine> {
   claim every before in @possible {
     every maneuver: Maneuver {
-      if before.driven(maneuver, @barriers) is some(next) { result.has(next) }
+      if before.driven(maneuver, @town, @barriers) is some(next) { result.has(next) }
     }
   }
 
   claim every next: Engine {
-    result.has(next) == any before in @possible { engine.is_legal_move(before, next, @barriers) }
+    result.has(next)
+      == any before in @possible { engine.is_legal_move(before, next, @town, @barriers) }
   }
 
-  claim every next in result { town.is_open(next.at.column, next.at.row, @barriers) }
+  claim every next in result { @town.is_open(next.at.column, next.at.row, @barriers) }
 
   var ahead = Set<Engine>()
-  for before in @possible { ahead.extend(before.next_states(@barriers)) }
+  for before in @possible { ahead.extend(before.next_states(@town, @barriers)) }
   ahead
 }
 
@@ -102,15 +104,15 @@ pub fn Pursuit.listen(edit self, sound: Sound) {
   // No legal move that makes this sound is ever ruled out.
   claim every before in old @possible {
     every next: Engine {
-      if engine.is_legal_move(before, next, @barriers) and @posts.sound_of(next) == sound {
+      if engine.is_legal_move(before, next, @town, @barriers) and @posts.sound_of(next) == sound {
         @possible.has(next)
       }
     }
   }
 
-  claim every state in @possible { town.is_open(state.at.column, state.at.row, @barriers) }
+  claim every state in @possible { @town.is_open(state.at.column, state.at.row, @barriers) }
   claim @turn == old @turn + 1 and @posts == old @posts and @barriers == old @barriers
-  claim @is_barrier_ready == old @is_barrier_ready
+  claim @is_barrier_ready == old @is_barrier_ready and @town == old @town
 
   @possible = @forecast().filter(next => @posts.hear(next) == sound)
   @turn += 1
@@ -120,12 +122,12 @@ pub fn Pursuit.listen(edit self, sound: Sound) {
 pub fn Pursuit.keep_fate(edit self, fate: Fate) {
   claim every state: Engine {
     @possible.has(state)
-      == ((old @possible).has(state) and engine.true_fate(state, @barriers) == fate)
+      == ((old @possible).has(state) and engine.true_fate(state, @town, @barriers) == fate)
   }
 
   claim identical(self, Pursuit { ..old self, possible: @possible })
 
-  @possible = @possible.filter(state => state.fate(@barriers) == fate)
+  @possible = @possible.filter(state => state.fate(@town, @barriers) == fate)
 }
 
 spec fn is_within(a: Square, b: Square, steps: Int) -> Bool {
@@ -137,11 +139,11 @@ pub spec fn is_legal_order(known: Pursuit, order: Order) -> Bool {
   (x, y) = (known.posts.x, known.posts.y)
   match order {
     :wait => true
-    :move_post(post, to) => town.is_paved(to.column, to.row)
+    :move_post(post, to) => known.town.is_paved(to.column, to.row)
       and is_within(to, if post == :x { x } else { y }, 2)
       and to != x
       and to != y
-    :set_barrier(at) => town.is_paved(at.column, at.row)
+    :set_barrier(at) => known.town.is_paved(at.column, at.row)
       and (is_within(at, x, 2) or is_within(at, y, 2))
       and known.is_barrier_ready
       and not known.barriers.has(at)
@@ -150,7 +152,8 @@ pub spec fn is_legal_order(known: Pursuit, order: Order) -> Bool {
 
 // Whether the posts and the barriers have changed by this order, and by nothing else.
 pub spec fn is_carried_out(before: Pursuit, order: Order, after: Pursuit) -> Bool {
-  after.posts.x == (if order is :move_post(:x, to) { to } else { before.posts.x })
+  after.town == before.town
+    and after.posts.x == (if order is :move_post(:x, to) { to } else { before.posts.x })
     and after.posts.y == (if order is :move_post(:y, to) { to } else { before.posts.y })
     and if order is :set_barrier(at) {
       after.barriers == before.barriers + [at] and not after.is_barrier_ready
@@ -164,7 +167,7 @@ pub fn Pursuit.refusal(self, order: Order) -> Refusal? {
 
   match order {
     :wait => none
-    :move_post(_, to) | :set_barrier(to) if not to.is_street() => :not_a_street
+    :move_post(_, to) | :set_barrier(to) if not to.is_street(@town) => :not_a_street
     :move_post(post, to) if @posts.at(post).distance(to) > walking_range => :too_far_to_walk
     :move_post(_, to) if to == @posts.x or to == @posts.y => :post_there
     :set_barrier(_) if not @is_barrier_ready => :not_ready

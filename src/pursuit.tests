@@ -1,12 +1,12 @@
-import ./helpers { engine_at, square }
+import ./helpers { engine_at, home, square }
 
 test "at first, the engine may be on any row of the first column" {
-  expect Pursuit.new().possible.map(state => state.at.name())
+  expect Pursuit.new(home).possible.map(state => state.at.name())
     == ["a1", "a2", "a3", "a4", "a5", "a6", "a7", "a8", "a9", "a10", "a11"]
 }
 
 test "a slow engine sounds high only when it heads straight at a post" {
-  var pursuit = Pursuit.new()
+  var pursuit = Pursuit.new(home)
   pursuit.listen(Sound { x: :high, y: :steady })
   expect pursuit.possible.has(engine_at("b3", :east, 1))
   expect not pursuit.possible.has(engine_at("b4", :east, 1))
@@ -15,7 +15,7 @@ test "a slow engine sounds high only when it heads straight at a post" {
 
 test "a barrier that catches nothing rules out its square" {
   var pursuit = Pursuit {
-    ..Pursuit.new(),
+    ..Pursuit.new(home),
     possible: Set.of([
       engine_at("j5", :east, 1),
       engine_at("h5", :east, 3),
@@ -29,7 +29,7 @@ test "a barrier that catches nothing rules out its square" {
 }
 
 test "a post moves up to two squares, to a free street" {
-  var pursuit = Pursuit.new()
+  var pursuit = Pursuit.new(home)
   expect pursuit.carry_out(:move_post(:x, square("h3"))) fails :too_far_to_walk
   expect pursuit.carry_out(:move_post(:x, square("i3"))) fails :not_a_street
   expect pursuit.carry_out(:move_post(:x, square("k3"))) fails :post_there
@@ -40,7 +40,7 @@ test "a post moves up to two squares, to a free street" {
 }
 
 test "a barrier goes on a free street within two squares of a post, but not two turns running" {
-  var pursuit = Pursuit.new()
+  var pursuit = Pursuit.new(home)
   expect pursuit.carry_out(:set_barrier(square("h3"))) fails :out_of_reach
   expect pursuit.carry_out(:set_barrier(square("m2"))) fails :not_a_street
   pursuit.carry_out(:set_barrier(square("i5")))

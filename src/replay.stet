@@ -51,7 +51,7 @@ fn summary_row(played: Game, index: Size) -> List<Text> {
 
 // The whole game on one map, and a line for each turn.
 pub fn summary(played: Game) -> List<Text> {
-  var picture = Chart.new()
+  var picture = Chart.new(played.known.town)
   mark_route(edit picture, played, played.turns.size, played.known.barriers)
   for square in played.turns.filter_map(turn => guess(turn)) { picture.flag(square, "*") }
 

@@ -1,13 +1,13 @@
 import random
 import ./engine { Maneuver }
 import ./helpers {
-  aimless_move, background, cells, positions, post_flag, sample_games, shown, square,
+  aimless_move, background, cells, home_game, positions, post_flag, sample_games, shown, square,
 }
 import ./siren
 
 // The engine runs flat out along row 5, and crashes at i5 with a barrier ahead.
 fn short_game() -> Game {
-  var played = Game.new(4)
+  var played = home_game(4)
   played.drive(:rush)
   played.give_order(:move_post(:x, square("j4")))
   played.drive(:rush)
@@ -25,7 +25,7 @@ test "the summary shows the route, every guess and the barriers" {
   }
 
   guesses = played.turns.map(turn => pursuer.best_guess(turn.known))
-  for street in town.streets() {
+  for street in played.known.town.streets() {
     expect shown(lines, street).starts_with("*") == guesses.has(street)
   }
 
@@ -46,7 +46,7 @@ test "a frame shows the posts and the list as they were on that turn" {
   expect shown(lines, square("k3")).starts_with("X") and shown(lines, square("k5")) == " + "
   expect shown(lines, square("c5")).starts_with(" @")
   fitting = tactics.squares_of(played.turns[0].known.possible)
-  for street in town.streets() {
+  for street in played.known.town.streets() {
     expect ["?", "*", "@"].any(mark => shown(lines, street).contains(mark)) == fitting.has(street)
   }
 
@@ -55,7 +55,7 @@ test "a frame shows the posts and the list as they were on that turn" {
 }
 
 test "the move that leaves town has no guess" {
-  var played = Game.new(4)
+  var played = home_game(4)
   for maneuver in [Maneuver.rush, :rush] + List.filled(5, Maneuver.straight) {
     played.drive(maneuver)
     if played.stage == :ordering { played.give_order(:wait) }
@@ -125,7 +125,7 @@ test "the summary's table gives each turn as it happened" {
       "{index + 1}",
       turn.place(),
       "{turn.hertz(posts.x)} {turn.hertz(posts.y)}",
-      "{town.streets().count(at => turn.fits(at))}",
+      "{played.known.town.streets().count(at => turn.fits(at))}",
       guessed.name(),
       "{steps_between(guessed, turn.moved.engine.at)}",
     ]
@@ -156,7 +156,7 @@ test "the summary's map shows the route, the barriers and the guesses, and nothi
   start = positions(seed)[0].engine.at
   lines = summary(played)
   guesses = turns.filter_map(turn => turn.guess())
-  for at in town.streets() {
+  for at in played.known.town.streets() {
     flag = if guesses.has(at) { "*" } else { " " }
     mark = route_mark(visit(at, start, turns), played.known.barriers.has(at)) else "·"
     expect shown(lines, at) == "{flag}{mark.pad_end(2)}"
@@ -198,7 +198,7 @@ test "a frame's map shows the turn as it happened, and nothing from a later one"
     (state, known, guessed) = (turn.moved.engine, turn.moved.known, turn.guess())
     barriers = turn.ordered.known.barriers
     lines = frame(played, index + 1)
-    for at in town.streets() {
+    for at in played.known.town.streets() {
       mark: Text = if at == state.at {
         if guessed == at { "@*" } else { "@{state.heading.arrow}" }
       } else if guessed == at {
@@ -224,14 +224,14 @@ fn route_of(played: Game) -> List<Square> {
 // Plays a game whose pursuers set every barrier that they can on the route behind the engine.
 fn trailed_game(seed: Int) -> Game {
   var rng = random.new(seed)
-  var played = Game.new(rng.below(town.height))
+  var played = home_game(rng.below(town.height))
   while played.stage == :driving {
     played.drive(aimless_move(played, edit rng))
     if played.stage != :ordering { break }
     known = played.known
     trail = route_of(played)
       .filter(at => at != played.engine.at and known.refusal(:set_barrier(at)) is none)
-    closer = town.streets()
+    closer = played.known.town.streets()
         .filter(to => known.refusal(:move_post(:x, to)) is none)
         .min_by(to => to.distance(played.engine.at))
       else panic("a post can always move")
@@ -277,7 +277,7 @@ test "wherever the barriers are, the replay shows every step of the route" {
 }
 
 test "a step with two digits is shown too, though a barrier is on it" {
-  var played = Game.new(4)
+  var played = home_game(4)
   for turn in 1..=12 {
     played.drive(:straight)
     if turn < 12 {

@@ -80,7 +80,7 @@ pub fn sound_lines(sound: Sound, known: Pursuit) -> List<Text> {
 }
 
 fn likely_states(known: Pursuit) -> Set<Engine> {
-  Routes.new(known.barriers).likely(known.possible, known.turns_left())
+  Routes.new(known.town, known.barriers).likely(known.possible, known.turns_left())
 }
 
 fn readiness(known: Pursuit) -> Str {
@@ -127,7 +127,7 @@ fn pursuers_chart(known: Pursuit, likely: Set<Engine>) -> Chart {
 
 // No legal moves would get it out of town by the twelfth, even if no more barriers were set.
 pub spec fn is_too_late(state: Engine, known: Pursuit) -> Bool {
-  not tactics.has_way_out(state, known.barriers, 12 - known.turn)
+  not tactics.has_way_out(state, known.town, known.barriers, 12 - known.turn)
 }
 
 pub spec fn says_no_escape(screen: [Text]) -> Bool {
@@ -139,11 +139,11 @@ pub fn pursuer_turn(sound: Sound, known: Pursuit) -> List<Text> {
   claim result[4..18] == pursuers_chart(known, likely_states(known)).lines()
 
   // While the chase is on, every possibility is on a street.
-  claim if every state in known.possible { tactics.is_on_street(state) } {
+  claim if every state in known.possible { tactics.is_on_street(state, known.town) } {
     says_no_escape(result) == every state in known.possible { is_too_late(state, known) }
   }
 
-  routes = Routes.new(known.barriers)
+  routes = Routes.new(known.town, known.barriers)
   picture = pursuers_chart(known, routes.likely(known.possible, known.turns_left()))
   squares = tactics.squares_of(known.possible).size
   summary =
@@ -155,7 +155,8 @@ pub fn pursuer_turn(sound: Sound, known: Pursuit) -> List<Text> {
   prove not says_no_escape(lines)
   hopeful = routes.hopeful(known.possible, known.turns_left())
   prove every state in hopeful {
-    known.possible.has(state) and (not tactics.is_on_street(state) or not is_too_late(state, known))
+    known.possible.has(state)
+      and (not tactics.is_on_street(state, known.town) or not is_too_late(state, known))
   }
 
   if hopeful.is_empty() { lines.push("The engine can no longer escape.") }
@@ -166,7 +167,7 @@ pub fn pursuer_turn(sound: Sound, known: Pursuit) -> List<Text> {
 // These hold only on the pursuers' turn. On the driver's, the engine moves before the next barrier.
 pub fn barrier_odds(known: Pursuit) -> Text {
   likely = likely_states(known)
-  best = tactics.stopping_chances(likely, known.barriers)
+  best = tactics.stopping_chances(likely, known.town, known.barriers)
     .entry_list()
     .filter(entry => known.refusal(:set_barrier(entry.key)) is none)
     .sorted_by(entry => -entry.value)
@@ -230,14 +231,14 @@ pub fn possibilities(known: Pursuit) -> List<Text> {
 
   // One that's too late is in brackets, whatever else is on the list.
   claim every state in known.possible {
-    if tactics.is_on_street(state) and is_too_late(state, known) {
+    if tactics.is_on_street(state, known.town) and is_too_late(state, known) {
       any line in result {
         line.starts_with(label(state.at)) and line.contains(bracketed(state))
       }
     }
   }
 
-  hopeful = Routes.new(known.barriers).hopeful(known.possible, known.turns_left())
+  hopeful = Routes.new(known.town, known.barriers).hopeful(known.possible, known.turns_left())
   rows = list_rows(known.possible)
   listed = rows.map(row => list_line(row, hopeful))
   prove every state in known.possible {
@@ -247,7 +248,9 @@ pub fn possibilities(known: Pursuit) -> List<Text> {
   }
 
   prove every state in known.possible {
-    if tactics.is_on_street(state) and is_too_late(state, known) { not hopeful.has(state) }
+    if tactics.is_on_street(state, known.town) and is_too_late(state, known) {
+      not hopeful.has(state)
+    }
   }
 
   prove every state in known.possible {

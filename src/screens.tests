@@ -2,7 +2,8 @@
 import ./engine { Heading, Speed }
 import ./game { Game, Stage }
 import ./helpers {
-  background, cells, engine_at, late_states, positions, post_flag, sample_games, shown, square,
+  background, cells, engine_at, home, late_states, positions, post_flag, sample_games, shown,
+  square,
 }
 import ./siren
 import ./town
@@ -64,7 +65,7 @@ test "each note is printed with its frequency and its meaning" {
     (Pitch.high, "494 Hz, high: approaching."),
     (Pitch.very_high, "554 Hz, very high: approaching fast."),
   )
-  expect sound_lines(Sound { x: pitch, y: pitch }, Pursuit.new())
+  expect sound_lines(Sound { x: pitch, y: pitch }, Pursuit.new(home))
     == ["Post X at k3 hears {words}", "Post Y at k9 hears {words}"]
 }
 
@@ -79,7 +80,8 @@ test "the pursuers' screen gives the turn, the true pitches and how many squares
       expect lines[2 + index].starts_with("Post {name} at {at.name()} hears {hertz} Hz")
     }
 
-    fitting = town.streets().count(at => played.known.possible.any(state => state.at == at))
+    fitting =
+      played.known.town.streets().count(at => played.known.possible.any(state => state.at == at))
     summary = lines[18]  // It comes straight after the map.
     expect summary.starts_with("{fitting} square")
     expect summary.ends_with("A barrier is ready.")
@@ -96,7 +98,7 @@ test "the pursuers' map marks every square that fits, even one that's too late, 
     known = played.known
     lines = pursuers_screen(played)
     unlikely = unlikely_states(known)
-    for at in town.streets() {
+    for at in known.town.streets() {
       here = known.possible.keys().filter(state => state.at == at)
       likely = here.filter(state => not unlikely.has(state))
       mark: Text = if here.is_empty() {
@@ -156,14 +158,14 @@ test "list prints every possibility once, with brackets on those that are too la
 
 // Counts the likely states that the referee would stop, if a barrier were set here.
 fn stopped_by(at: town.Square, likely: Set<Engine>, known: Pursuit) -> Int {
-  likely.count(state => state.fate(known.barriers + [at]) != :running)
+  likely.count(state => state.fate(known.town, known.barriers + [at]) != :running)
 }
 
 test "list offers the best barriers that can be set now, at their true odds" {
   for played in positions_at(:ordering, each(0..sample_games)) {
     known = played.known
     likely = known.possible.difference(unlikely_states(known))
-    best = town.streets()
+    best = known.town.streets()
       .filter(at => known.refusal(:set_barrier(at)) is none)
       .map(at => stopped_by(at, likely, known))
       .filter(count => count > 0)
@@ -234,13 +236,13 @@ fn move_title(before: Engine, after: Engine) -> Text {
 fn prospects(next: Game) -> List<Text> {
   known = next.known
   likely = known.possible.difference(unlikely_states(known))
-  threats = town.streets().filter(at => {
+  threats = known.town.streets().filter(at => {
     next.stage == :ordering
       and known.refusal(:set_barrier(at)) is none
-      and next.engine.fate(known.barriers + [at]) != :running
+      and next.engine.fate(known.town, known.barriers + [at]) != :running
   })
 
-  spare = Routes.new(known.barriers).spare_turns(next.engine, 12 - next.turns.size)
+  spare = Routes.new(known.town, known.barriers).spare_turns(next.engine, 12 - next.turns.size)
   [
     "{Set.of(likely.map(state => state.at)).size}",
     percent(threats.map(at => stopped_by(at, likely, known)).max() else 0, likely.size),
@@ -292,7 +294,7 @@ test "the driver's map shows the engine, where each move ends, and where else it
     tried = tried_moves(played)
     expect is_order_left or tried.all((_, next) => next.stage is :over(_))
     ends = Map.of_pairs(tried.map((number, next) => (next.engine.at, number)))
-    for at in town.streets() {
+    for at in known.town.streets() {
       mark: Text = if at == state.at {
         "@{state.heading.arrow}"
       } else if ends.get(at) is some(number) {

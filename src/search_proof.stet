@@ -5,18 +5,21 @@ part of tactics
 spec fn has_moves_from(
   comes_from: Map<Engine, List<Engine>>,
   states: [Engine],
+  town: Town,
   barriers: [Square],
 ) -> Bool {
   every earlier in states {
     every next: Engine {
-      if engine.is_legal_move(earlier, next, barriers) { is_listed(comes_from, earlier, next) }
+      if engine.is_legal_move(earlier, next, town, barriers) {
+        is_listed(comes_from, earlier, next)
+      }
     }
   }
 }
 
 // Each state can really escape in the moves that it's given.
-spec fn are_enough(moves_needed: Map<Engine, Int>, barriers: [Square]) -> Bool {
-  every state, moves in moves_needed { moves >= 0 and has_way_out(state, barriers, moves) }
+spec fn are_enough(moves_needed: Map<Engine, Int>, town: Town, barriers: [Square]) -> Bool {
+  every state, moves in moves_needed { moves >= 0 and has_way_out(state, town, barriers, moves) }
 }
 
 // The nearest states are first in the queue, and none that's found is over a move farther out.
@@ -43,10 +46,10 @@ spec fn is_searched(
 }
 
 // No legal move leads to an escape that's quicker than the table says.
-spec fn misses_no_move(moves_needed: Map<Engine, Int>, barriers: [Square]) -> Bool {
+spec fn misses_no_move(moves_needed: Map<Engine, Int>, town: Town, barriers: [Square]) -> Bool {
   every earlier: Engine {
     every next: Engine {
-      if is_on_street(earlier) and engine.is_legal_move(earlier, next, barriers) {
+      if is_on_street(earlier, town) and engine.is_legal_move(earlier, next, town, barriers) {
         (next.at.column < 20 or moves_needed.get(next) == 0)
           and if moves_needed.get(next) is some(moves) {
             needs_at_most(moves_needed, earlier, moves + 1)
@@ -56,43 +59,48 @@ spec fn misses_no_move(moves_needed: Map<Engine, Int>, barriers: [Square]) -> Bo
   }
 }
 
-proof fn more_moves_help(state: Engine, barriers: [Square], moves: Int, more: Int) {
+proof fn more_moves_help(state: Engine, town: Town, barriers: [Square], moves: Int, more: Int) {
   decreases moves
-  claim if has_way_out(state, barriers, moves) and moves <= more {
-    has_way_out(state, barriers, more)
+  claim if has_way_out(state, town, barriers, moves) and moves <= more {
+    has_way_out(state, town, barriers, more)
   }
 
   if moves > 0 {
     prove every next: Engine {
-      if has_way_out(next, barriers, moves - 1) and moves <= more {
-        has_way_out(next, barriers, more - 1)
+      if has_way_out(next, town, barriers, moves - 1) and moves <= more {
+        has_way_out(next, town, barriers, more - 1)
       }
     } by {
-      more_moves_help(next, barriers, moves - 1, more - 1)
+      more_moves_help(next, town, barriers, moves - 1, more - 1)
     }
   }
 }
 
 proof fn table_is_exact(
   moves_needed: Map<Engine, Int>,
+  town: Town,
   barriers: [Square],
   state: Engine,
   moves: Int,
 ) {
-  require are_enough(moves_needed, barriers), misses_no_move(moves_needed, barriers)
+  require are_enough(moves_needed, town, barriers), misses_no_move(moves_needed, town, barriers)
   decreases moves
-  claim if is_on_street(state) {
-    needs_at_most(moves_needed, state, moves) == has_way_out(state, barriers, moves)
+  claim if is_on_street(state, town) {
+    needs_at_most(moves_needed, state, moves) == has_way_out(state, town, barriers, moves)
   }
 
-  if moves_needed.get(state) is some(needed) { more_moves_help(state, barriers, needed, moves) }
-  if moves > 0 and is_on_street(state) {
+  if moves_needed.get(state) is some(needed) {
+    more_moves_help(state, town, barriers, needed, moves)
+  }
+
+  if moves > 0 and is_on_street(state, town) {
     prove every next: Engine {
-      if engine.is_legal_move(state, next, barriers) and has_way_out(next, barriers, moves - 1) {
+      if engine.is_legal_move(state, next, town, barriers)
+          and has_way_out(next, town, barriers, moves - 1) {
         needs_at_most(moves_needed, state, moves)
       }
     } by {
-      table_is_exact(moves_needed, barriers, next, moves - 1)
+      table_is_exact(moves_needed, town, barriers, next, moves - 1)
     }
   }
 }

@@ -2,11 +2,12 @@
 // hide any two engines. Nothing calls this code.
 part of session
 
-// Two games at the pursuers' turn, with the same sounds and the same orders so far. Their engines
-// may have started anywhere, and taken any routes.
+// Two games at the pursuers' turn, in the same town, with the same sounds and the same orders so
+// far. Their engines may have started anywhere, and taken any routes.
 spec fn sound_alike(a: Game, b: Game) -> Bool {
   a.stage == :ordering
     and b.stage == :ordering
+    and a.known.town == b.known.town
     and a.orders == b.orders
     and game.sounds_of(a.turns) == game.sounds_of(b.turns)
 }

@@ -11,7 +11,7 @@ import ./pursuit { Order, Pursuit }
 import ./replay
 import ./screens
 import ./tactics
-import ./town
+import ./town { Square, Town }
 
 const not_understood: Text = "I don't understand that. Type help for the commands."
 
@@ -29,7 +29,7 @@ pub type Session {
 
 pub fn Session.new(role: Role, seed: Int) -> Session {
   var rng = random.new(seed)
-  game = Game.new(rng.below(town.height))
+  game = Game.new(town.home, rng.below(town.height))
   Session { role, seed, rng, game }
 }
 
@@ -53,7 +53,11 @@ spec fn accepted_order(sitting: Session, typed: Command?) -> Order? {
 spec fn accepted_move(sitting: Session, typed: Command?) -> Engine? {
   if sitting.role != :drive or sitting.game.stage != :driving { return none }
   some(:number(number)) = typed else return none
-  sitting.game.engine.driven(try command.numbered(number), sitting.game.known.barriers)
+  sitting.game.engine.driven(
+    try command.numbered(number),
+    sitting.game.known.town,
+    sitting.game.known.barriers,
+  )
 }
 
 // The order of a computer that's given no engine. A claim can't make a call that edits, so this

@@ -1,6 +1,6 @@
 import ./chart
 import ./engine { Maneuver }
-import ./helpers { cells, late_states, positions, sample_games, shown, square }
+import ./helpers { cells, home, home_game, late_states, positions, sample_games, shown, square }
 import ./siren
 
 fn opened(role: Role, seed: Int) -> Session {
@@ -74,7 +74,7 @@ test "a mistake or a question costs a driver nothing" {
 
 // Starts on the top row, and speeds up this many times while the pursuers wait.
 fn driving_after(rushes: Int) -> Session {
-  var game = Game.new(0)
+  var game = home_game(0)
   for _ in 0..rushes {
     game.drive(:rush)
     game.give_order(:wait)
@@ -164,7 +164,7 @@ test "every help page fits in 80 columns" {
 
 // The pursuers' first turn, after the engine has sped up from this row.
 fn pursuing_from(row: game.Row) -> Session {
-  var played = Game.new(row)
+  var played = home_game(row)
   played.drive(:rush)
   Session { ..Session.new(:pursue, 1), game: played }
 }
@@ -180,16 +180,17 @@ test "a pursuer is told the same about two engines that sound the same" {
 fn twin_of(real: Game, end: Engine) -> Game {
   var route: List<Engine> = [end]
   for index, turn in reverse real.turns {
-    earlier = if index == 0 { pursuit.Pursuit.new() } else { real.turns[index - 1].known }
+    earlier = if index == 0 { pursuit.Pursuit.new(home) } else { real.turns[index - 1].known }
     barriers = turn.known.barriers
     step = earlier.possible.keys().first_where(state => {
-      state.fate(barriers) == :running and state.next_states(barriers).has(route[0])
+      state.fate(real.known.town, barriers) == :running
+        and state.next_states(real.known.town, barriers).has(route[0])
     })
 
     route.insert(0, step else panic("the list has a state that no route leads to"))
   }
 
-  var twin = Game.new(route[0].at.row)
+  var twin = home_game(route[0].at.row)
   for index, next in route[1..] {
     maneuver = Maneuver.all.first_where(move => twin.engine.steered(move) == next)
     twin.drive(maneuver else panic("the route has a gap"))
@@ -322,7 +323,7 @@ test "each refused order is told its own reason" {
 
 test "the engine can start on any row, as the pursuers' first list supposes" {
   starts = List.filled_by(200, seed => Session.new(:pursue, seed).game.engine)
-  expect Set.of(starts) == pursuit.Pursuit.new().possible
+  expect Set.of(starts) == pursuit.Pursuit.new(home).possible
 }
 
 fn driven_by(seed: Int, moves: Str) -> Session {
@@ -369,7 +370,7 @@ test "the replay keeps a step of the route that a barrier was later set on" {
 test "a watched game is played by pursuers who are given only what they know" {
   seed = each(0..sample_games)
   var rng = random.new(seed)
-  var played = Game.new(rng.below(town.height))
+  var played = home_game(rng.below(town.height))
   while played.stage == :driving {
     played.drive(driver.choose(played.engine, played.known, edit rng))
     if played.stage == :ordering { played.give_order(pursuer.choose(played.known, edit rng)) }

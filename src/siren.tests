@@ -1,5 +1,5 @@
 import ./engine { Heading }
-import ./helpers { engine_at, square }
+import ./helpers { engine_at, home, square }
 
 test "the pitch falls as the engine passes a post" {
   heard = ["c5", "i5", "k5", "m5", "s5"].map(at => pitch(engine_at(at, :east, 2), square("k7")))
@@ -36,7 +36,7 @@ fn measured_closing_speed(engine: Engine, post: Square) -> F64 {
 
 test "every pitch matches a measured closing speed" {
   post = square(each("a1", "k6", "t9"))
-  for at in town.streets().filter(street => street != post) {
+  for at in home.streets().filter(street => street != post) {
     for heading in Heading.all {
       for speed in 1..=3 {
         moving = Engine { at, heading, speed }

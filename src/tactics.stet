@@ -3,19 +3,22 @@
 part search_proof
 
 import ./engine { Engine, Heading }
-import ./town { Square }
+import ./town { Square, Town }
 
 // Whether legal moves can take the engine out of town in this many or fewer, past these barriers.
-pub spec fn has_way_out(state: Engine, barriers: [Square], moves: Int) -> Bool {
+pub spec fn has_way_out(state: Engine, town: Town, barriers: [Square], moves: Int) -> Bool {
   decreases moves
 
   if moves <= 0 { return moves == 0 and state.at.column >= 20 }
   state.at.column >= 20 or any next: Engine {
-    engine.is_legal_move(state, next, barriers) and has_way_out(next, barriers, moves - 1)
+    engine.is_legal_move(state, next, town, barriers)
+      and has_way_out(next, town, barriers, moves - 1)
   }
 }
 
-pub spec fn is_on_street(state: Engine) -> Bool { town.is_paved(state.at.column, state.at.row) }
+pub spec fn is_on_street(state: Engine, town: Town) -> Bool {
+  town.is_paved(state.at.column, state.at.row)
+}
 
 // The fewest moves in which each state can escape, if no more barriers are set.
 pub type Routes { moves_needed: Map<Engine, Int> }
@@ -28,9 +31,9 @@ pub spec fn Routes.is_in_time(self, state: Engine, moves: Int) -> Bool {
   needs_at_most(@moves_needed, state, moves)
 }
 
-fn all_states() -> List<Engine> {
+fn all_states(town: Town) -> List<Engine> {
   claim every state: Engine {
-    if is_on_street(state) { result.has(state) }
+    if is_on_street(state, town) { result.has(state) }
   }
 
   town.streets().flat_map(at => states_on(at))
@@ -51,29 +54,29 @@ spec fn is_listed(comes_from: Map<Engine, List<Engine>>, earlier: Engine, next: 
 }
 
 // Lists the legal moves from the streets, under the state that each ends in.
-fn moves_backward(barriers: [Square]) -> Map<Engine, List<Engine>> {
+fn moves_backward(town: Town, barriers: [Square]) -> Map<Engine, List<Engine>> {
   claim every earlier: Engine {
     every next: Engine {
-      if is_listed(result, earlier, next) { engine.is_legal_move(earlier, next, barriers) }
+      if is_listed(result, earlier, next) { engine.is_legal_move(earlier, next, town, barriers) }
     }
   }
 
   claim every earlier: Engine {
     every next: Engine {
-      if is_on_street(earlier) and engine.is_legal_move(earlier, next, barriers) {
+      if is_on_street(earlier, town) and engine.is_legal_move(earlier, next, town, barriers) {
         is_listed(result, earlier, next)
       }
     }
   }
 
   var comes_from = Map<Engine, List<Engine>>()
-  states = all_states()
+  states = all_states(town)
   for index, state in states {
-    invariant has_moves_from(comes_from, states[..index], barriers)
+    invariant has_moves_from(comes_from, states[..index], town, barriers)
 
-    next_states = state.next_states(barriers)
+    next_states = state.next_states(town, barriers)
     for count, next in next_states {
-      invariant has_moves_from(comes_from, states[..index], barriers)
+      invariant has_moves_from(comes_from, states[..index], town, barriers)
       invariant every done in next_states[..count] { is_listed(comes_from, state, done) }
 
       comes_from.get_or_insert(next, []).push(state)
@@ -84,16 +87,16 @@ fn moves_backward(barriers: [Square]) -> Map<Engine, List<Engine>> {
 }
 
 // Searches breadth first, backward from the country.
-pub fn Routes.new(barriers: [Square]) -> Routes {
+pub fn Routes.new(town: Town, barriers: [Square]) -> Routes {
   claim every state: Engine {
     every moves: Int {
-      if is_on_street(state) {
-        result.is_in_time(state, moves) == has_way_out(state, barriers, moves)
+      if is_on_street(state, town) {
+        result.is_in_time(state, moves) == has_way_out(state, town, barriers, moves)
       }
     }
   }
 
-  comes_from = moves_backward(barriers)
+  comes_from = moves_backward(town, barriers)
   var moves_needed = Map<Engine, Int>(), queue = Deque<Engine>()
   exits = comes_from.keys().filter(state => state.at.is_in_country())
   for index, state in exits {
@@ -107,7 +110,7 @@ pub fn Routes.new(barriers: [Square]) -> Routes {
 
   while queue.pop_front() is some(state) {
     invariant every exit in exits { moves_needed.get(exit) == 0 }
-    invariant are_enough(moves_needed, barriers)
+    invariant are_enough(moves_needed, town, barriers)
     invariant is_in_order(queue.items(), moves_needed)
     invariant every found, moves in moves_needed {
       queue.items().has(found) or is_searched(found, moves, moves_needed, comes_from)
@@ -117,7 +120,7 @@ pub fn Routes.new(barriers: [Square]) -> Routes {
     earlier_states = comes_from.get(state) else continue
     for index, earlier in earlier_states {
       invariant every exit in exits { moves_needed.get(exit) == 0 }
-      invariant are_enough(moves_needed, barriers)
+      invariant are_enough(moves_needed, town, barriers)
       invariant moves_needed.get(state) == level
       invariant is_in_order(queue.items(), moves_needed)
       invariant every _, moves in moves_needed { moves <= level + 1 }
@@ -135,22 +138,22 @@ pub fn Routes.new(barriers: [Square]) -> Routes {
 
       if moves_needed.has(earlier) { continue }
       prove is_listed(comes_from, earlier, state)
-      prove engine.is_legal_move(earlier, state, barriers)
-      prove has_way_out(earlier, barriers, level + 1)
+      prove engine.is_legal_move(earlier, state, town, barriers)
+      prove has_way_out(earlier, town, barriers, level + 1)
       moves_needed[earlier] = moves_needed[state] + 1
       queue.push_back(earlier)
     }
   }
 
-  prove misses_no_move(moves_needed, barriers)
+  prove misses_no_move(moves_needed, town, barriers)
   prove every state: Engine {
     every moves: Int {
-      if is_on_street(state) {
-        needs_at_most(moves_needed, state, moves) == has_way_out(state, barriers, moves)
+      if is_on_street(state, town) {
+        needs_at_most(moves_needed, state, moves) == has_way_out(state, town, barriers, moves)
       }
     }
   } by {
-    table_is_exact(moves_needed, barriers, state, moves)
+    table_is_exact(moves_needed, town, barriers, state, moves)
   }
 
   Routes { moves_needed }
@@ -183,18 +186,18 @@ pub fn squares_of(states: Set<Engine>) -> Set<Square> { Set.of(states.map(state 
 
 // Lists the streets where one more barrier would stop a running engine: its own square, and any
 // that all of its moves cross.
-pub fn stopping_squares(state: Engine, barriers: [Square]) -> List<Square> {
-  ways_on = state.next_states(barriers).map(next => next.tracks())
+pub fn stopping_squares(state: Engine, town: Town, barriers: [Square]) -> List<Square> {
+  ways_on = state.next_states(town, barriers).map(next => next.tracks())
   first_way = ways_on.first() else return []
   unavoidable = first_way.filter(square => ways_on.all(way => way.has(square)))
   [state.at] + unavoidable.filter(square => square.is_in_town())
 }
 
 // Gives each square the share of these states that a barrier there would stop, unless that's 0.
-pub fn stopping_chances(states: Set<Engine>, barriers: [Square]) -> Map<Square, F64> {
+pub fn stopping_chances(states: Set<Engine>, town: Town, barriers: [Square]) -> Map<Square, F64> {
   var counts = Map<Square, Int>()
   for state in states {
-    for square in stopping_squares(state, barriers) { counts.increment(square) }
+    for square in stopping_squares(state, town, barriers) { counts.increment(square) }
   }
 
   Map.of_pairs(counts.map((square, count) => (square, F64(count) / F64(states.size))))

@@ -1,14 +1,14 @@
-import ./helpers { engine_at, square }
+import ./helpers { engine_at, home, square }
 
 test "a clear run from the start takes seven moves" {
-  routes = Routes.new([])
+  routes = Routes.new(home, [])
   expect routes.spare_turns(engine.starting_on(4), 12) == 5
   expect routes.spare_turns(engine.starting_on(4), 7) == 0
   expect routes.spare_turns(engine.starting_on(4), 6) is none
 }
 
 test "every start leaves time to spare" {
-  routes = Routes.new([])
+  routes = Routes.new(home, [])
   for row in 0..town.height {
     expect routes.spare_turns(engine.starting_on(row), 12) is some(spare) and spare >= 4
   }
@@ -17,34 +17,34 @@ test "every start leaves time to spare" {
 fn can_escape(state: Engine, barriers: [Square], moves: Int) -> Bool {
   state.at.is_in_country()
     or (moves > 0
-      and state.next_states(barriers).any(next => can_escape(next, barriers, moves - 1)))
+      and state.next_states(home, barriers).any(next => can_escape(next, barriers, moves - 1)))
 }
 
 test "the routes agree with trying every move" {
   barriers = [square("p5"), square("r7"), square("t1")]
-  routes = Routes.new(barriers)
-  for state in all_states() {
+  routes = Routes.new(home, barriers)
+  for state in all_states(home) {
     expect (routes.spare_turns(state, 3) is not none) == can_escape(state, barriers, 3)
   }
 }
 
 test "the stopping squares are just those where the referee would end the game" {
   barriers = [square("k5")]
-  for state in all_states().filter(state => state.fate(barriers) == :running) {
-    nearby = town.streets().filter(street => street.distance(state.at) <= 3)
-    stopping = nearby.filter(street => state.fate(barriers + [street]) != :running)
-    expect Set.of(stopping_squares(state, barriers)) == Set.of(stopping)
+  for state in all_states(home).filter(state => state.fate(home, barriers) == :running) {
+    nearby = home.streets().filter(street => street.distance(state.at) <= 3)
+    stopping = nearby.filter(street => state.fate(home, barriers + [street]) != :running)
+    expect Set.of(stopping_squares(state, home, barriers)) == Set.of(stopping)
   }
 }
 
 test "one barrier can stop several states" {
   states = Set.of([engine_at("h5", :east, 3), engine_at("j5", :east, 1)])
-  expect stopping_chances(states, [])
+  expect stopping_chances(states, home, [])
     == Map.of_pairs([(square("h5"), 0.5), (square("i5"), 0.5), (square("j5"), 1.0)])
 }
 
 test "states that are too late are unlikely, unless all of them are" {
-  routes = Routes.new([])
+  routes = Routes.new(home, [])
   near = engine_at("s5", :east, 2)
   far = engine_at("b5", :east, 2)
   expect routes.likely(Set.of([near, far]), 2) == Set.of([near])

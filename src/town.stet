@@ -1,4 +1,4 @@
-// The town: its squares, their names, and where the engine can drive.
+// A town: its squares, their names, and where the engine can drive.
 
 pub const width = 20
 pub const height = 11
@@ -21,33 +21,51 @@ const plan: List<Text> = [
 // Columns count east and rows count south, both from 0. A square may lie outside the town.
 pub data Square { column: Int, row: Int }
 
-// Which squares are streets, and which the engine may enter, from the plan and the barriers alone.
-pub spec fn is_paved(column: Int, row: Int) -> Bool {
-  0 <= column < 20 and 0 <= row < 11 and plan[row][column] == '.'
+pub data Town {
+  houses: [[Bool; width]; height],  // By row, and then by column.
+  post_x: Square,                   // Where the posts begin.
+  post_y: Square,
 }
 
-pub spec fn is_open(column: Int, row: Int, barriers: [Square]) -> Bool {
-  (is_paved(column, row) or column >= 20)
+fn read_home() -> Town {
+  var houses = [[false; width]; height]
+  for row in 0..height {
+    for column in 0..width { houses[row][column] = plan[row][column] == '#' }
+  }
+
+  Town { houses, post_x: Square { column: 10, row: 2 }, post_y: Square { column: 10, row: 8 } }
+}
+
+pub const home: Town = read_home()
+
+// Which squares are streets, and which the engine may enter, from the houses and the barriers
+// alone.
+pub spec fn Town.is_paved(self, column: Int, row: Int) -> Bool {
+  0 <= column < 20 and 0 <= row < 11 and not @houses[row][column]
+}
+
+pub spec fn Town.is_open(self, column: Int, row: Int, barriers: [Square]) -> Bool {
+  (@is_paved(column, row) or column >= 20)
     and every barrier in barriers { barrier.column != column or barrier.row != row }
 }
 
 pub fn Square.is_in_town(self) -> Bool { 0 <= @column < width and 0 <= @row < height }
 
-pub fn Square.is_house(self) -> Bool { @is_in_town() and plan[@row][@column] == '#' }
+pub fn Square.is_house(self, town: Town) -> Bool { @is_in_town() and town.houses[@row][@column] }
 
-pub fn Square.is_street(self) -> Bool {
-  claim result == is_paved(@column, @row)
+pub fn Square.is_street(self, town: Town) -> Bool {
+  claim result == town.is_paved(@column, @row)
 
-  @is_in_town() and not @is_house()
+  @is_in_town() and not @is_house(town)
 }
 
 // The town is walled on three sides, and the open country lies to the east.
 pub fn Square.is_in_country(self) -> Bool { @column >= width }
 
-pub fn Square.is_drivable(self, barriers: [Square]) -> Bool {
-  claim result == is_open(@column, @row, barriers)
+pub fn Square.is_drivable(self, town: Town, barriers: [Square]) -> Bool {
+  claim result == town.is_open(@column, @row, barriers)
 
-  (@is_street() or @is_in_country()) and not barriers.has(self)
+  (@is_street(town) or @is_in_country()) and not barriers.has(self)
 }
 
 // Counts the steps to another square as the crow flies, where a diagonal step counts as one.
@@ -55,8 +73,8 @@ pub fn Square.distance(self, other: Square) -> Int {
   max((@column - other.column).abs(), (@row - other.row).abs())
 }
 
-pub fn streets() -> List<Square> {
-  claim every square: Square { result.has(square) == is_paved(square.column, square.row) }
+pub fn Town.streets(self) -> List<Square> {
+  claim every square: Square { result.has(square) == @is_paved(square.column, square.row) }
 
   var found = List<Square>()
   for row in 0..height {
@@ -76,7 +94,7 @@ pub fn streets() -> List<Square> {
     }
   }
 
-  found.filter(square => square.is_street())
+  found.filter(square => square.is_street(self))
 }
 
 pub fn column_letter(column: Int) -> Text {

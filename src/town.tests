@@ -1,5 +1,5 @@
 test "every street's name reads back as that street" {
-  for square in streets() { expect parse_square(square.name()) == square }
+  for square in home.streets() { expect parse_square(square.name()) == square }
 }
 
 test "names count from a1 in the northwest to t11 in the southeast" {
@@ -17,14 +17,14 @@ test "the plan fills the town, and the engine can start on any row" {
 }
 
 test "only the east side is open" {
-  expect Square { column: 20, row: 4 }.is_drivable([])
-  expect not Square { column: -1, row: 4 }.is_drivable([])
-  expect not Square { column: 4, row: -1 }.is_drivable([])
-  expect not Square { column: 4, row: 11 }.is_drivable([])
+  expect Square { column: 20, row: 4 }.is_drivable(home, [])
+  expect not Square { column: -1, row: 4 }.is_drivable(home, [])
+  expect not Square { column: 4, row: -1 }.is_drivable(home, [])
+  expect not Square { column: 4, row: 11 }.is_drivable(home, [])
 }
 
 test "houses and barriers block the way" {
   street = Square { column: 2, row: 1 }
-  expect street.is_drivable([]) and not street.is_drivable([street])
-  expect not Square { column: 3, row: 1 }.is_drivable([])
+  expect street.is_drivable(home, []) and not street.is_drivable(home, [street])
+  expect not Square { column: 3, row: 1 }.is_drivable(home, [])
 }
