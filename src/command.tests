@@ -1,4 +1,5 @@
 import ./helpers { square }
+import ./plan
 
 test "case and spacing don't matter" {
   expect parse("  X\tK5 ") == :order(:move_post(:x, square("k5")))
@@ -7,7 +8,7 @@ test "case and spacing don't matter" {
 }
 
 test "every order reads back as it's spelled" {
-  for at in town.home.streets() {
+  for at in plan.home.streets() {
     for order in [Order.wait, :move_post(:x, at), :move_post(:y, at), :set_barrier(at)] {
       expect parse(spell(order)) == :order(order)
     }

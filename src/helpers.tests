@@ -2,11 +2,12 @@ import random
 import ./driver
 import ./engine { Engine, Heading, Maneuver, Speed }
 import ./game { Game }
+import ./plan
 import ./pursuer
 import ./pursuit { Order, Pursuit }
 import ./town { Square, Town }
 
-pub const home: Town = town.home
+pub const home: Town = plan.home
 
 pub fn home_game(row: game.Row) -> Game { Game.new(home, row) }
 

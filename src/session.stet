@@ -6,6 +6,7 @@ import ./command { Command }
 import ./driver
 import ./engine { Engine }
 import ./game { Game }
+import ./plan
 import ./pursuer
 import ./pursuit { Order, Pursuit }
 import ./replay
@@ -29,7 +30,7 @@ pub type Session {
 
 pub fn Session.new(role: Role, seed: Int) -> Session {
   var rng = random.new(seed)
-  game = Game.new(town.home, rng.below(town.height))
+  game = Game.new(plan.home, rng.below(town.height))
   Session { role, seed, rng, game }
 }
 

@@ -3,21 +3,6 @@
 pub const width = 20
 pub const height = 11
 
-// North is up, and # is a house.
-const plan: List<Text> = [
-  "....................",
-  "...##.......##......",
-  "...##...#...##...#..",
-  "........#........#..",
-  "....................",
-  "....##....###...##..",
-  "....................",
-  "........#...........",
-  "...##...#...##...#..",
-  "...##.......##...#..",
-  "....................",
-]
-
 // Columns count east and rows count south, both from 0. A square may lie outside the town.
 pub data Square { column: Int, row: Int }
 
@@ -26,17 +11,6 @@ pub data Town {
   post_x: Square,                   // Where the posts begin.
   post_y: Square,
 }
-
-fn read_home() -> Town {
-  var houses = [[false; width]; height]
-  for row in 0..height {
-    for column in 0..width { houses[row][column] = plan[row][column] == '#' }
-  }
-
-  Town { houses, post_x: Square { column: 10, row: 2 }, post_y: Square { column: 10, row: 8 } }
-}
-
-pub const home: Town = read_home()
 
 // Which squares are streets, and which the engine may enter, from the houses and the barriers
 // alone.

@@ -1,3 +1,5 @@
+import ./helpers { home }
+
 test "every street's name reads back as that street" {
   for square in home.streets() { expect parse_square(square.name()) == square }
 }
@@ -12,8 +14,8 @@ test "other names are refused" {
   expect parse_square(name) is none
 }
 
-test "the plan fills the town, and the engine can start on any row" {
-  expect plan.size == height and plan.all(row => row.size == width and row[0] == '.')
+test "the engine can start on any row of the home town" {
+  expect Square { column: 0, row: each(0..height) }.is_street(home)
 }
 
 test "only the east side is open" {

@@ -1,0 +1,105 @@
+// A plan is a town as text: a line for each row, north first, and a character for each square.
+import ./chart
+import ./pursuit { Post }
+import ./town { Square, Town, height, width }
+
+// The town that's played in unless another is chosen.
+const home_plan: Str = """
+  ....................
+  ...##.......##......
+  ...##...#.X.##...#..
+  ........#........#..
+  ....................
+  ....##....###...##..
+  ....................
+  ........#...........
+  ...##...#.Y.##...#..
+  ...##.......##...#..
+  ....................
+  """
+
+pub const home: Town = read(home_plan) catch _ { panic("the home town's plan is sound") }
+
+// Lines are numbered from 1.
+pub type Fault =
+  | missing_line(Int)
+  | wrong_character(Int)
+  | wrong_length(Int)
+  | extra_line
+  | missing_post(Post)
+  | repeated_post(Post)
+
+pub fn Fault.message(self) -> Text {
+  match self {
+    :missing_line(number) => "line {number} is missing: a plan has {height} lines"
+    :wrong_character(number) => "line {number} has a character that isn't . # X or Y"
+    :wrong_length(number) => "line {number} isn't {width} characters long"
+    :extra_line => "line {height + 1} is extra: a plan has {height} lines"
+    :missing_post(post) => "post {chart.post_name(post)} is missing"
+    :repeated_post(post) => "post {chart.post_name(post)} is there more than once"
+  }
+}
+
+// Unlike Str.lines, this takes any bytes, and doesn't overlook a byte-order mark.
+fn lines_of(text: [u8]) -> List<[u8]> {
+  var lines = List<[u8]>(), rest = text
+  while not rest.is_empty() {
+    (line, after) = rest.cut('\n')
+    rest = after else return lines + [line]
+    lines.push(line.strip_suffix("\r") else line)
+  }
+
+  lines
+}
+
+fn check_lines(lines: [[u8]]) {
+  for row in 0..height {
+    line = lines.get(row) else fail Fault.missing_line(row + 1)
+    if line.first_items(width).any(byte => byte is not '.' | '#' | 'X' | 'Y') {
+      fail Fault.wrong_character(row + 1)
+    }
+
+    if line.size != width { fail Fault.wrong_length(row + 1) }
+  }
+
+  if lines.size > height { fail Fault.extra_line }
+}
+
+fn find_post(lines: [[u8]], post: Post, letter: u8) -> Square {
+  var found = List<Square>()
+  for row, line in lines {
+    for column, byte in line {
+      if byte == letter { found.push(Square { column, row }) }
+    }
+  }
+
+  match found {
+    [] => fail Fault.missing_post(post)
+    [only] => only
+    else => fail Fault.repeated_post(post)
+  }
+}
+
+// Fails with the first wrong line, or else with what's wrong with post X, or else with post Y.
+pub fn read(text: [u8]) -> Town {
+  lines = lines_of(text)
+  check_lines(lines)
+  var houses = [[false; width]; height]
+  for row in 0..height {
+    for column in 0..width { houses[row][column] = lines[row][column] == '#' }
+  }
+
+  Town { houses, post_x: find_post(lines, :x, 'X'), post_y: find_post(lines, :y, 'Y') }
+}
+
+fn symbol(town: Town, square: Square) -> Text {
+  if square == town.post_x { return "X" }
+  if square == town.post_y { return "Y" }
+  if square.is_house(town) { "#" } else { "." }
+}
+
+pub fn lines(town: Town) -> List<Text> {
+  List.filled_by(height, row => {
+    List.filled_by(width, column => symbol(town, Square { column, row })).join("")
+  })
+}
