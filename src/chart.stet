@@ -45,7 +45,8 @@ pub fn Chart.lines(self) -> List<Text> {
   var lines: List<Text> = ["     {letters.join("  ")}", "   ┌{wall}"]
   for row in 0..town.height {
     cells = List.filled_by(town.width, column => @cell(Square { column, row }))
-    lines.push("{"{row + 1}".pad_start(2)} │{cells.join("")} »")
+    exit = if Square { column: town.width - 1, row }.is_house(@town) { "" } else { " »" }
+    lines.push("{"{row + 1}".pad_start(2)} │{cells.join("")}{exit}")
   }
 
   lines + ["   └{wall}"]

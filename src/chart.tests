@@ -1,4 +1,4 @@
-import ./helpers { engine_at, home, square }
+import ./helpers { engine_at, home, lanes, square }
 
 test "a chart shows houses, posts, barriers and the posts' reach" {
   var known = Pursuit.new(home)
@@ -12,6 +12,14 @@ test "a chart shows houses, posts, barriers and the posts' reach" {
   expect lines.size == 14
   expect lines[0] == "     a  b  c  d  e  f  g  h  i  j  k  l  m  n  o  p  q  r  s  t"
   expect lines[4] == " 3 │ ·  ·  · ██████ ·  ·  · ███ ##X→2 + ██████ ·  ·  · ███ ·  ·  »"
+}
+
+test "a row with a house in column t ends at that house" {
+  expect Chart.new(lanes.town).lines()[5..8] == [
+    " 4 │███ ·  ·  · ███ ·  ·  ·  ·  ·  ·  ·  ·  ·  ·  ·  ·  ·  ·  ·  »",
+    " 5 │██████ ·  · ███ ·  ·  ·  ·  ·  · █████████ ·  ·  ·  ·  · ███",
+    " 6 │ ·  · ███ ·  ·  ·  ·  ·  ·  ·  ·  ·  ·  ·  ·  ·  ·  ·  · ███",
+  ]
 }
 
 test "states on one square show only what they agree on" {

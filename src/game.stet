@@ -1,7 +1,10 @@
 // The referee. It alone holds the true engine, and every move of either side goes through it.
+import random
 import ./engine { Engine, Maneuver }
+import ./playable { Playable }
 import ./pursuit { Order, Pursuit, Sound }
 import ./siren
+import ./tactics
 import ./town { Square, Town }
 
 pub type Ending = escaped | caught | crashed | wound_down
@@ -141,15 +144,26 @@ spec fn state_after(start: Engine, turns: [Turn], moves: Int) -> Engine {
 
 pub spec fn Game.true_sound(self) -> Sound { @known.posts.sound_of(@engine) }
 
-pub fn Game.new(town: Town, row: Row) -> Game {
+pub fn Game.new(chosen: Playable, row: Row) -> Game {
+  require chosen.town.start_rows().has(row)
   claim result.engine == engine.starting_on(row) and result.turns.is_empty()
-  claim result.known.town == town
+  claim result.known.town == chosen.town
 
+  // The engine could escape from here, and from any other start, if no barrier were set.
+  claim every state in result.known.possible { tactics.has_way_out(state, chosen.town, [], 12) }
+
+  town = chosen.town
   start = engine.starting_on(row)
 
-  // It hasn't crashed already, since it can always go straight on.
-  prove engine.is_legal_move(start, Engine { ..start, at: Square { column: 1, row } }, town, [])
+  // It hasn't crashed already, since it has a way out.
+  prove playable.can_escape_from(town, row)
   Game { start, engine: start, known: Pursuit.new(town), stage: :driving, turns: [], orders: [] }
+}
+
+// Draws the engine's start evenly from the town's.
+pub fn Game.at_random_start(chosen: Playable, edit rng: random.Rng) -> Game {
+  row = rng.choice(chosen.town.start_rows()) else panic("a playable town has a start")
+  Game.new(chosen, row)
 }
 
 fn ending(fate: engine.Fate, turns_left: Int) -> Ending? {

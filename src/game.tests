@@ -1,5 +1,5 @@
 import random
-import ./helpers { engine_at, home_game, random_order, square }
+import ./helpers { engine_at, home_game, lanes, random_order, square }
 
 // Drives these maneuvers while the pursuers wait. It stops before their last order.
 fn after_driving(row: Row, maneuvers: [Maneuver]) -> Game {
@@ -48,6 +48,17 @@ test "a refused move or order leaves it the same side's turn" {
   game.drive(:straight)
   expect game.give_order(:set_barrier(square("b1"))) fails :out_of_reach
   expect game.stage == :ordering and game.turns.size == 1
+}
+
+test "the engine's start is drawn evenly from the streets in column a" {
+  var counts = Map<Text, Int>()
+  for seed in 0..900 {
+    var rng = random.new(seed)
+    counts.increment(Game.at_random_start(lanes, edit rng).start.at.name())
+  }
+
+  expect counts.keys().sorted() == ["a10", "a2", "a6"]
+  expect counts.all((_, count) => 260 <= count <= 340)
 }
 
 // Plays both sides at random, for up to this many turns.

@@ -3,13 +3,67 @@ import ./driver
 import ./engine { Engine, Heading, Maneuver, Speed }
 import ./game { Game }
 import ./plan
+import ./playable { Playable }
 import ./pursuer
 import ./pursuit { Order, Pursuit }
 import ./town { Square, Town }
 
 pub const home: Town = plan.home
 
-pub fn home_game(row: game.Row) -> Game { Game.new(home, row) }
+// Three starts, each at the end of a lane, and two houses in column t.
+pub const lanes_plan: Str = """
+  ##..................
+  ..#.....##....#.....
+  ##.X....##....#.....
+  #...#...............
+  ##..#......###.....#
+  ..#................#
+  ##.....#............
+  #......#.......Y....
+  ##..........##......
+  ..#.........##...##.
+  ##..................
+  """
+
+// One start, in reach of a post.
+pub const gate_plan: Str = """
+  #...................
+  #.....##.......##...
+  #.....##............
+  #....Y.....#.......#
+  #..........#.......#
+  ...X................
+  #.......###....#....
+  #..............#....
+  #....#..............
+  #....#......##......
+  #...................
+  """
+
+// The way out from a6 takes all twelve moves.
+pub const maze_plan: Str = """
+  ..........X.........
+  ####################
+  #.........#.........
+  #.........#.........
+  #....#....#....#....
+  .....#....#....#....
+  #....#....#....#....
+  #....#....#....#....
+  #....#....#....#....
+  #....#.........#....
+  #.Y..#.........#....
+  """
+
+fn drawn(text: Str) -> Playable {
+  playable.check(plan.read(text)) catch _ { panic("the tests' towns are playable") }
+}
+
+pub const lanes: Playable = drawn(lanes_plan)
+pub const gate: Playable = drawn(gate_plan)
+pub const maze: Playable = drawn(maze_plan)
+
+pub fn home_game(row: game.Row) -> Game { Game.new(playable.home, row) }
 
 pub fn square(name: Str) -> Square { town.parse_square(name) else panic("no such square") }
 

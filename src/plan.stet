@@ -20,7 +20,7 @@ const home_plan: Str = """
 
 pub const home: Town = read(home_plan) catch _ { panic("the home town's plan is sound") }
 
-// Lines are numbered from 1.
+// What can be wrong with a town. Lines are numbered from 1, and playable.check finds the last two.
 pub type Fault =
   | missing_line(Int)
   | wrong_character(Int)
@@ -28,6 +28,8 @@ pub type Fault =
   | extra_line
   | missing_post(Post)
   | repeated_post(Post)
+  | no_start
+  | no_escape(Square)
 
 pub fn Fault.message(self) -> Text {
   match self {
@@ -37,6 +39,9 @@ pub fn Fault.message(self) -> Text {
     :extra_line => "line {height + 1} is extra: a plan has {height} lines"
     :missing_post(post) => "post {chart.post_name(post)} is missing"
     :repeated_post(post) => "post {chart.post_name(post)} is there more than once"
+    :no_start => "there's no start: column a has only houses"
+    :no_escape(start) =>
+      "the engine couldn't escape from {start.name()} within {pursuit.max_turns} moves"
   }
 }
 

@@ -2,7 +2,7 @@
 // possibilities. The true engine isn't here, so code that's given only a Pursuit can't peek at it.
 import ./engine { Engine, Fate, Maneuver }
 import ./siren { Pitch }
-import ./town { Square, Town, height }
+import ./town { Square, Town }
 
 pub const max_turns = 12     // Then the engine's clockwork has run down.
 pub const walking_range = 2  // How far a post moves in one turn.
@@ -62,13 +62,17 @@ pub type Pursuit {
 }
 
 pub fn Pursuit.new(town: Town) -> Pursuit {
-  claim every row in 0..height { result.possible.has(engine.starting_on(row)) }
+  // The list begins with just the streets in column a.
+  claim every row in 0..11 {
+    if town.is_paved(0, row) { result.possible.has(engine.starting_on(row)) }
+  }
+
   claim every state in result.possible {
-    0 <= state.at.row < 11 and state == engine.starting_on(state.at.row)
+    town.is_paved(0, state.at.row) and state == engine.starting_on(state.at.row)
   }
 
   var possible = Set<Engine>()
-  for row in 0..height { possible.add(engine.starting_on(row)) }
+  for row in town.start_rows() { possible.add(engine.starting_on(row)) }
   posts = Posts { x: town.post_x, y: town.post_y }
   Pursuit { town, turn: 0, posts, barriers: [], possible }
 }

@@ -1,8 +1,14 @@
-import ./helpers { engine_at, home, square }
+import ./helpers { engine_at, home, lanes, square }
 
 test "at first, the engine may be on any row of the first column" {
   expect Pursuit.new(home).possible.map(state => state.at.name())
     == ["a1", "a2", "a3", "a4", "a5", "a6", "a7", "a8", "a9", "a10", "a11"]
+}
+
+test "in another town, the list begins with its starts, and the posts are where it has them" {
+  known = Pursuit.new(lanes.town)
+  expect known.possible.map(state => state.at.name()) == ["a2", "a6", "a10"]
+  expect known.posts == Posts { x: square("d3"), y: square("p8") }
 }
 
 test "a slow engine sounds high only when it heads straight at a post" {

@@ -6,7 +6,7 @@ import ./command { Command }
 import ./driver
 import ./engine { Engine }
 import ./game { Game }
-import ./plan
+import ./playable
 import ./pursuer
 import ./pursuit { Order, Pursuit }
 import ./replay
@@ -30,7 +30,7 @@ pub type Session {
 
 pub fn Session.new(role: Role, seed: Int) -> Session {
   var rng = random.new(seed)
-  game = Game.new(plan.home, rng.below(town.height))
+  game = Game.at_random_start(playable.home, edit rng)
   Session { role, seed, rng, game }
 }
 

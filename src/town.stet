@@ -71,6 +71,13 @@ pub fn Town.streets(self) -> List<Square> {
   found.filter(square => square.is_street(self))
 }
 
+// The rows where the engine may start, north first: those with a street in column a.
+pub fn Town.start_rows(self) -> List<Int> {
+  claim every row: Int { result.has(row) == @is_paved(0, row) }
+
+  List.filled_by(height, row => row).filter(row => Square { column: 0, row }.is_street(self))
+}
+
 pub fn column_letter(column: Int) -> Text {
   require 0 <= column < width
 

@@ -15,7 +15,7 @@ test "other names are refused" {
 }
 
 test "the engine can start on any row of the home town" {
-  expect Square { column: 0, row: each(0..height) }.is_street(home)
+  expect home.start_rows() == [0, 1, 2, 3, 4, 5, 6, 7, 8, 9, 10]
 }
 
 test "only the east side is open" {
