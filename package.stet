@@ -1,5 +1,6 @@
 stet 55 sha384:26ddffcae810c9e652173bd82c143449b901fbec22662ef3d37be99e9c436ea6b13803723d2f2c6d0cbd96cded67af8a
 
-// The game reaches no file, host or program.
+// The game reads only the plan that it's given. It writes no file, and reaches no host or program.
 limits src/main.stet
+  may read $--town
   may run nothing

@@ -1,17 +1,21 @@
-// siren [pursue | drive | watch] [--seed N]
+// siren [pursue | drive | watch] [--seed N] [--town FILE]
 //
 // Passes lines between the terminal and a Session, which has the whole game.
 import cli
 import io
+import system
+import ./plan
+import ./playable { Playable }
 import ./session { Role, Session }
 
 // Chasing the Siren: find a runaway fire engine by the pitch of its siren.
 data Options {
   role: Role = :pursue,  // pursue (the default), drive, or watch the computer play itself
   seed: Int?,            // make the computer's choices repeatable
+  town: cli.Setting?,    // a file with a plan: 11 lines of 20 of . (street) # (house) X Y (posts)
 }
 
-Options is cli.Cli { role as "ROLE", seed as "--seed N" }
+Options is cli.Cli { role as "ROLE", seed as "--seed N", town as "--town TOWN" }
 
 fn print_lines(lines: [Text]) {
   claim io.printed() == lines.flat_map(line => "{line}\n".bytes)
@@ -19,9 +23,33 @@ fn print_lines(lines: [Text]) {
   for line in lines { Console.print(line) }
 }
 
+// A town to play in, and what to give --town to play there again.
+data Chosen { playable: Playable, name: Text? }
+
+fn read_town(path: Path) -> Playable {
+  var file = io.reader(path)
+  _ = file.fill(plan.telling_bytes)
+  playable.check(plan.read(file.buffered()))
+}
+
+fn choose_town(option: cli.Setting?) -> Chosen {
+  given = option else return Chosen { playable: playable.home, name: none }
+  Chosen { playable: read_town("{given.setting()}"), name: given.text() }
+}
+
+fn refuse(reason: Str) -> u8 { io.report(2, "siren: {system.unquoted_line(reason)}") }
+
 fn main() -> u8 {
   options = cli.read<Options>("siren") catch e { return cli.report(e) }
-  var sitting = Session.new(options.role, options.seed else Random.below(1_000_000))
+  chosen = choose_town(options.town) catch e {
+    return match e {
+      io.Error(unread) => refuse(unread.unquoted())
+      plan.Fault(fault) => refuse(fault.message())
+    }
+  }
+
+  seed = options.seed else Random.below(1_000_000)
+  var sitting = Session.new(options.role, seed, chosen.playable, chosen.name)
   print_lines(sitting.open())
 
   var input = io.stdin()

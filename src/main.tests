@@ -1,5 +1,6 @@
 // These tests run the real main on a simulated machine.
-import server/scenarios { run_command, start_command }
+import server/scenarios { run_command, start_command, write_file }
+import ./helpers { gate_plan, lanes_plan, maze_plan }
 
 fn with_tool(scene: fn()) { scenarios.run(main, autostart: false, scene) }
 
@@ -100,5 +101,160 @@ const readme_screen: Str = """
 test "the README's example is what's printed, houses and all" with scenarios {
   with_tool(() => {
     expect run_command("--seed 4", input: "x i5\nwait\nb g5\n").stdout.contains(readme_screen)
+  })
+}
+
+fn home_plan() -> Text { plan.lines(plan.home).join("\n") + "\n" }
+
+test "the home town's plan, with CRLF endings, gives the home town's game" with scenarios {
+  with_tool(() => {
+    write_file("home.txt", home_plan().replace("\n", "\r\n"))
+    input = "x i5\nwait\nb g5\nquit\n"
+    result = run_command("--town home.txt --seed 4", input: input)
+    expect result.exit_code == 0 and result.stderr == ""
+    expect result.stdout
+      == run_command("--seed 4", input: input).stdout.replace("4.\n", "4 --town home.txt.\n")
+  })
+}
+
+const lanes_chase: Str = """
+  Post X at d3 hears 440 Hz, steady: barely nearing or leaving.
+  Post Y at p8 hears 440 Hz, steady: barely nearing or leaving.
+       a  b  c  d  e  f  g  h  i  j  k  l  m  n  o  p  q  r  s  t
+     ┌────────────────────────────────────────────────────────────
+   1 │██████ +  +  +  +  ·  ·  ·  ·  ·  ·  ·  ·  ·  ·  ·  ·  ·  ·  »
+   2 │ ·  →1███ +  +  +  ·  · ██████ ·  ·  ·  · ███ ·  ·  ·  ·  ·  »
+   3 │██████ + X+  +  +  ·  · ██████ ·  ·  ·  · ███ ·  ·  ·  ·  ·  »
+   4 │███ +  +  + ███ +  ·  ·  ·  ·  ·  ·  ·  ·  ·  ·  ·  ·  ·  ·  »
+   5 │██████ +  + ███ +  ·  ·  ·  ·  · █████████ ·  ·  ·  ·  · ███
+   6 │ ·  →1███ ·  ·  ·  ·  ·  ·  ·  ·  ·  ·  +  +  +  +  +  · ███
+   7 │██████ ·  ·  ·  ·  · ███ ·  ·  ·  ·  ·  +  +  +  +  +  ·  ·  »
+   8 │███ ·  ·  ·  ·  ·  · ███ ·  ·  ·  ·  ·  +  + Y+  +  +  ·  ·  »
+   9 │██████ ·  ·  ·  ·  ·  ·  ·  ·  ·  · ██████ +  +  +  +  ·  ·  »
+  10 │ ·  →1███ ·  ·  ·  ·  ·  ·  ·  ·  · ██████ +  +  + ██████ ·  »
+  11 │██████ ·  ·  ·  ·  ·  ·  ·  ·  ·  ·  ·  ·  ·  ·  ·  ·  ·  ·  »
+     └────────────────────────────────────────────────────────────
+  3 squares fit what you've heard. A barrier is ready.
+  Your order? (x SQUARE, y SQUARE, b SQUARE, wait, list, hint, help)
+  The engine is one of these. Any in brackets is too late to escape.
+    b2  →1
+    b6  →1
+    b10 →1
+  Best odds for a barrier: b2 33%.
+  Your order? (x SQUARE, y SQUARE, b SQUARE, wait, list, hint, help)
+  That square isn't a street.
+  Your order? (x SQUARE, y SQUARE, b SQUARE, wait, list, hint, help)
+  A barrier has to be within 2 squares of a post.
+  Your order? (x SQUARE, y SQUARE, b SQUARE, wait, list, hint, help)
+  To play this game again, use --seed 1 --town lanes.txt.
+  """
+
+test "a pursuer's map, list, odds and orders go by the chosen town" with scenarios {
+  with_tool(() => {
+    write_file("lanes.txt", lanes_plan)
+    result = run_command("--town lanes.txt --seed 1", input: "list\nx e4\nb k5\nquit\n")
+    expect result.exit_code == 0 and result.stdout.ends_with("{lanes_chase}\n")
+  })
+}
+
+const gate_chase: Str = """
+  ══ Turn 1 of 12 ════════════════════════════════════════════════
+       a  b  c  d  e  f  g  h  i  j  k  l  m  n  o  p  q  r  s  t
+     ┌────────────────────────────────────────────────────────────
+   1 │███ ·  ·  ·  ·  ·  ·  ·  ·  ·  ·  ·  ·  ·  ·  ·  ·  ·  ·  ·  »
+   2 │███ ·  ·  +  +  + ██████ ·  ·  ·  ·  ·  ·  · ██████ ·  ·  ·  »
+   3 │███ ·  ·  +  +  + ██████ ·  ·  ·  ·  ·  ·  ·  ·  ·  ·  ·  ·  »
+   4 │███ +  7  +  + Y+  +  +  ·  ·  · ███ ·  ·  ·  ·  ·  ·  · ███
+   5 │███ 4  +  +  +  +  +  +  ·  ·  · ███ ·  ·  ·  ·  ·  ·  · ███
+   6 │ @→ 5  8 X+  +  +  +  +  ·  ·  ·  ·  ·  ·  ·  ·  ·  ·  ·  ·  »
+   7 │███ 6  +  +  +  +  ·  · █████████ ·  ·  ·  · ███ ·  ·  ·  ·  »
+   8 │███ +  9  +  +  +  ·  ·  ·  ·  ·  ·  ·  ·  · ███ ·  ·  ·  ·  »
+   9 │███ ·  ·  ·  · ███ ·  ·  ·  ·  ·  ·  ·  ·  ·  ·  ·  ·  ·  ·  »
+  10 │███ ·  ·  ·  · ███ ·  ·  ·  ·  ·  · ██████ ·  ·  ·  ·  ·  ·  »
+  11 │███ ·  ·  ·  ·  ·  ·  ·  ·  ·  ·  ·  ·  ·  ·  ·  ·  ·  ·  ·  »
+     └────────────────────────────────────────────────────────────
+  You're at a6, heading east at speed 1. A barrier is ready.
+  Move             To     X   Y    Sounds like  Cover  Risk  Spare turns
+  4 left           b5 ↗1  440 494  7            2      50%   4
+  5 straight on    b6 →1  494 440  -            1      100%  4
+  6 right          b7 ↘1  440 440  9            2      50%   4
+  7 faster, left   c4 ↗2  440 494  4            2      50%   4
+  8 faster         c6 →2  494 494  -            1      100%  5
+  9 faster, right  c8 ↘2  440 440  6            2      50%   4
+  Your move? (its number, list, hint, help)
+  The engine is one of these. Any in brackets is too late to escape.
+    a6  →1
+  Your move? (its number, list, hint, help)
+  Post X at d6 hears 494 Hz, high: approaching.
+  Post Y at f4 hears 440 Hz, steady: barely nearing or leaving.
+  The pursuers set a barrier at b6.
+
+  ══ The fog lifts ═══════════════════════════════════════════════
+       a  b  c  d  e  f  g  h  i  j  k  l  m  n  o  p  q  r  s  t
+     ┌────────────────────────────────────────────────────────────
+   1 │███ ·  ·  ·  ·  ·  ·  ·  ·  ·  ·  ·  ·  ·  ·  ·  ·  ·  ·  ·  »
+   2 │███ ·  ·  ·  ·  · ██████ ·  ·  ·  ·  ·  ·  · ██████ ·  ·  ·  »
+   3 │███ ·  ·  ·  ·  · ██████ ·  ·  ·  ·  ·  ·  ·  ·  ·  ·  ·  ·  »
+   4 │███ ·  ·  ·  ·  ·  ·  ·  ·  ·  · ███ ·  ·  ·  ·  ·  ·  · ███
+   5 │███ ·  ·  ·  ·  ·  ·  ·  ·  ·  · ███ ·  ·  ·  ·  ·  ·  · ███
+   6 │ 0 *1# ·  ·  ·  ·  ·  ·  ·  ·  ·  ·  ·  ·  ·  ·  ·  ·  ·  ·  »
+   7 │███ ·  ·  ·  ·  ·  ·  · █████████ ·  ·  ·  · ███ ·  ·  ·  ·  »
+   8 │███ ·  ·  ·  ·  ·  ·  ·  ·  ·  ·  ·  ·  ·  · ███ ·  ·  ·  ·  »
+   9 │███ ·  ·  ·  · ███ ·  ·  ·  ·  ·  ·  ·  ·  ·  ·  ·  ·  ·  ·  »
+  10 │███ ·  ·  ·  · ███ ·  ·  ·  ·  ·  · ██████ ·  ·  ·  ·  ·  ·  »
+  11 │███ ·  ·  ·  ·  ·  ·  ·  ·  ·  ·  ·  ·  ·  ·  ·  ·  ·  ·  ·  »
+     └────────────────────────────────────────────────────────────
+  Numbers are the true route. * marks each square that the computer guessed.
+  Turn  Engine  X   Y    Squares that fit  Guess  Off by  Order
+  1     b6 →1   494 440  1                 b6     0       barrier b6
+
+  Clang! The barrier lands right on the engine at b6. The pursuers win!
+  """
+
+test "so do a driver's moves, the computer's play and the replay" with scenarios {
+  with_tool(() => {
+    write_file("towns/gate.txt", gate_plan)
+    result = run_command("drive --town towns/gate.txt --seed 2", input: "list\n5\n\n\n")
+    expect result.exit_code == 0 and result.stdout.contains(gate_chase)
+    expect result.stdout.ends_with("To play this game again, use --seed 2 --town towns/gate.txt.\n")
+  })
+}
+
+fn expect_refusal(arguments: Str, reason: Str) {
+  result = run_command(arguments, input: "quit\n")
+  expect result.exit_code == 2 and result.stdout == "" and result.stderr == "siren: {reason}\n"
+}
+
+test "a bad town is refused in one line, before anything is printed" with scenarios {
+  role = each(Role.all)
+  slip = home_plan()[..82] + home_plan()[83..].replace("\n.....", "\no....")
+  walled = gate_plan.replace("...X", "#..X")
+  longer_maze = maze_plan[..68] + "#" + maze_plan[69..]
+  (text, reason): (Text, Str) = each(
+    (slip.replace("X", "."), "line 4 isn't 20 characters long"),
+    (walled.replace("X", ".").replace("Y", "."), "post X is missing"),
+    (walled.replace("Y", "."), "post Y is missing"),
+    (walled, "there's no start: column a has only houses"),
+    (longer_maze, "the engine couldn't escape from a6 within 12 moves"),
+  )
+  with_tool(() => {
+    write_file("bad.txt", text)
+    expect_refusal("{role.name} --town bad.txt --seed 1", reason)
+  })
+}
+
+test "a file that can't be read is named, on one line" with scenarios {
+  with_tool(() => {
+    write_file("towns/gate.txt", gate_plan)
+    expect_refusal("--town gate.txt", "gate.txt: no such file or folder")
+    expect_refusal("--town towns", "towns: it's a folder")
+    expect_refusal("--town 'a\nb'", `a\u{a}b: no such file or folder`)
+  })
+}
+
+test "the longest plan is read far enough to find one byte more" with scenarios {
+  with_tool(() => {
+    write_file("long.txt", home_plan().replace("\n", "\r\n") + ".")
+    expect_refusal("--town long.txt", "line 12 is extra: a plan has 11 lines")
   })
 }

@@ -20,6 +20,9 @@ const home_plan: Str = """
 
 pub const home: Town = read(home_plan) catch _ { panic("the home town's plan is sound") }
 
+// A longer text has its first wrong line within this many bytes, so the rest needn't be read.
+pub const telling_bytes = height * (width + 2) + 1
+
 // What can be wrong with a town. Lines are numbered from 1, and playable.check finds the last two.
 pub type Fault =
   | missing_line(Int)

@@ -21,10 +21,16 @@ proof fn know_the_same(a: Game, b: Game) {
 }
 
 // A pursuer's first screen is the same in both, whatever the seeds.
-pub fn opening_hides_engine(seed_a: Int, seed_b: Int) -> ProofOnly<Bool> fails nothing {
+pub fn opening_hides_engine(
+  chosen: Playable,
+  name: Text?,
+  seed_a: Int,
+  seed_b: Int,
+) -> ProofOnly<Bool> fails nothing {
   claim result
 
-  var a = Session.new(:pursue, seed_a), b = Session.new(:pursue, seed_b)
+  var a = Session.new(:pursue, seed_a, chosen, name)
+  var b = Session.new(:pursue, seed_b, chosen, name)
   told_a = a.open()
   told_b = b.open()
   proof know_the_same(a.game, b.game)
@@ -42,6 +48,7 @@ pub fn reply_hides_engine(edit a: Session, edit b: Session, line: Str) -> ProofO
     and b.role == :pursue
     and sound_alike(a.game, b.game)
     and a.is_finished == b.is_finished
+    and a.town_name == b.town_name
     and (a.seed == b.seed or typed is not some(:hint | :quit))
 
   told_a = a.answer(line)

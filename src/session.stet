@@ -6,7 +6,7 @@ import ./command { Command }
 import ./driver
 import ./engine { Engine }
 import ./game { Game }
-import ./playable
+import ./playable { Playable }
 import ./pursuer
 import ./pursuit { Order, Pursuit }
 import ./replay
@@ -22,16 +22,24 @@ pub type Role = pursue | drive | watch
 pub type Session {
   role: Role,
   seed: Int,
+  town_name: Text?,  // What to give --town to play here again, unless it wasn't given.
   rng: random.Rng,
   game: Game,
   replayed: Size = 0,  // The turn that the replay showed last, or 0.
   pub readonly is_finished: Bool = false,
 }
 
-pub fn Session.new(role: Role, seed: Int) -> Session {
+pub fn Session.new(
+  role: Role,
+  seed: Int,
+  chosen: Playable = playable.home,
+  take town_name: Text? = none,
+) -> Session {
+  claim result.game.known.town == chosen.town
+
   var rng = random.new(seed)
-  game = Game.at_random_start(playable.home, edit rng)
-  Session { role, seed, rng, game }
+  game = Game.at_random_start(chosen, edit rng)
+  Session { role, seed, town_name, rng, game }
 }
 
 pub fn Session.open(edit self) -> List<Text> {
@@ -289,7 +297,8 @@ fn Session.hint(self) -> Text {
 
 fn Session.finish(edit self) -> List<Text> {
   @is_finished = true
-  ["To play this game again, use --seed {@seed}."]
+  town_option: Text = if @town_name is some(name) { " --town {name}" } else { "" }
+  ["To play this game again, use --seed {@seed}{town_option}."]
 }
 
 fn Session.prompt(self) -> List<Text> {

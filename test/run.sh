@@ -38,3 +38,17 @@ grep -q -e 'the driver wins!' -e 'The pursuers win!' out
 # One enormous line is only a mistyped command.
 head -c 50000000 /dev/zero | tr '\0' x | "$PROGRAM" --seed 1 > out
 grep -q "I don't understand" out
+
+# Expects a town to be refused, with these words on the only line of standard error.
+refused() {
+  status=0
+  timeout 60 "$PROGRAM" --town "$1" < /dev/null > out 2> err || status=$?
+  test "$status" = 2
+  test ! -s out
+  test "$(wc -l < err)" = 1
+  grep -q "$2" err
+}
+
+# A file with no end has a wrong first line, like any other.
+refused /dev/zero 'line 1 '
+refused nowhere.txt nowhere.txt
