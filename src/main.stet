@@ -1,4 +1,4 @@
-// siren [pursue | drive | watch] [--seed N] [--town FILE]
+// siren [pursue | drive | watch | plan] [--seed N] [--town FILE]
 //
 // Passes lines between the terminal and a Session, which has the whole game.
 import cli
@@ -8,14 +8,19 @@ import ./plan
 import ./playable { Playable }
 import ./session { Role, Session }
 
+// A role in a game, or the printing of the town's plan.
+type Task = pursue | drive | watch | plan
+
 // Chasing the Siren: find a runaway fire engine by the pitch of its siren.
 data Options {
-  role: Role = :pursue,  // pursue (the default), drive, or watch the computer play itself
-  seed: Int?,            // make the computer's choices repeatable
-  town: cli.Setting?,    // a file with a plan: 11 lines of 20 of . (street) # (house) X Y (posts)
+  // pursue (the default), drive, watch the computer play itself,
+  // or plan, which prints the town as a file for --town to read
+  task: Task = :pursue,
+  seed: Int?,          // make the computer's choices repeatable
+  town: cli.Setting?,  // a file with a plan: 11 lines of 20 of . (street) # (house) X Y (posts)
 }
 
-Options is cli.Cli { role as "ROLE", seed as "--seed N", town as "--town TOWN" }
+Options is cli.Cli { task as "ROLE", seed as "--seed N", town as "--town TOWN" }
 
 fn print_lines(lines: [Text]) {
   claim io.printed() == lines.flat_map(line => "{line}\n".bytes)
@@ -39,17 +44,9 @@ fn choose_town(option: cli.Setting?) -> Chosen {
 
 fn refuse(reason: Str) -> u8 { io.report(2, "siren: {system.unquoted_line(reason)}") }
 
-fn main() -> u8 {
-  options = cli.read<Options>("siren") catch e { return cli.report(e) }
-  chosen = choose_town(options.town) catch e {
-    return match e {
-      io.Error(unread) => refuse(unread.unquoted())
-      plan.Fault(fault) => refuse(fault.message())
-    }
-  }
-
-  seed = options.seed else Random.below(1_000_000)
-  var sitting = Session.new(options.role, seed, chosen.playable, chosen.name)
+fn play(role: Role, chosen: Chosen, given_seed: Int?) -> u8 {
+  seed = given_seed else Random.below(1_000_000)
+  var sitting = Session.new(role, seed, chosen.playable, chosen.name)
   print_lines(sitting.open())
 
   var input = io.stdin()
@@ -61,4 +58,24 @@ fn main() -> u8 {
   }
 
   0
+}
+
+fn main() -> u8 {
+  options = cli.read<Options>("siren") catch e { return cli.report(e) }
+  chosen = choose_town(options.town) catch e {
+    return match e {
+      io.Error(unread) => refuse(unread.unquoted())
+      plan.Fault(fault) => refuse(fault.message())
+    }
+  }
+
+  match options.task {
+    :pursue => play(:pursue, chosen, options.seed)
+    :drive => play(:drive, chosen, options.seed)
+    :watch => play(:watch, chosen, options.seed)
+    :plan => {
+      print_lines(plan.lines(chosen.playable.town))
+      0
+    }
+  }
 }

@@ -226,7 +226,7 @@ fn expect_refusal(arguments: Str, reason: Str) {
 }
 
 test "a bad town is refused in one line, before anything is printed" with scenarios {
-  role = each(Role.all)
+  task = each(Task.all)
   slip = home_plan()[..82] + home_plan()[83..].replace("\n.....", "\no....")
   walled = gate_plan.replace("...X", "#..X")
   longer_maze = maze_plan[..68] + "#" + maze_plan[69..]
@@ -239,7 +239,7 @@ test "a bad town is refused in one line, before anything is printed" with scenar
   )
   with_tool(() => {
     write_file("bad.txt", text)
-    expect_refusal("{role.name} --town bad.txt --seed 1", reason)
+    expect_refusal("{task.name} --town bad.txt --seed 1", reason)
   })
 }
 
@@ -256,5 +256,21 @@ test "the longest plan is read far enough to find one byte more" with scenarios 
   with_tool(() => {
     write_file("long.txt", home_plan().replace("\n", "\r\n") + ".")
     expect_refusal("--town long.txt", "line 12 is extra: a plan has 11 lines")
+  })
+}
+
+test "plan prints the home town, and waits for no input" with scenarios {
+  with_tool(() => {
+    result = run_command(each("plan", "plan --seed 4"), input: "help\n")
+    expect result.exit_code == 0 and result.stderr == "" and result.stdout == home_plan()
+    expect start_command("plan").wait_for_exit(1m) == 0
+  })
+}
+
+test "plan prints a file's town with LF endings" with scenarios {
+  with_tool(() => {
+    write_file("maze.txt", maze_plan.replace("\n", each("\n", "\r\n")))
+    result = run_command("plan --town maze.txt")
+    expect result.exit_code == 0 and result.stdout == "{maze_plan}\n"
   })
 }
