@@ -1,9 +1,10 @@
-// siren [pursue | drive | watch | plan] [--seed N] [--town FILE]
+// siren [pursue | drive | watch | plan] [--seed N] [--town N | new | FILE]
 //
 // Passes lines between the terminal and a Session, which has the whole game.
 import cli
 import io
 import system
+import ./atlas
 import ./plan
 import ./playable { Playable }
 import ./session { Role, Session }
@@ -16,8 +17,11 @@ data Options {
   // pursue (the default), drive, watch the computer play itself,
   // or plan, which prints the town as a file for --town to read
   task: Task = :pursue,
-  seed: Int?,          // make the computer's choices repeatable
-  town: cli.Setting?,  // a file with a plan: 11 lines of 20 of . (street) # (house) X Y (posts)
+  seed: Int?,  // make the computer's choices repeatable
+
+  // a number from 1 to 9999, new for a random one, or a plan's file:
+  // 11 lines of 20, with . a street, # a house, and X and Y the posts
+  town: cli.Setting?,
 }
 
 Options is cli.Cli { task as "ROLE", seed as "--seed N", town as "--town TOWN" }
@@ -37,9 +41,24 @@ fn read_town(path: Path) -> Playable {
   playable.check(plan.read(file.buffered()))
 }
 
+type NoSuchNumber {}
+
+fn numbered_town(number: atlas.Number) -> Chosen {
+  Chosen { playable: atlas.numbered(number), name: "{number}" }
+}
+
 fn choose_town(option: cli.Setting?) -> Chosen {
   given = option else return Chosen { playable: playable.home, name: none }
-  Chosen { playable: read_town("{given.setting()}"), name: given.text() }
+  name = given.text()
+
+  // This isn't drawn from the seed, or the town would give the seed away.
+  if name == "new" { return numbered_town(1 + Random.below(atlas.size)) }
+  if not name.is_empty() and name.bytes.all(byte => byte.is_digit()) {
+    number = name.to_int() else fail NoSuchNumber {}
+    return numbered_town(atlas.Number.of(number) else fail NoSuchNumber {})
+  }
+
+  Chosen { playable: read_town("{given.setting()}"), name }
 }
 
 fn refuse(reason: Str) -> u8 { io.report(2, "siren: {system.unquoted_line(reason)}") }
@@ -65,6 +84,7 @@ fn main() -> u8 {
   chosen = choose_town(options.town) catch e {
     return match e {
       io.Error(unread) => refuse(unread.unquoted())
+      NoSuchNumber(_) => refuse("the towns are numbered from 1 to {atlas.size}")
       plan.Fault(fault) => refuse(fault.message())
     }
   }

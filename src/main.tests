@@ -274,3 +274,66 @@ test "plan prints a file's town with LF endings" with scenarios {
     expect result.exit_code == 0 and result.stdout == "{maze_plan}\n"
   })
 }
+
+test "the help explains --town and plan" with scenarios {
+  with_tool(() => {
+    help = run_command("--help").stdout
+    for words in ["--town", "1 to 9999", "new for", "X and Y the posts", "plan, which prints"] {
+      expect help.contains(words)
+    }
+  })
+}
+
+test "digits alone are a town's number, even if a file has that name" with scenarios {
+  with_tool(() => {
+    name = each("17", "017", "000000000000000000000017")
+    write_file(name, gate_plan)
+    expect run_command("plan --town {name} --seed {each(1, 2)}").stdout
+      == plan.lines(atlas.numbered(17).town).join("\n") + "\n"
+    expect run_command("--town {name} --seed 4").stdout.ends_with("use --seed 4 --town 17.\n")
+  })
+}
+
+test "the numbers run from 1 to 9999" with scenarios {
+  with_tool(() => {
+    for name in ["1", "9999"] { expect run_command("plan --town {name}").exit_code == 0 }
+    for name in ["0", "000", "10000", "18446744073709551617"] {
+      write_file(name, gate_plan)
+      expect_refusal("plan --town {name}", "the towns are numbered from 1 to 9999")
+    }
+  })
+}
+
+test "any other value names a file" with scenarios {
+  with_tool(() => {
+    name = each("./new", "New", "./17", "+17", "-17", "17.txt", "my town")
+    write_file(name.trim_prefix("./"), gate_plan)
+    expect run_command("plan --town '{name}'").stdout == "{gate_plan}\n"
+    expect run_command("--town '{name}' --seed 4").stdout.ends_with("--seed 4 --town {name}.\n")
+  })
+}
+
+test "new picks a numbered town, whatever the seed, and names it at the end" with scenarios {
+  with_tool(() => {
+    write_file("new", gate_plan)
+    first = run_command("--town new --seed 4", input: "wait\n")
+    (_, number) = first.stdout.trim_suffix(".\n").cut_last(' ')
+    expect number?.to_int() is some(1..=9999)
+    expect run_command("--town {number else ""} --seed 4", input: "wait\n") == first
+
+    others = List.filled_by(3, _ => run_command("--town new --seed 4", input: "wait\n"))
+    expect others.any(other => other != first)
+  })
+}
+
+test "a saved plan gives the same game as its town, but for the last line" with scenarios {
+  (role, number) = (each(Role.all), each(17, 9999))
+  input = "list\n8\nwait\nhint\n5\nx j4\nb k5\n\nmap\nquit\n"
+  with_tool(() => {
+    write_file("saved.txt", run_command("plan --town {number}").stdout)
+    original = run_command("{role.name} --town {number} --seed 4", input: input).stdout
+    expect original.ends_with("--town {number}.\n")
+    expect run_command("{role.name} --town saved.txt --seed 4", input: input).stdout
+      == original.replace("--town {number}.", "--town saved.txt.")
+  })
+}
