@@ -1,4 +1,5 @@
-import ./helpers { home, home_game }
+import ./game { Game }
+import ./helpers { home, home_game, sample_towns }
 
 test "the choices are the legal moves, with what the pursuers would really hear" {
   start = home_game(each(0, 2, 5))
@@ -25,8 +26,9 @@ test "the computer mostly picks a move that sounds like the most others" {
 }
 
 test "the computer always escapes from pursuers who do nothing" {
-  row = each(0..11)
-  var rng = random.new(row), played = home_game(row)
+  chosen = each(sample_towns())
+  row = each(chosen.town.start_rows())
+  var rng = random.new(row), played = Game.new(chosen, row)
   while played.stage == :driving {
     played.drive(choose(played.engine, played.known, edit rng))
     if played.stage == :ordering { played.give_order(:wait) }

@@ -1,5 +1,7 @@
 import random
-import ./helpers { engine_at, home_game, lanes, random_order, square }
+import ./helpers {
+  engine_at, home_game, lanes, random_order, sample_games, sample_towns, square, town_for,
+}
 
 // Drives these maneuvers while the pursuers wait. It stops before their last order.
 fn after_driving(row: Row, maneuvers: [Maneuver]) -> Game {
@@ -62,9 +64,9 @@ test "the engine's start is drawn evenly from the streets in column a" {
 }
 
 // Plays both sides at random, for up to this many turns.
-fn random_game(seed: Int, turns: Int) -> Game {
+fn random_game(chosen: Playable, seed: Int, turns: Int) -> Game {
   var rng = random.new(seed)
-  var game = home_game(rng.below(town.height))
+  var game = Game.at_random_start(chosen, edit rng)
   while game.stage == :driving and game.turns.size < turns {
     legal = Maneuver.all.filter(
       move => game.engine.driven(move, game.known.town, game.known.barriers) is not none
@@ -97,16 +99,21 @@ fn try_every_route(real: Game, other: Game, edit endings: Set<Engine>) {
 }
 
 test "the list holds just the ends of the routes that sound the same, whichever was driven" {
-  real = random_game(each(0..20), turns: 4)
+  seed = each(0..sample_games)
+  chosen = town_for(seed)
+  real = random_game(chosen, seed, turns: 4)
   var endings = Set<Engine>()
-  for row in 0..town.height { try_every_route(real, home_game(row), edit endings) }
+  for start in chosen.town.streets().filter(at => at.column == 0) {
+    try_every_route(real, Game.new(chosen, start.row), edit endings)
+  }
+
   expect endings == real.known.possible
 }
 
 test "a game of random moves ends within twelve turns, with the true state on the list" (
   seed: u32,
 ) {
-  game = random_game(seed, turns: 99)
+  game = random_game(each(sample_towns()), seed, turns: 99)
   expect game.stage is :over(_) and game.turns.size <= 12
   expect game.known.possible.has(game.engine)
 }

@@ -1,4 +1,5 @@
 import random
+import ./atlas
 import ./driver
 import ./engine { Engine, Heading, Maneuver, Speed }
 import ./game { Game }
@@ -55,6 +56,21 @@ pub const maze_plan: Str = """
   #.Y..#.........#....
   """
 
+// One post begins on a start, and the other is walled in beside the country.
+const corners_plan: Str = """
+  X.......#........##Y
+  ........#........###
+  ...##............###
+  #..##.....##........
+  #.........##.......#
+  ...................#
+  ......##...........#
+  #.....##......#.....
+  #.............#.....
+  ...................#
+  ..........##.......#
+  """
+
 fn drawn(text: Str) -> Playable {
   playable.check(plan.read(text)) catch _ { panic("the tests' towns are playable") }
 }
@@ -62,6 +78,8 @@ fn drawn(text: Str) -> Playable {
 pub const lanes: Playable = drawn(lanes_plan)
 pub const gate: Playable = drawn(gate_plan)
 pub const maze: Playable = drawn(maze_plan)
+
+pub const corners: Playable = drawn(corners_plan)
 
 pub fn home_game(row: game.Row) -> Game { Game.new(playable.home, row) }
 
@@ -75,6 +93,18 @@ pub fn engine_at(name: Str, heading: Heading, speed: Speed) -> Engine {
 pub fn shown(lines: [Text], at: Square) -> Text {
   row = lines.filter(line => line.contains("│"))[at.row].char_list()
   row[4 + 3 * at.column..][..3].map(char => "{char}").join("")
+}
+
+// Expects a map to have the houses of the town's plan, and an exit after each row's last street.
+pub fn expect_town(lines: [Text], town: Town) {
+  rows = lines.filter(line => line.contains("│"))
+  for row, drawing in plan.lines(town) {
+    for column, symbol in drawing.bytes {
+      expect (shown(lines, Square { column, row }) == "███") == (symbol == '#')
+    }
+
+    expect rows[row].ends_with(if drawing.ends_with("#") { "███" } else { " »" })
+  }
 }
 
 // What a map shows on a street where nothing else is drawn.
@@ -141,14 +171,26 @@ pub fn late_states(known: Pursuit) -> Set<Engine> {
   })
 }
 
-// The screens are tested on the games with seeds below this.
-pub const sample_games = 24
+// The screens are tested on the games with seeds below this. Half of them are in the home town.
+pub const sample_games = 48
+pub const home_games = 24
+
+// The town of a sample game. Each drawn town has four seeds in a row, for every kind of play.
+pub fn town_for(seed: Int) -> Playable {
+  if seed < home_games { return playable.home }
+  [lanes, gate, maze, corners].get((seed - home_games) / 4) else atlas.numbered(seed)
+}
+
+// The home town, each drawn town and a numbered one.
+pub fn sample_towns() -> List<Playable> {
+  [playable.home, lanes, gate, maze, corners, atlas.numbered(17)]
+}
 
 // Returns every position of one game. The seed says how well each side plays, since only a poor
 // driver runs late, and only a good one gets far.
 pub fn positions(seed: Int) -> List<Game> {
   var rng = random.new(seed)
-  var played = home_game(rng.below(town.height))
+  var played = Game.at_random_start(town_for(seed), edit rng)
   var seen: List<Game> = [played]
   while played.stage is not :over(_) {
     if played.stage == :ordering {

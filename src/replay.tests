@@ -1,7 +1,8 @@
 import random
 import ./engine { Maneuver }
 import ./helpers {
-  aimless_move, background, cells, home_game, positions, post_flag, sample_games, shown, square,
+  aimless_move, background, cells, expect_town, home_game, home_games, positions, post_flag,
+  sample_games, shown, square, town_for,
 }
 import ./siren
 
@@ -155,6 +156,7 @@ test "the summary's map shows the route, the barriers and the guesses, and nothi
   (played, turns) = witnessed(seed)
   start = positions(seed)[0].engine.at
   lines = summary(played)
+  expect_town(lines, played.known.town)
   guesses = turns.filter_map(turn => turn.guess())
   for at in played.known.town.streets() {
     flag = if guesses.has(at) { "*" } else { " " }
@@ -198,6 +200,7 @@ test "a frame's map shows the turn as it happened, and nothing from a later one"
     (state, known, guessed) = (turn.moved.engine, turn.moved.known, turn.guess())
     barriers = turn.ordered.known.barriers
     lines = frame(played, index + 1)
+    expect_town(lines, known.town)
     for at in played.known.town.streets() {
       mark: Text = if at == state.at {
         if guessed == at { "@*" } else { "@{state.heading.arrow}" }
@@ -224,7 +227,7 @@ fn route_of(played: Game) -> List<Square> {
 // Plays a game whose pursuers set every barrier that they can on the route behind the engine.
 fn trailed_game(seed: Int) -> Game {
   var rng = random.new(seed)
-  var played = home_game(rng.below(town.height))
+  var played = Game.at_random_start(town_for(seed), edit rng)
   while played.stage == :driving {
     played.drive(aimless_move(played, edit rng))
     if played.stage != :ordering { break }
@@ -271,7 +274,9 @@ fn expect_whole_route(played: Game) {
 }
 
 test "wherever the barriers are, the replay shows every step of the route" {
-  games = List.filled_by(sample_games, seed => trailed_game(seed))
+  set_time_limit(120s)
+  first = each(0, home_games)
+  games = List.filled_by(home_games, index => trailed_game(first + index))
   expect games.count(played => route_of(played).any(at => played.known.barriers.has(at))) >= 12
   for played in games { expect_whole_route(played) }
 }

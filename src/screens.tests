@@ -2,8 +2,8 @@
 import ./engine { Heading, Speed }
 import ./game { Game, Stage }
 import ./helpers {
-  background, cells, engine_at, home, late_states, positions, post_flag, sample_games, shown,
-  square,
+  background, cells, engine_at, expect_town, home, home_games, late_states, positions, post_flag,
+  sample_games, shown, square,
 }
 import ./siren
 import ./town
@@ -19,7 +19,9 @@ fn unlikely_states(known: Pursuit) -> Set<Engine> {
 }
 
 test "the sample games have the cases that a slip on a screen could hide in" {
-  all = List.filled_by(sample_games, seed => positions(seed)).flat_map(game => game)
+  // They all come up in the home town, and again in the others.
+  first = each(0, home_games)
+  all = List.filled_by(home_games, index => positions(first + index)).flat_map(game => game)
   for ending in Ending.all { expect all.any(played => played.stage == :over(ending)) }
 
   turns = all.filter_map(played => played.turns.last())
@@ -348,4 +350,11 @@ test "the help gives the numbers that the referee goes by" {
   expect help.contains("{Pitch.steady.hertz} Hz as it passes, {Pitch.high.hertz} if it's nearing")
   expect help.contains("{Pitch.very_high.hertz} by 3 or more")
   expect help.contains("Leaving, that's {Pitch.low.hertz} and {Pitch.very_low.hertz}.")
+}
+
+test "a map draws just the town's houses, and an exit on just the rows that end in a street" {
+  played = positions_at(:ordering, each(0..sample_games))[0]
+  for lines in [pursuers_screen(played), driver_turn(played.engine, played.known)] {
+    expect_town(lines, played.known.town)
+  }
 }

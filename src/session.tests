@@ -1,10 +1,13 @@
 import ./chart
 import ./engine { Maneuver }
-import ./helpers { cells, home, home_game, late_states, positions, sample_games, shown, square }
+import ./helpers {
+  cells, home, home_game, late_states, positions, sample_games, sample_towns, shown, square,
+  town_for,
+}
 import ./siren
 
-fn opened(role: Role, seed: Int) -> Session {
-  var sitting = Session.new(role, seed)
+fn opened(role: Role, seed: Int, chosen: Playable = playable.home) -> Session {
+  var sitting = Session.new(role, seed, chosen)
   _ = sitting.open()
   sitting
 }
@@ -92,7 +95,7 @@ test "a human driver is held to the engine's limits" {
 }
 
 test "following the hints plays either side to the end" {
-  var sitting = opened(each(Role.pursue, Role.drive), each(0..3))
+  var sitting = opened(each(Role.pursue, Role.drive), each(0..3), each(sample_towns()))
   while sitting.game.stage is not :over(_) {
     before = (sitting.game.turns.size, sitting.game.orders.size)
     advice = sitting.answer("hint")
@@ -144,9 +147,10 @@ test "whatever is typed gets an answer that fits in 80 columns" (
   role: Role,
   seed: Int,
   script: List<Typed>,
+  sample: u8,
 ) {
   set_time_limit(120s)
-  var sitting = Session.new(role, seed)
+  var sitting = Session.new(role, seed, town_for(sample % sample_games))
   var printed = sitting.open()
   for typed in script {
     if sitting.is_finished { break }
@@ -180,7 +184,12 @@ test "a pursuer is told the same about two engines that sound the same" {
 fn twin_of(real: Game, end: Engine) -> Game {
   var route: List<Engine> = [end]
   for index, turn in reverse real.turns {
-    earlier = if index == 0 { pursuit.Pursuit.new(home) } else { real.turns[index - 1].known }
+    earlier = if index == 0 {
+      pursuit.Pursuit.new(real.known.town)
+    } else {
+      real.turns[index - 1].known
+    }
+
     barriers = turn.known.barriers
     step = earlier.possible.keys().first_where(state => {
       state.fate(real.known.town, barriers) == :running
@@ -190,7 +199,7 @@ fn twin_of(real: Game, end: Engine) -> Game {
     route.insert(0, step else panic("the list has a state that no route leads to"))
   }
 
-  var twin = home_game(route[0].at.row)
+  var twin = Game.new(playable.check(real.known.town), route[0].at.row)
   for index, next in route[1..] {
     maneuver = Maneuver.all.first_where(move => twin.engine.steered(move) == next)
     twin.drive(maneuver else panic("the route has a gap"))
@@ -203,12 +212,13 @@ fn twin_of(real: Game, end: Engine) -> Game {
 test "a pursuer is told the same about two routes that sound the same, on every turn" {
   set_time_limit(120s)
   var orders_compared = 0
-  for seed in 0..8 {
+  for seed in each([0, 1, 2, 3, 4, 5, 6, 7], [24, 25, 30, 31, 34, 38, 39, 42]) {
     for real in positions(seed).filter(played => played.stage == :ordering) {
       other = real.known.possible.keys().filter(state => state != real.engine).last() else continue
       var first = Session { ..Session.new(:pursue, seed), game: real }
       var second = Session { ..first, game: twin_of(real, other), rng: random.new(seed + 1) }
-      for line in ["map", "list", "hint", "help", "", "5", "x a1", "where?"] {
+      too_far = if real.known.posts.x.distance(square("a1")) > 2 { "x a1" } else { "x t1" }
+      for line in ["map", "list", "hint", "help", "", "5", too_far, "where?"] {
         expect first.answer(line) == second.answer(line)
       }
 
@@ -289,11 +299,15 @@ test "the replay steps through the game that was played, and ends with who won" 
   last = played.turns.size
   for number in 1..last { expect sitting.told("") == replay.frame(played, number) }
   expect sitting.told("") == replay.frame(played, last) + last_screen(played).last_items(2)
-  expect sitting.told("1") == replay.frame(played, 1)
+
+  // Where a post begins near a start, the first turn may be the last.
+  ending: List<Text> = if last == 1 { last_screen(played).last_items(2) } else { [] }
+  expect sitting.told("1") == replay.frame(played, 1) + ending
 }
 
 test "a hint is what the computer would choose" {
-  for played in positions(each(0..4)).filter(played => played.stage is not :over(_)) {
+  for played in positions(each(0, 1, 2, 3, 26, 31, 34, 39))
+      .filter(played => played.stage is not :over(_)) {
     var rng = random.stream(1, 1 + played.turns.size)
     (role, choice): (Role, Command) = if played.stage == :ordering {
       (:pursue, :order(pursuer.choose(played.known, edit rng)))
@@ -370,13 +384,13 @@ test "the replay keeps a step of the route that a barrier was later set on" {
 test "a watched game is played by pursuers who are given only what they know" {
   seed = each(0..sample_games)
   var rng = random.new(seed)
-  var played = home_game(rng.below(town.height))
+  var played = Game.at_random_start(town_for(seed), edit rng)
   while played.stage == :driving {
     played.drive(driver.choose(played.engine, played.known, edit rng))
     if played.stage == :ordering { played.give_order(pursuer.choose(played.known, edit rng)) }
   }
 
-  watched = opened(:watch, seed).game
+  watched = opened(:watch, seed, town_for(seed)).game
   expect watched.orders == played.orders and watched.engine == played.engine
 }
 

@@ -1,4 +1,4 @@
-import ./helpers { engine_at, home, square }
+import ./helpers { engine_at, home, sample_towns, square }
 
 test "a clear run from the start takes seven moves" {
   routes = Routes.new(home, [])
@@ -14,26 +14,29 @@ test "every start leaves time to spare" {
   }
 }
 
-fn can_escape(state: Engine, barriers: [Square], moves: Int) -> Bool {
+fn can_escape(state: Engine, town: Town, barriers: [Square], moves: Int) -> Bool {
   state.at.is_in_country()
     or (moves > 0
-      and state.next_states(home, barriers).any(next => can_escape(next, barriers, moves - 1)))
+      and state.next_states(town, barriers)
+        .any(next => can_escape(next, town, barriers, moves - 1)))
 }
 
 test "the routes agree with trying every move" {
+  town = each(sample_towns()).town
   barriers = [square("p5"), square("r7"), square("t1")]
-  routes = Routes.new(home, barriers)
-  for state in all_states(home) {
-    expect (routes.spare_turns(state, 3) is not none) == can_escape(state, barriers, 3)
+  routes = Routes.new(town, barriers)
+  for state in all_states(town) {
+    expect (routes.spare_turns(state, 3) is not none) == can_escape(state, town, barriers, 3)
   }
 }
 
 test "the stopping squares are just those where the referee would end the game" {
+  town = each(sample_towns()).town
   barriers = [square("k5")]
-  for state in all_states(home).filter(state => state.fate(home, barriers) == :running) {
-    nearby = home.streets().filter(street => street.distance(state.at) <= 3)
-    stopping = nearby.filter(street => state.fate(home, barriers + [street]) != :running)
-    expect Set.of(stopping_squares(state, home, barriers)) == Set.of(stopping)
+  for state in all_states(town).filter(state => state.fate(town, barriers) == :running) {
+    nearby = town.streets().filter(street => street.distance(state.at) <= 3)
+    stopping = nearby.filter(street => state.fate(town, barriers + [street]) != :running)
+    expect Set.of(stopping_squares(state, town, barriers)) == Set.of(stopping)
   }
 }
 
