@@ -113,6 +113,19 @@ pub fn Engine.driven(self, maneuver: Maneuver, town: Town, barriers: [Square]) -
   if next.tracks().all(square => square.is_drivable(town, barriers)) { next } else { none }
 }
 
+// The maneuver that changes the engine's velocity in this way, if any does.
+spec fn maneuver_between(before: Engine, after: Engine) -> Maneuver {
+  steer = if after.heading == before.heading {
+    0
+  } else if after.heading == before.heading.turned(1) {
+    1
+  } else {
+    -1
+  }
+
+  Maneuver.all[3 * (1 + (after.speed - before.speed).sign()) + 1 + steer]
+}
+
 // Lists every state that the engine can be in after one more move.
 pub fn Engine.next_states(self, town: Town, barriers: [Square]) -> List<Engine> {
   claim every maneuver: Maneuver {
@@ -121,6 +134,8 @@ pub fn Engine.next_states(self, town: Town, barriers: [Square]) -> List<Engine> 
 
   claim every next: Engine {
     result.has(next) == is_legal_move(self, next, town, barriers)
+  } by {
+    prove if obeys_limits(self, next) { @steered(maneuver_between(self, next)) == next }
   }
 
   claim every next in result {

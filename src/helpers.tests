@@ -81,7 +81,7 @@ pub const maze: Playable = drawn(maze_plan)
 
 pub const corners: Playable = drawn(corners_plan)
 
-pub fn home_game(row: game.Row) -> Game { Game.new(playable.home, row) }
+pub fn home_game(row: game.Row) -> Game { Game.new(playable.home(), row) }
 
 pub fn square(name: Str) -> Square { town.parse_square(name) else panic("no such square") }
 
@@ -177,13 +177,13 @@ pub const home_games = 24
 
 // The town of a sample game. Each drawn town has four seeds in a row, for every kind of play.
 pub fn town_for(seed: Int) -> Playable {
-  if seed < home_games { return playable.home }
+  if seed < home_games { return playable.home() }
   [lanes, gate, maze, corners].get((seed - home_games) / 4) else atlas.numbered(seed)
 }
 
 // The home town, each drawn town and a numbered one.
 pub fn sample_towns() -> List<Playable> {
-  [playable.home, lanes, gate, maze, corners, atlas.numbered(17)]
+  [playable.home(), lanes, gate, maze, corners, atlas.numbered(17)]
 }
 
 // Returns every position of one game. The seed says how well each side plays, since only a poor

@@ -48,7 +48,7 @@ fn numbered_town(number: atlas.Number) -> Chosen {
 }
 
 fn choose_town(option: cli.Setting?) -> Chosen {
-  given = option else return Chosen { playable: playable.home, name: none }
+  given = option else return Chosen { playable: playable.home(), name: none }
   name = given.text()
 
   // This isn't drawn from the seed, or the town would give the seed away.

@@ -58,7 +58,7 @@ test "a watcher sees every turn before the ending, and a seed repeats the game" 
 test "the program prints each of the sitting's lines, in order, and nothing else" with scenarios {
   role = each(Role.all)
   typed = ["list", "8", "b k5", "", "5", "x j4", "hint", "map", "what?", "quit"]
-  var sitting = Session.new(role, 3)
+  var sitting = Session.new(role, 3, playable.home(), none)
   var lines = sitting.open()
   for line in typed { lines += sitting.answer(line) }
 

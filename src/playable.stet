@@ -38,4 +38,6 @@ pub fn check(town: Town) -> Playable {
   Playable { town }
 }
 
-pub const home: Playable = check(plan.home) catch _ { panic("the home town is playable") }
+pub fn home() -> Playable {
+  check(plan.home) catch _ { panic("the home town is playable") }
+}

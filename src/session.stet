@@ -29,12 +29,7 @@ pub type Session {
   pub readonly is_finished: Bool = false,
 }
 
-pub fn Session.new(
-  role: Role,
-  seed: Int,
-  chosen: Playable = playable.home,
-  take town_name: Text? = none,
-) -> Session {
+pub fn Session.new(role: Role, seed: Int, chosen: Playable, take town_name: Text?) -> Session {
   claim result.game.known.town == chosen.town
 
   var rng = random.new(seed)
@@ -140,6 +135,14 @@ pub fn Session.answer(edit self, line: Str) -> List<Text> {
     typed == :order(given) and @game.orders == old @game.orders + [given]
   }
 
+  prove if order is not none and @game.stage == :ordering {
+    reply == screens.pursuer_turn(@game.true_sound(), @game.known)
+  }
+
+  prove if typed == :map and @game.stage == :ordering {
+    reply == screens.pursuer_turn(@game.true_sound(), @game.known)
+  }
+
   reply + @prompt()
 }
 
@@ -180,6 +183,12 @@ fn Session.outcome(self) -> List<Text> {
 }
 
 fn Session.give_order(edit self, order: Order) -> List<Text> {
+  claim if @role == :pursue
+      and pursuit.is_legal_order(old @game.known, order)
+      and @game.stage == :ordering {
+    result == screens.pursuer_turn(@game.true_sound(), @game.known)
+  }
+
   @game.give_order(order) catch refusal { return ["{refusal.message}"] }
   @play_on()
 }

@@ -6,8 +6,10 @@ import ./helpers {
 }
 import ./siren
 
-fn opened(role: Role, seed: Int, chosen: Playable = playable.home) -> Session {
-  var sitting = Session.new(role, seed, chosen)
+fn at_home(role: Role, seed: Int) -> Session { Session.new(role, seed, playable.home(), none) }
+
+fn opened(role: Role, seed: Int, chosen: Playable = playable.home()) -> Session {
+  var sitting = Session.new(role, seed, chosen, none)
   _ = sitting.open()
   sitting
 }
@@ -83,7 +85,7 @@ fn driving_after(rushes: Int) -> Session {
     game.give_order(:wait)
   }
 
-  Session { ..Session.new(:drive, 1), game }
+  Session { ..at_home(:drive, 1), game }
 }
 
 test "a human driver is held to the engine's limits" {
@@ -150,7 +152,7 @@ test "whatever is typed gets an answer that fits in 80 columns" (
   sample: u8,
 ) {
   set_time_limit(120s)
-  var sitting = Session.new(role, seed, town_for(sample % sample_games))
+  var sitting = Session.new(role, seed, town_for(sample % sample_games), none)
   var printed = sitting.open()
   for typed in script {
     if sitting.is_finished { break }
@@ -163,14 +165,14 @@ test "whatever is typed gets an answer that fits in 80 columns" (
 }
 
 test "every help page fits in 80 columns" {
-  expect Session.new(each(Role.all), 1).help().all(line => line.char_count() <= 80)
+  expect at_home(each(Role.all), 1).help().all(line => line.char_count() <= 80)
 }
 
 // The pursuers' first turn, after the engine has sped up from this row.
 fn pursuing_from(row: game.Row) -> Session {
   var played = home_game(row)
   played.drive(:rush)
-  Session { ..Session.new(:pursue, 1), game: played }
+  Session { ..at_home(:pursue, 1), game: played }
 }
 
 test "a pursuer is told the same about two engines that sound the same" {
@@ -215,7 +217,7 @@ test "a pursuer is told the same about two routes that sound the same, on every 
   for seed in each([0, 1, 2, 3, 4, 5, 6, 7], [24, 25, 30, 31, 34, 38, 39, 42]) {
     for real in positions(seed).filter(played => played.stage == :ordering) {
       other = real.known.possible.keys().filter(state => state != real.engine).last() else continue
-      var first = Session { ..Session.new(:pursue, seed), game: real }
+      var first = Session { ..at_home(:pursue, seed), game: real }
       var second = Session { ..first, game: twin_of(real, other), rng: random.new(seed + 1) }
       too_far = if real.known.posts.x.distance(square("a1")) > 2 { "x a1" } else { "x t1" }
       for line in ["map", "list", "hint", "help", "", "5", too_far, "where?"] {
@@ -239,9 +241,7 @@ test "a pursuer is told the same about two routes that sound the same, on every 
 }
 
 // A sitting that has come to a position of a sample game.
-fn sitting_at(role: Role, played: Game) -> Session {
-  Session { ..Session.new(role, 1), game: played }
-}
+fn sitting_at(role: Role, played: Game) -> Session { Session { ..at_home(role, 1), game: played } }
 
 // Drops the prompt from a reply.
 fn Session.told(edit self, line: Str) -> List<Text> {
@@ -336,7 +336,7 @@ test "each refused order is told its own reason" {
 }
 
 test "the engine can start on any row, as the pursuers' first list supposes" {
-  starts = List.filled_by(200, seed => Session.new(:pursue, seed).game.engine)
+  starts = List.filled_by(200, seed => at_home(:pursue, seed).game.engine)
   expect Set.of(starts) == pursuit.Pursuit.new(home).possible
 }
 
