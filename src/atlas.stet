@@ -34,10 +34,6 @@ fn draw_town(edit rng: random.Rng) -> Town {
   Town { houses, post_x: draw_post(edit rng), post_y: draw_post(edit rng) }
 }
 
-fn has_room_for_posts(town: Town) -> Bool {
-  town.post_x != town.post_y and town.post_x.is_street(town) and town.post_y.is_street(town)
-}
-
 // Draws towns until one is playable.
 pub fn numbered(number: Number) -> Playable {
   // A game and its hints use a seed's first streams. With one of those, town N would say something
@@ -45,7 +41,7 @@ pub fn numbered(number: Number) -> Playable {
   var rng = random.stream(number, 1000)
   loop {
     town = draw_town(edit rng)
-    if not has_room_for_posts(town) { continue }
+    if not town.has_room_for_posts() { continue }
     return playable.check(town) catch _ { continue }
   }
 }

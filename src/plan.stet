@@ -60,7 +60,13 @@ fn lines_of(text: [u8]) -> List<[u8]> {
   lines
 }
 
+spec fn is_sound_line(line: [u8]) -> Bool {
+  line.size == 20 and every byte in line { byte is '.' | '#' | 'X' | 'Y' }
+}
+
 fn check_lines(lines: [[u8]]) {
+  claim succeeds == (lines.size == 11 and every line in lines { is_sound_line(line) })
+
   for row in 0..height {
     line = lines.get(row) else fail Fault.missing_line(row + 1)
     if line.first_items(width).any(byte => byte is not '.' | '#' | 'X' | 'Y') {
@@ -74,6 +80,8 @@ fn check_lines(lines: [[u8]]) {
 }
 
 fn find_post(lines: [[u8]], post: Post, letter: u8) -> Square {
+  claim if succeeds { lines.get(result.row)?.get(result.column) == letter }
+
   var found = List<Square>()
   for row, line in lines {
     for column, byte in line {
@@ -90,6 +98,8 @@ fn find_post(lines: [[u8]], post: Post, letter: u8) -> Square {
 
 // Fails with the first wrong line, or else with what's wrong with post X, or else with post Y.
 pub fn read(text: [u8]) -> Town {
+  claim if succeeds { result.has_room_for_posts() }
+
   lines = lines_of(text)
   check_lines(lines)
   var houses = [[false; width]; height]

@@ -3,7 +3,7 @@ import ./engine
 import ./plan { Fault }
 import ./pursuit
 import ./tactics { Routes }
-import ./town { Town }
+import ./town { Town, height }
 
 // Whether the engine, starting on this row, could escape within 12 moves if no barrier were set.
 pub spec fn can_escape_from(town: Town, row: Int) -> Bool {
@@ -20,18 +20,34 @@ pub spec fn is_playable(town: Town) -> Bool {
   }
 }
 
+spec fn is_dead_end(town: Town, row: Int) -> Bool {
+  town.is_paved(0, row) and not can_escape_from(town, row)
+}
+
 pub type Playable { pub readonly town: Town }
   claim is_playable(@town)
+  claim @town.has_room_for_posts()
 
 pub fn check(town: Town) -> Playable {
+  proved require town.has_room_for_posts()
   claim succeeds == is_playable(town)
   claim if succeeds { result.town == town }
 
-  rows = town.start_rows()
-  if rows.is_empty() { fail Fault.no_start }
+  // A refusal is for a fault that the town has, and names the northernmost start with no escape.
+  claim (fails :no_start) == not has_start(town)
+  claim if fails :no_escape(at) {
+    at.column == 0
+      and is_dead_end(town, at.row)
+      and every row in 0..at.row { not is_dead_end(town, row) }
+  }
+
+  if town.start_rows().is_empty() { fail Fault.no_start }
   routes = Routes.new(town, [])
-  for row in rows {
+  for row in 0..height {
+    invariant every earlier in 0..row { not is_dead_end(town, earlier) }
+
     start = engine.starting_on(row)
+    if start.at.is_house(town) { continue }
     if routes.spare_turns(start, pursuit.max_turns) is none { fail Fault.no_escape(start.at) }
   }
 

@@ -43,6 +43,7 @@ test "the verdict on crowded towns agrees with trying the routes one by one" {
   for _ in 0..100 {
     var town = plan.home
     for _ in 0..45 { town.houses[rng.below(height)][rng.below(width)] = true }
+    for at in [town.post_x, town.post_y] { town.houses[at.row][at.column] = false }
     stuck = late_states(Pursuit.new(town)).map(state => state.at).min_by(at => at.row)
     if stuck is some(at) {
       expect check(town) fails :no_escape(at)

@@ -71,6 +71,15 @@ pub fn Town.streets(self) -> List<Square> {
   found.filter(square => square.is_street(self))
 }
 
+pub fn Town.has_room_for_posts(self) -> Bool {
+  claim result
+    == (@post_x != @post_y
+      and @is_paved(@post_x.column, @post_x.row)
+      and @is_paved(@post_y.column, @post_y.row))
+
+  @post_x != @post_y and @post_x.is_street(self) and @post_y.is_street(self)
+}
+
 // The rows where the engine may start, north first: those with a street in column a.
 pub fn Town.start_rows(self) -> List<Int> {
   claim every row: Int { result.has(row) == @is_paved(0, row) }
