@@ -67,7 +67,7 @@ These hold in every town that I'm allowed to play.
   repeated; there's no start; a start has no escape. It names the first such line, or the
   northernmost such start.
 - A plan's lines end in LF or CRLF, and the last needs no ending. A blank twelfth line is extra, and
-  a byte-order mark, a lone CR or a small `x` is a wrong character.
+  a byte-order mark, a lone CR or a small `x` makes its line wrong.
 - A `--town` of digits alone is a number from 1 to 9999, so `007` is town 7. `new` is one of those,
   picked at random and not from the seed. Anything else, even `-3` or `New`, names a file.
 - A numbered town depends on its number alone. It has 20 to 45 houses, each sharing a side with
@@ -77,3 +77,4 @@ These hold in every town that I'm allowed to play.
 - `plan` prints the chosen town with LF endings and nothing else, reads no input, and ignores a seed.
   The saved plan gives the same game as its town, but for the last line.
 - After `--town`, the last line names the town too: by its number, or by the file's name as typed.
+  It isn't quoted for a shell, and a byte that isn't UTF-8 is shown as a stand-in character.

@@ -8,6 +8,7 @@ it gets across. You can play either side against the computer, in a terminal tha
     tmp/siren                  # be the pursuers
     tmp/siren drive            # be the driver
     tmp/siren watch --seed 5   # watch the computer play itself; a seed repeats a game
+    tmp/siren --town new       # play in a fresh town
 
 This is turn 4 of `tmp/siren --seed 4`, after the orders `x i5`, `wait` and `b g5`. Each arrow is a
 square where the engine may be, with its heading and speed there.
@@ -31,8 +32,8 @@ square where the engine may be, with its heading and speed there.
     9 squares fit what you've heard. No barrier this turn.
 
 ## How to play
-The engine starts in column a, heading east at speed 1. The driver wins by getting past column t
-within 12 moves. Each turn has three parts.
+The engine starts on a street in column a, heading east at speed 1. The driver wins by getting past
+column t within 12 moves. Each turn has three parts.
 
 1. **The engine moves.** It may turn 45° and change its speed by 1, and then travels 1 to 3 squares.
    From speed 3 it can't turn, and has to brake in a straight line first. The driver types a move's
@@ -54,8 +55,44 @@ possibility is too late to get out, the pursuers are told so, and may still try 
 and `quit`. After the game, the replay lays the computer's guesses over the true route: all at once,
 and then a turn for each Enter.
 
+## Other towns
+Every role takes `--town`, and a game's last line says how to play it again.
+
+    tmp/siren drive --town 17              # a made-up town, from 1 to 9999
+    tmp/siren --town new                   # one of those, at random
+    tmp/siren plan --town 17 > mine.txt    # save its plan, to edit
+    tmp/siren plan --town mine.txt         # have that checked
+    tmp/siren --town mine.txt              # and play there
+
+A plan is 11 lines of 20 characters, north first. `.` is a street and `#` a house, and `X` and `Y`,
+once each, are the streets where the posts begin. This is the home town, which you get with no
+`--town`.
+
+    ....................
+    ...##.......##......
+    ...##...#.X.##...#..
+    ........#........#..
+    ....................
+    ....##....###...##..
+    ....................
+    ........#...........
+    ...##...#.Y.##...#..
+    ...##.......##...#..
+    ....................
+
+The starts are the streets in column a. A town needs at least one, and the engine has to be able to
+escape from each within 12 moves if no barrier is set. A bad town gets exit code 2, and one line
+that gives its first fault. For a file named `new`, or with only digits, write `./new` or `./17`.
+
 ## What's proved
-These hold in every game, whoever plays, for any step that finishes without a panic.
+These hold in every game, in any town and whoever plays, for any step that finishes without a panic.
+
+**The town** (src/playable.stet, src/game.stet)
+- A game begins only in a town that has a start, and where the engine could escape from every start
+  within 12 moves if no barrier were set. Each town is checked for that before it's played in.
+- The check passes every such town. Any start that it names is the northernmost with no escape.
+- The engine begins on a start, and the pursuers' list with just the starts. The posts begin on the
+  town's two squares for them, which are different streets. The town never changes during a game.
 
 **The referee** (src/game.stet)
 - Each pitch that the game records is the one for the engine's true position and velocity. A high
@@ -78,14 +115,14 @@ These hold in every game, whoever plays, for any step that finishes without a pa
   changes neither the game nor the computer's random numbers. Reading a line is only tested.
 
 **What the pursuers can learn** (src/secrecy.stet)
-- Take two games that have had the same sounds and the same orders. For as long as both go on and
-  sound the same, a pursuer gets the same first screen and the same reply to any line, wherever the
-  two engines are. That includes the brackets, and whether they're told that it can't escape.
+- Take two games with the same town, sounds and orders. For as long as both go on and sound the
+  same, a pursuer gets the same first screen and the same reply to any line, wherever the two
+  engines are. That includes the brackets, and whether they're told that it can't escape.
 - When you drive, the computer's order depends only on what the pursuers know, and on its random
   numbers. That it doesn't peek in a game that you watch is only tested.
-- For `hint` and `quit`, the two games need the same seed. Someone who knows the seed can find out
-  the whole route, by giving the same orders in a second game and reading its replay. Nothing is
-  claimed about how long a reply takes.
+- The two games name their town alike, and for `hint` and `quit` they need the same seed. Someone
+  who knows the seed can find out the whole route, by giving the same orders in a second game and
+  reading its replay. Nothing is claimed about how long a reply takes.
 
 **Too late to escape** (src/tactics.stet, src/screens.stet, src/no_escape.stet)
 - A state is too late if no legal moves would get it out of town by the twelfth, even with no more
@@ -110,17 +147,24 @@ These take for granted how a square, a heading, a note, an order and a state in 
 spelled, which is tested.
 
 ## What's only tested
-- The rest of what's printed. The tests play 24 games, with all four endings, and compare every
-  screen with the game, a square or a cell at a time. That covers the maps, the brackets and odds in
-  `list`, the menu's other columns, a driver's warnings of barriers and of the last move, the
-  replay's guesses, and which screen a driver or a watcher is shown when. Other tests check who's
-  said to have won, and the help's numbers.
+- The rest of what's printed. The tests play 24 games in the home town and 24 in others, each lot
+  with all four endings, and compare every screen with the game, a square or a cell at a time. That
+  covers the maps and their exits, the brackets and odds in `list`, the menu's other columns, a
+  driver's warnings of barriers and of the last move, the replay's guesses, and which screen a
+  driver or a watcher is shown when. Other tests check who's said to have won, and the help's
+  numbers.
 - Reading commands, and that `main` passes each line on and prints the whole reply.
-- Which states are likely, and which squares have houses.
+- Which states are likely, and that the start is drawn evenly.
+- Reading `--town` and a plan, which fault is reported and in what words, and that a printed plan
+  reads back as the same town.
+- The numbered towns. All 9999 are playable, with 20 to 45 houses that each have a neighbor. The
+  first 200 all differ, and in `watch --town N --seed N` each side wins at least 60 of those.
 - That no step panics, on generated scripts of commands.
-- How well the computer plays. In 100 games against its own pursuers, its driver escapes 35 to 65
-  times. A driver who heeds neither the sound nor the posts escapes at most 25 times.
+- How well the computer plays. In 100 games in the home town against its own pursuers, its driver
+  escapes 35 to 65 times. A driver who heeds neither the sound nor the posts escapes at most 25
+  times.
 
 ## What's checked at run time
 The referee checks each of the computer's moves and orders, as it does yours, and the program stops
-if one is illegal. It also stops if a mark is too wide for its square.
+if one is illegal. It also stops if a mark is too wide for its square. The runtime lets it read only
+the file that `--town` names, and write none.
