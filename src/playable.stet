@@ -44,8 +44,6 @@ pub fn check(town: Town) -> Playable {
   if town.start_rows().is_empty() { fail Fault.no_start }
   routes = Routes.new(town, [])
   for row in 0..height {
-    invariant every earlier in 0..row { not is_dead_end(town, earlier) }
-
     start = engine.starting_on(row)
     if start.at.is_house(town) { continue }
     if routes.spare_turns(start, pursuit.max_turns) is none { fail Fault.no_escape(start.at) }

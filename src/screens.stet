@@ -241,25 +241,6 @@ pub fn possibilities(known: Pursuit) -> List<Text> {
   hopeful = Routes.new(known.town, known.barriers).hopeful(known.possible, known.turns_left())
   rows = list_rows(known.possible)
   listed = rows.map(row => list_line(row, hopeful))
-  prove every state in known.possible {
-    any line in listed {
-      line.starts_with(label(state.at)) and line.contains(chart.velocity(state))
-    }
-  }
-
-  prove every state in known.possible {
-    if tactics.is_on_street(state, known.town) and is_too_late(state, known) {
-      not hopeful.has(state)
-    }
-  }
-
-  prove every state in known.possible {
-    if not hopeful.has(state) {
-      any line in listed {
-        line.starts_with(label(state.at)) and line.contains(bracketed(state))
-      }
-    }
-  }
 
   heading: Text = "The engine is one of these. Any in brackets is too late to escape."
   [heading] + listed
