@@ -1,7 +1,10 @@
 # Notes
 
 ## Open questions about the spec
-None.
+- Should a pursuer's `log` show the engine during the chase? It was asked for as the replay's table,
+  in every role. But that table's "Engine" is the true state, and "Off by" is its distance from a
+  known square, so either would break rule 4. For now the rule wins: a pursuer's log keeps both
+  headings, and leaves their cells blank until the game is over.
 
 ## Rules that must always hold
 These hold in every town that I'm allowed to play.
@@ -11,14 +14,16 @@ These hold in every town that I'm allowed to play.
 3. The engine obeys its limits on braking and turning, whoever is driving, and never drives through
    a house or a barrier.
 4. The pursuers, human or computer, learn nothing about the engine but what they hear, and whether
-   it's still running. The brackets in `list`, and the line that says that it can no longer escape,
-   follow from what they've heard and ordered.
+   it's still running. The brackets in `list`, the line that says that it can no longer escape, and
+   their `log` during the chase follow from what they've heard and ordered.
 5. The pursuers obey their limits too: one order a turn, a short walk, and never two barriers
    running.
 6. A mistyped or refused command never costs me a turn.
 7. The replay shows what really happened.
 8. Once I'm told that the engine can no longer escape, it never does, whatever either side plays.
 9. The engine could escape from every start within 12 moves, if no barrier were set.
+10. Typing `log` never costs me a turn, or changes what the computer does later.
+11. Whatever the log says of a turn, the replay says too.
 
 ## Other rules that a player would notice
 - The starts are the streets in column a, with or without a post. The engine's is drawn evenly from
@@ -58,6 +63,15 @@ These hold in every town that I'm allowed to play.
   engine and the guess cover whatever else is on their squares.
 - A watcher starts at the replay's first turn, and sees the whole route only by typing `map`, which
   asks for the ending too.
+- `log` prints the replay's table, with its heading line and nothing else, at any prompt. It has no
+  short form, and takes nothing after it. Its columns line up over just the rows that are printed,
+  and a cell with nothing to show is blank. The help pages name it, and the prompts don't.
+- During a chase, the log has a row for each move that the engine has made. Before the first, it's
+  just "The engine hasn't moved yet."
+- During a chase, a pursuer's log has "Engine" and "Off by" blank on every row, even where only one
+  square fits. A driver's has every cell, and so has anyone's in the replay.
+- In the replay, the log stops at the turn that I last brought up, or has every turn if I've brought
+  up none. Neither `log` nor `map` changes that turn, or the one that Enter shows next.
 - Asking for a hint doesn't change what the computer does later.
 - The end of the input quits, with exit code 0.
 - On every map, a row with a house in column t ends at that house, with no `»`. The engine can still
