@@ -1,4 +1,5 @@
-// Shows a finished game, with the computer's guesses laid over the true route.
+// Shows a finished game, with the computer's guesses laid over the true route. Its table of turns
+// is also the log, which can be asked for sooner.
 import ./chart { Chart }
 import ./command
 import ./game { Game, Turn }
@@ -22,12 +23,12 @@ fn mark_route(edit picture: Chart, played: Game, moves: Size, barriers: [Square]
   }
 }
 
-fn summary_row(played: Game, index: Size) -> List<Text> {
+fn summary_row(played: Game, index: Size, shows_engine: Bool) -> List<Text> {
   require index < played.turns.size
   spec state = played.turns[index].engine
   spec sound = played.turns[index].known.posts.sound_of(state)
   claim if not state.at.is_in_country() {
-    result[1] == "{state.at.name()} {chart.velocity(state)}"
+    result[1] == (if shows_engine { "{state.at.name()} {chart.velocity(state)}" } else { "" })
       and result[2] == "{sound.x.hertz} {sound.y.hertz}"
       and if index < played.orders.size {
         result[6] == command.spell(played.orders[index])
@@ -40,13 +41,22 @@ fn summary_row(played: Game, index: Size) -> List<Text> {
   guessed = guess(turn) else return ["{index + 1}", "escaped"]
   [
     "{index + 1}",
-    "{turn.engine.at.name()} {chart.velocity(turn.engine)}",
+    if shows_engine { "{turn.engine.at.name()} {chart.velocity(turn.engine)}" } else { "" },
     "{turn.sound.x.hertz} {turn.sound.y.hertz}",
     "{tactics.squares_of(turn.known.possible).size}",
     guessed.name(),
-    "{guessed.distance(turn.engine.at)}",
+    if shows_engine { "{guessed.distance(turn.engine.at)}" } else { "" },
     if played.orders.get(index) is some(order) { command.spell(order) } else { "" },
   ]
+}
+
+// A heading, and a line for each of the first turns. Unless it shows the engine, the cells that
+// would give that away are blank.
+pub fn turn_table(played: Game, turns: Size, shows_engine: Bool) -> List<Text> {
+  require turns <= played.turns.size
+
+  heads: List<Text> = ["Turn", "Engine", "X   Y", "Squares that fit", "Guess", "Off by", "Order"]
+  chart.columns([heads] + List.filled_by(turns, index => summary_row(played, index, shows_engine)))
 }
 
 // The whole game on one map, and a line for each turn.
@@ -55,13 +65,10 @@ pub fn summary(played: Game) -> List<Text> {
   mark_route(edit picture, played, played.turns.size, played.known.barriers)
   for square in played.turns.filter_map(turn => guess(turn)) { picture.flag(square, "*") }
 
-  heads: List<Text> = ["Turn", "Engine", "X   Y", "Squares that fit", "Guess", "Off by", "Order"]
   screens.banner("The fog lifts")
     + picture.lines()
     + ["Numbers are the true route. * marks each square that the computer guessed."]
-    + chart.columns(
-      [heads] + List.filled_by(played.turns.size, index => summary_row(played, index))
-    )
+    + turn_table(played, played.turns.size, shows_engine: true)
 }
 
 fn verdict(turn: Turn) -> Text {

@@ -18,6 +18,17 @@ fn short_game() -> Game {
   played
 }
 
+// The same with no barrier, so that it escapes on its seventh move.
+fn flat_out() -> Game {
+  var played = home_game(4)
+  for maneuver in [Maneuver.rush, :rush] + List.filled(5, Maneuver.straight) {
+    played.drive(maneuver)
+    if played.stage == :ordering { played.give_order(:wait) }
+  }
+
+  played
+}
+
 test "the summary shows the route, every guess and the barriers" {
   played = short_game()
   lines = summary(played)
@@ -41,6 +52,27 @@ test "the summary has a line for each turn" {
   ]
 }
 
+test "the table can stop at an earlier turn, and is only as wide as those rows need" {
+  played = flat_out()
+  expect turn_table(played, 1, shows_engine: true) == [
+    "Turn  Engine  X   Y    Squares that fit  Guess  Off by  Order",
+    "1     c5 →2   494 494  15                c6     1       wait",
+  ]
+  expect turn_table(played, 7, shows_engine: true)[..2] == [
+    "Turn  Engine   X   Y    Squares that fit  Guess  Off by  Order",
+    "1     c5 →2    494 494  15                c6     1       wait",
+  ]
+}
+
+test "a table without the engine doesn't say how far off a guess is, either" {
+  expect turn_table(short_game(), 3, shows_engine: false) == [
+    "Turn  Engine  X   Y    Squares that fit  Guess  Off by  Order",
+    "1             494 494  15                c6             x j4",
+    "2             494 494  18                e5             wait",
+    "3             494 494  20                g5             barrier k5",
+  ]
+}
+
 test "a frame shows the posts and the list as they were on that turn" {
   played = short_game()
   lines = frame(played, 1)
@@ -56,12 +88,7 @@ test "a frame shows the posts and the list as they were on that turn" {
 }
 
 test "the move that leaves town has no guess" {
-  var played = home_game(4)
-  for maneuver in [Maneuver.rush, :rush] + List.filled(5, Maneuver.straight) {
-    played.drive(maneuver)
-    if played.stage == :ordering { played.give_order(:wait) }
-  }
-
+  played = flat_out()
   expect summary(played).last() == "7     escaped"
   expect frame(played, 7).last() == "The engine has left town."
 }
