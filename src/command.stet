@@ -3,7 +3,7 @@ import ./engine { Maneuver }
 import ./pursuit { Order }
 import ./town
 
-pub type Command = order(Order) | number(Int) | list | hint | map | help | quit | blank
+pub type Command = order(Order) | number(Int) | list | hint | map | log | help | quit | blank
 
 fn parse_order(verb: Str, place: Str) -> Order? {
   square = try town.parse_square(place)
@@ -23,6 +23,7 @@ pub fn parse(line: Str) -> Command? {
     ["l" | "list"] => :list
     ["hint"] => :hint
     ["m" | "map"] => :map
+    ["log"] => :log
     ["?" | "h" | "help"] => :help
     ["q" | "quit"] => :quit
     [digits] => :number(try digits.to_int())

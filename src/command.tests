@@ -39,6 +39,11 @@ test "a question is never read as an order, and each has its short form" {
   for line in lines.words() { expect parse(line) == meant }
 }
 
+test "log is typed in full, in any case, and with nothing after it" {
+  expect parse(each("log", "Log", "  LOG ")) == :log
+  expect parse(each("lo", "logs", "log 3", "log k5", "log log")) is none
+}
+
 test "no other letter, and no slip in typing wait, gives an order" {
   for letter in "abcdefghijklmnopqrstuvwxyz".chars {
     expect (parse("{letter}") is some(:order(_))) == (letter == 'w')

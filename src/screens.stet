@@ -31,7 +31,7 @@ const pursuer_page: Str = """
 
   x k5, y k5   move a post           list   every possibility, and barrier odds
   b k5         set a barrier         hint   what the computer would do
-  wait         do nothing            map, help, quit
+  wait         do nothing            map, log, help, quit
   """
 
 const driver_page: Str = """
@@ -40,7 +40,7 @@ const driver_page: Str = """
 
   1 to 9   make that move. Pick one that sounds like others, to stay hidden
   list     the pursuers' possibilities      hint   what the computer would do
-  map, help, quit
+  map, log, help, quit
 
   Cover is how many squares they'd think likely after a move. Risk is the best
   odds that they'd see in a barrier which really would stop you.
@@ -53,7 +53,7 @@ const replay_page: Str = """
                + a street in reach of a barrier
 
   Enter   the next turn      map   the whole route, with every guess
-  5       turn 5             help, quit
+  5       turn 5             log, help, quit
   """
 
 fn lines_of(page: Str) -> List<Text> { page.lines().map(line => "{line}") }

@@ -153,6 +153,7 @@ fn Session.obey(edit self, typed: Command) -> List<Text> {
     :list => screens.possibilities(@game.known) + @odds()
     :hint => [@hint()]
     :map => @screen()
+    :log => @log()
     :help => @help()
     :blank => []
     :quit => @finish()
@@ -164,6 +165,7 @@ fn Session.obey_in_replay(edit self, typed: Command) -> List<Text> {
     :blank => if @replayed == @game.turns.size { @finish() } else { @show_turn(@replayed + 1) }
     :number(number) => @show_turn(number)
     :map => @screen()
+    :log => @log()
     :help => screens.replay_help()
     :quit => @finish()
     :order(_) | :list | :hint => ["The chase is over."]
@@ -277,6 +279,14 @@ fn Session.screen(self) -> List<Text> {
     :driving => screens.driver_turn(@game.engine, @game.known)
     :over(_) => replay.summary(@game) + @outcome()
   }
+}
+
+fn Session.log(self) -> List<Text> {
+  if @game.turns.is_empty() { return ["The engine hasn't moved yet."] }
+  turns = if @replayed == 0 { @game.turns.size } else { @replayed }
+
+  // The fog doesn't lift for a pursuer until the game is over.
+  replay.turn_table(@game, turns, shows_engine: @role != :pursue or @game.stage is :over(_))
 }
 
 // A driver finds the odds that matter in the menu, as each move's risk.

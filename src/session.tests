@@ -1,3 +1,4 @@
+import ./atlas
 import ./chart
 import ./engine { Maneuver }
 import ./helpers {
@@ -36,6 +37,7 @@ test "a mistake or a question costs a pursuer nothing" {
     ("list", "one of these"),
     ("hint", "would type"),
     ("map", "Turn 1 of 12"),
+    ("log", "Squares that fit"),
     ("help", "set a barrier"),
   )
   var sitting = opened(:pursue, 1), undisturbed = opened(:pursue, 1)
@@ -70,6 +72,7 @@ test "a mistake or a question costs a driver nothing" {
     ("list", "one of these"),
     ("hint", "would type"),
     ("map", "Sounds like"),
+    ("log", "hasn't moved yet"),
     ("help", "make that move"),
   )
   var sitting = opened(:drive, 1), undisturbed = opened(:drive, 1)
@@ -136,11 +139,11 @@ test "the replay goes to any turn that was played" {
 type Typed = number(i8) | order(verb: u8, column: u8, row: u8) | word(u8) | junk(Text)
 
 fn Typed.line(self) -> Text {
-  words = ["", "wait", "list", "hint", "map", "help", "5", "8"]
+  words = ["", "wait", "list", "hint", "map", "log", "help", "5", "8"]
   match self {
     :number(number) => "{number % 14}"
     :order(verb, column, row) => "{["x", "y", "b"][verb % 3]} {Char('a' + column % 21)}{row % 13}"
-    :word(index) => "{words[index % 8]}"
+    :word(index) => "{words[index % 9]}"
     :junk(text) => text
   }
 }
@@ -178,7 +181,7 @@ fn pursuing_from(row: game.Row) -> Session {
 test "a pursuer is told the same about two engines that sound the same" {
   var north = pursuing_from(0), south = pursuing_from(10)
   expect north.game.engine != south.game.engine
-  line = each("map", "list", "hint", "help", "b c1")
+  line = each("map", "list", "log", "hint", "help", "b c1")
   expect north.answer(line) == south.answer(line)
 }
 
@@ -220,7 +223,7 @@ test "a pursuer is told the same about two routes that sound the same, on every 
       var first = Session { ..at_home(:pursue, seed), game: real }
       var second = Session { ..first, game: twin_of(real, other), rng: random.new(seed + 1) }
       too_far = if real.known.posts.x.distance(square("a1")) > 2 { "x a1" } else { "x t1" }
-      for line in ["map", "list", "hint", "help", "", "5", too_far, "where?"] {
+      for line in ["map", "list", "log", "hint", "help", "", "5", too_far, "where?"] {
         expect first.answer(line) == second.answer(line)
       }
 
@@ -495,4 +498,92 @@ test "the twelfth screen says that it's the last move when no barrier is ready, 
   var sitting = driven_by(25, "8 3 4 5 5 5 5 4 8 2")
   expect sitting.told("9").has("You're at o7, heading east at speed 2. This is your last move.")
   expect not sitting.game.known.is_barrier_ready
+}
+
+test "every help page names log" {
+  (role, line) = each(
+    (Role.pursue, "wait         do nothing            map, log, help, quit"),
+    (Role.drive, "map, log, help, quit"),
+    (Role.watch, "5       turn 5             log, help, quit"),
+  )
+  var sitting = opened(role, 1)
+  expect sitting.told("help").has(line)
+}
+
+const driver_log: Str = """
+  Turn  Engine  X   Y    Squares that fit  Guess  Off by  Order
+  1     c3 →2   494 494  15                c6     3       y i11
+  2     d4 ↘1   440 494  14                c6     2       y g9
+  3     d5 ↓1   440 440  20                d6     1       barrier e8
+  Your move? (its number, list, hint, help)
+  """
+
+test "a driver's log has a row for each move, and none for a mistake" {
+  var sitting = opened(:drive, 4)
+  expect sitting.told("log") == ["The engine hasn't moved yet."]
+  _ = sitting.answer("8")
+  for line in ["log 3", "logs", "lo"] { expect sitting.told(line) == [not_understood] }
+  expect sitting.says("l", "The engine is one of these.")
+  expect sitting.told("log").join("\n") == driver_log.lines()[..2].join("\n")
+
+  for line in ["3", "6", "0"] { _ = sitting.answer(line) }
+  expect sitting.answer("  LOG ").join("\n") == driver_log
+}
+
+const pursuer_log: Str = """
+  Turn  Engine  X   Y    Squares that fit  Guess  Off by  Order
+  1             494 494  15                c6             y i11
+  2             440 440  19                c6             y g9
+  3             440 440  17                c6             barrier e7
+  4             440 440  16                c6             x i5
+  5             440 494  8                 e8
+  Your order? (x SQUARE, y SQUARE, b SQUARE, wait, list, hint, help)
+  """
+
+const lifted_log: Str = """
+  Turn  Engine  X   Y    Squares that fit  Guess  Off by  Order
+  1     b3 ↘1   494 494  15                c6     3       y i11
+  2     b4 ↓1   440 440  19                c6     2       y g9
+  3     b5 ↓1   440 440  17                c6     1       barrier e7
+  4     b6 ↓1   440 440  16                c6     1       x i5
+  5     d8 ↘2   440 494  8                 e8     1       barrier e8
+  """
+
+test "a pursuer's log leaves the engine out until the game is over" {
+  var sitting = pursued_by(2, "y i11;y g9;b e7;x i5")
+  expect sitting.answer("log").join("\n") == pursuer_log
+
+  _ = sitting.answer("b e8")
+  expect sitting.told("log").join("\n") == lifted_log
+  for turn in 1..=2 {
+    expect sitting.says("", "Replay: turn {turn} ")
+    expect sitting.told("log").join("\n") == lifted_log.lines()[..turn + 1].join("\n")
+  }
+}
+
+test "the log's columns widen only once the escape is in it" {
+  var sitting = opened(:drive, 23, atlas.numbered(17))
+  for number in "9 6 1 7 5 8 2 8 2 3".words() { _ = sitting.answer(number) }
+  expect sitting.told("log")[10..]
+    == ["10    s11 ↘1  392 392  32                s8     3       barrier q11"]
+
+  _ = sitting.answer("7")
+  expect sitting.told("log")[10..]
+    == ["10    s11 ↘1   392 392  32                s8     3       barrier q11", "11    escaped"]
+}
+
+test "a watcher's log stops at the turn that was last brought up" {
+  var sitting = opened(:watch, 11)
+  for (line, rows, last_row) in [
+    ("log", 1, "1     c5 ↘2   494 494  15                c6     1       y i11"),
+    ("", 2, "2     c6 ↓1   440 440  19                c6     0       y g9"),
+    ("10", 10, "10    s6 ↗2   392 392  4                 s11    5       x k3"),
+    ("map", 10, "10    s6 ↗2   392 392  4                 s11    5       x k3"),
+    ("", 11, "11    escaped"),
+    ("3", 3, "3     d7 ↘1   440 494  14                d6     1       barrier e8"),
+    ("12", 3, "3     d7 ↘1   440 494  14                d6     1       barrier e8"),
+  ] {
+    prompt = sitting.answer(line).last() else panic("a reply ends with a prompt")
+    expect sitting.answer("Log")[rows..] == [last_row, prompt]
+  }
 }
