@@ -587,3 +587,66 @@ test "a watcher's log stops at the turn that was last brought up" {
     expect sitting.answer("Log")[rows..] == [last_row, prompt]
   }
 }
+
+// Reads a table as a player would, by cutting each row where the headings begin.
+fn read_table(lines: [Text]) -> List<List<Text>> {
+  heads = ["Turn", "Engine", "X   Y", "Squares that fit", "Guess", "Off by", "Order"]
+  starts = heads.map(head => lines[0].find_bytes(head) else panic("a heading is missing"))
+  lines[1..].map(line => {
+    chars = line.pad_end(80).char_list()
+    List.filled_by(starts.size, column => {
+      cell = chars[starts[column]..(starts.get(column + 1) else chars.size)]
+      "{cell.map(char => "{char}").join("").trim_end()}"
+    })
+  })
+}
+
+test "at every prompt of a chase, the log says what the replay will, as far as the player may know" {
+  seen = positions(each(0..sample_games))
+  ended = seen[seen.size - 1]
+  whole = read_table(replay.summary(ended).last_items(ended.turns.size + 1))
+  for played in seen[1..seen.size - 1] {
+    role: Role = if played.stage == :ordering { :pursue } else { :drive }
+    var expected = copy whole[..played.turns.size]
+    if role == :pursue {
+      for edit row in expected {
+        row[1] = ""
+        row[5] = ""
+      }
+
+      expected[expected.size - 1][6] = ""
+    }
+
+    var sitting = sitting_at(role, played)
+    expect read_table(sitting.told("log")) == expected
+  }
+}
+
+test "in the replay, the log is the summary's table as far as the turn that was brought up" {
+  seed = each(0..sample_games)
+  played = positions(seed).last() else panic("a game has a start")
+  last = played.turns.size
+  whole = copy replay.summary(played).last_items(last + 1)
+  var sitting = sitting_at(Role.all[seed % 3], played)
+  expect sitting.told("log") == whole
+
+  for turn in [last, 1 + seed % last] {
+    _ = sitting.answer("{turn}")
+    expect read_table(sitting.told("log")) == read_table(whole)[..turn]
+  }
+}
+
+test "a log at every prompt changes no other reply, to the end of the replay" {
+  (role, seed) = (each(Role.all), each(2, 26, 44))
+  var sitting = opened(role, seed, town_for(seed)), undisturbed = opened(role, seed, town_for(seed))
+  while not sitting.is_finished {
+    expect sitting.answer("log").last_items(1) == undisturbed.prompt()
+    line: Text = if sitting.game.stage is :over(_) {
+      ""
+    } else {
+      sitting.hint().trim_prefix("The computer would type: ")
+    }
+
+    expect sitting.answer(line) == undisturbed.answer(line)
+  }
+}
