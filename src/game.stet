@@ -96,6 +96,14 @@ pub type Game {
     identical(deduced(@known.town, sounds_of(@turns), @orders), some(@known))
   }
 
+  // So did what they knew on each turn that they answered.
+  claim every index in 0..@orders.size {
+    identical(
+      deduced(@known.town, sounds_of(@turns)[..index + 1], @orders[..index]),
+      some(@turns[index].known),
+    )
+  }
+
 pub spec fn sounds_of(turns: [Turn]) -> [Sound] { turns.map(turn => turn.sound) }
 
 // What the pursuers know of a running engine, worked out without it. A claim can't call a method

@@ -2,8 +2,10 @@
 // is also the log, which can be asked for sooner.
 import ./chart { Chart }
 import ./command
+import ./engine { Engine }
 import ./game { Game, Turn }
 import ./pursuer
+import ./pursuit { Order, Pursuit, Sound }
 import ./screens
 import ./tactics
 import ./town { Square }
@@ -23,40 +25,56 @@ fn mark_route(edit picture: Chart, played: Game, moves: Size, barriers: [Square]
   }
 }
 
-fn summary_row(played: Game, index: Size, shows_engine: Bool) -> List<Text> {
-  require index < played.turns.size
-  spec state = played.turns[index].engine
-  spec sound = played.turns[index].known.posts.sound_of(state)
-  claim if not state.at.is_in_country() {
-    result[1] == (if shows_engine { "{state.at.name()} {chart.velocity(state)}" } else { "" })
-      and result[2] == "{sound.x.hertz} {sound.y.hertz}"
-      and if index < played.orders.size {
-        result[6] == command.spell(played.orders[index])
-      } else {
-        result[6] == ""
-      }
+// All that the table is told of one turn. It can't give away an engine that it isn't given.
+pub data Entry { engine: Engine?, sound: Sound, known: Pursuit, order: Order? }
+
+// One for each of the first turns.
+pub fn entries(played: Game, turns: Size, shows_engine: Bool) -> List<Entry> {
+  require turns <= played.turns.size
+  claim result.size == turns
+  claim every index, entry in result {
+    entry.engine == (if shows_engine { some(played.turns[index].engine) } else { none })
+      and entry.sound == played.turns[index].known.posts.sound_of(played.turns[index].engine)
+      and identical(entry.known, played.turns[index].known)
+      and entry.order == played.orders.get(index)
   }
 
-  turn = played.turns[index]
-  guessed = guess(turn) else return ["{index + 1}", "escaped"]
+  List.filled_by(turns, index => {
+    turn = played.turns[index]
+    engine: Engine? = if shows_engine { turn.engine } else { none }
+    Entry { engine, sound: turn.sound, known: turn.known, order: played.orders.get(index) }
+  })
+}
+
+fn summary_row(entry: Entry, index: Size) -> List<Text> {
+  claim if entry.engine?.at.is_in_country() != true {
+    result[1]
+        == (if entry.engine is some(state) {
+          "{state.at.name()} {chart.velocity(state)}"
+        } else {
+          ""
+        })
+      and result[2] == "{entry.sound.x.hertz} {entry.sound.y.hertz}"
+      and result[6] == (if entry.order is some(order) { command.spell(order) } else { "" })
+  }
+
+  if entry.engine is some(state) and state.at.is_in_country() { return ["{index + 1}", "escaped"] }
+  guessed = pursuer.best_guess(entry.known)
   [
     "{index + 1}",
-    if shows_engine { "{turn.engine.at.name()} {chart.velocity(turn.engine)}" } else { "" },
-    "{turn.sound.x.hertz} {turn.sound.y.hertz}",
-    "{tactics.squares_of(turn.known.possible).size}",
+    if entry.engine is some(state) { "{state.at.name()} {chart.velocity(state)}" } else { "" },
+    "{entry.sound.x.hertz} {entry.sound.y.hertz}",
+    "{tactics.squares_of(entry.known.possible).size}",
     guessed.name(),
-    if shows_engine { "{guessed.distance(turn.engine.at)}" } else { "" },
-    if played.orders.get(index) is some(order) { command.spell(order) } else { "" },
+    if entry.engine is some(state) { "{guessed.distance(state.at)}" } else { "" },
+    if entry.order is some(order) { command.spell(order) } else { "" },
   ]
 }
 
-// A heading, and a line for each of the first turns. Unless it shows the engine, the cells that
-// would give that away are blank.
-pub fn turn_table(played: Game, turns: Size, shows_engine: Bool) -> List<Text> {
-  require turns <= played.turns.size
-
+// A heading, and a line for each turn.
+pub fn turn_table(turns: [Entry]) -> List<Text> {
   heads: List<Text> = ["Turn", "Engine", "X   Y", "Squares that fit", "Guess", "Off by", "Order"]
-  chart.columns([heads] + List.filled_by(turns, index => summary_row(played, index, shows_engine)))
+  chart.columns([heads] + List.filled_by(turns.size, index => summary_row(turns[index], index)))
 }
 
 // The whole game on one map, and a line for each turn.
@@ -68,7 +86,7 @@ pub fn summary(played: Game) -> List<Text> {
   screens.banner("The fog lifts")
     + picture.lines()
     + ["Numbers are the true route. * marks each square that the computer guessed."]
-    + turn_table(played, played.turns.size, shows_engine: true)
+    + turn_table(entries(played, played.turns.size, shows_engine: true))
 }
 
 fn verdict(turn: Turn) -> Text {

@@ -54,18 +54,18 @@ test "the summary has a line for each turn" {
 
 test "the table can stop at an earlier turn, and is only as wide as those rows need" {
   played = flat_out()
-  expect turn_table(played, 1, shows_engine: true) == [
+  expect turn_table(entries(played, 1, shows_engine: true)) == [
     "Turn  Engine  X   Y    Squares that fit  Guess  Off by  Order",
     "1     c5 →2   494 494  15                c6     1       wait",
   ]
-  expect turn_table(played, 7, shows_engine: true)[..2] == [
+  expect turn_table(entries(played, 7, shows_engine: true))[..2] == [
     "Turn  Engine   X   Y    Squares that fit  Guess  Off by  Order",
     "1     c5 →2    494 494  15                c6     1       wait",
   ]
 }
 
 test "a table without the engine doesn't say how far off a guess is, either" {
-  expect turn_table(short_game(), 3, shows_engine: false) == [
+  expect turn_table(entries(short_game(), 3, shows_engine: false)) == [
     "Turn  Engine  X   Y    Squares that fit  Guess  Off by  Order",
     "1             494 494  15                c6             x j4",
     "2             494 494  18                e5             wait",

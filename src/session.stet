@@ -119,6 +119,10 @@ pub fn Session.answer(edit self, line: Str) -> List<Text> {
     result == [@hint()] + @prompt()
   }
 
+  // The log and the map change nothing at all, not even the replay's turn.
+  claim if command.parse(line) is some(:log | :map) { identical(self, old self) }
+  claim if command.parse(line) == :log { result == @log() + @prompt() }
+
   // A refused order gets the referee's reason, and nothing more.
   claim if @role == :pursue
       and old @game.stage == :ordering
@@ -281,12 +285,17 @@ fn Session.screen(self) -> List<Text> {
   }
 }
 
+fn Session.logged(self) -> List<replay.Entry> {
+  is_over = @game.stage is :over(_)
+  turns = if is_over and @replayed > 0 { @replayed } else { @game.turns.size }
+
+  // Until the fog lifts, only the driver may know where the engine has been.
+  replay.entries(@game, turns, shows_engine: is_over or @role == :drive)
+}
+
 fn Session.log(self) -> List<Text> {
   if @game.turns.is_empty() { return ["The engine hasn't moved yet."] }
-  turns = if @replayed == 0 { @game.turns.size } else { @replayed }
-
-  // The fog doesn't lift for a pursuer until the game is over.
-  replay.turn_table(@game, turns, shows_engine: @role != :pursue or @game.stage is :over(_))
+  replay.turn_table(@logged())
 }
 
 // A driver finds the odds that matter in the menu, as each move's risk.
