@@ -57,6 +57,9 @@ pub type Game {
   claim if @stage == :driving { @orders.size == @turns.size }
   claim if @stage == :ordering { @orders.size < @turns.size }
 
+  // No order follows a move that left town.
+  claim every index in 0..@orders.size { not @turns[index].engine.at.is_in_country() }
+
   // The orders on record were legal, and they alone moved the posts and set the barriers.
   claim is_first_setup(known_after(0, @turns, @known))
   claim every index, order in @orders { pursuit.is_legal_order(@turns[index].known, order) }

@@ -46,7 +46,7 @@ pub fn entries(played: Game, turns: Size, shows_engine: Bool) -> List<Entry> {
   })
 }
 
-fn summary_row(entry: Entry, index: Size) -> List<Text> {
+pub fn summary_row(entry: Entry, index: Size) -> List<Text> {
   claim if entry.engine?.at.is_in_country() != true {
     result[1]
         == (if entry.engine is some(state) {

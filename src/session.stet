@@ -1,5 +1,5 @@
 // One sitting at the game: takes each line that the player types, and returns the lines to print.
-part no_escape, secrecy
+part log_proof, no_escape, secrecy
 
 import random
 import ./command { Command }
@@ -285,7 +285,18 @@ fn Session.screen(self) -> List<Text> {
   }
 }
 
+// The turns that the log tells of.
 fn Session.logged(self) -> List<replay.Entry> {
+  claim if @game.stage is not :over(_) or @replayed == 0 {
+    result.size == @game.turns.size
+  } else {
+    result.size == @replayed
+  }
+
+  claim every entry in result {
+    (entry.engine is none) == (@role != :drive and @game.stage is not :over(_))
+  }
+
   is_over = @game.stage is :over(_)
   turns = if is_over and @replayed > 0 { @replayed } else { @game.turns.size }
 
