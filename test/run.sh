@@ -35,6 +35,10 @@ grep -q 'the driver wins!' out
 yes '' | head -n 12 | "$PROGRAM" watch > out
 grep -q -e 'the driver wins!' -e 'The pursuers win!' out
 
+# The longest log has a row for each of twelve moves, and can be asked for again and again.
+{ printf '%s\n' 8 3 4 5 5 5 5 4 8 2 9 4; yes log | head -n 100; } | "$PROGRAM" drive --seed 25 > out
+test "$(grep -c '^12    q5 ' out)" = 101
+
 # One enormous line is only a mistyped command.
 head -c 50000000 /dev/zero | tr '\0' x | "$PROGRAM" --seed 1 > out
 grep -q "I don't understand" out
