@@ -55,6 +55,16 @@ possibility is too late to get out, the pursuers are told so, and may still try 
 and `quit`. After the game, the replay lays the computer's guesses over the true route: all at once,
 and then a turn for each Enter.
 
+`log`, at any prompt, prints the replay's table for the turns so far. In the replay, it stops at the
+turn that you last brought up, if any. A pursuer's has `Engine` and `Off by` blank until the game is
+over, since they'd give the engine away. This is the log of the game above.
+
+    Turn  Engine  X   Y    Squares that fit  Guess  Off by  Order
+    1             440 494  11                c8             x i5
+    2             440 440  15                c8             wait
+    3             440 440  16                c9             barrier g5
+    4             494 494  9                 g8
+
 ## Other towns
 Every role takes `--town`, and a game's last line says how to play it again.
 
@@ -117,7 +127,7 @@ These hold in every game, in any town and whoever plays, for any step that finis
 **What the pursuers can learn** (src/secrecy.stet)
 - Take two games with the same town, sounds and orders. For as long as both go on and sound the
   same, a pursuer gets the same first screen and the same reply to any line, wherever the two
-  engines are. That includes the brackets, and whether they're told that it can't escape.
+  engines are. That includes the brackets, the log, and whether they're told that it can't escape.
 - When you drive, the computer's order depends only on what the pursuers know, and on its random
   numbers. That it doesn't peek in a game that you watch is only tested.
 - The two games name their town alike, and for `hint` and `quit` they need the same seed. Someone
@@ -130,6 +140,14 @@ These hold in every game, in any town and whoever plays, for any step that finis
 - A pursuer's screen ends with "The engine can no longer escape." just when every state on the list
   is too late. After that the engine never escapes, whatever either side plays. That the line is
   printed nowhere else is only tested.
+
+**The log** (src/session.stet, src/replay.stet, src/log_proof.stet)
+- `log` and `map` change nothing: not the game, the computer's random numbers or the replay's turn.
+- The log is drawn from every move so far, or in the replay from those up to the turn that was
+  brought up, if one was. It's given the engine just for a driver, or once the game is over.
+- Each cell in a row of the log is blank, or is the same as that cell of the replay's table, however
+  the game goes on. Putting those rows together, and keeping track of the turn that was brought up,
+  are only tested.
 
 **What's printed**
 - After an order or `map`, a pursuer's screen gives each post's true pitch. On its map, every square
@@ -150,9 +168,9 @@ spelled, which is tested.
 - The rest of what's printed. The tests play 24 games in the home town and 24 in others, each lot
   with all four endings, and compare every screen with the game, a square or a cell at a time. That
   covers the maps and their exits, the brackets and odds in `list`, the menu's other columns, a
-  driver's warnings of barriers and of the last move, the replay's guesses, and which screen a
-  driver or a watcher is shown when. Other tests check who's said to have won, and the help's
-  numbers.
+  driver's warnings of barriers and of the last move, the replay's guesses, the log, and which
+  screen a driver or a watcher is shown when. Other tests check who's said to have won, and the
+  help's numbers.
 - Reading commands, and that `main` passes each line on and prints the whole reply.
 - Which states are likely, and that the start is drawn evenly.
 - Reading `--town` and a plan, which fault is reported and in what words, and that a printed plan
