@@ -95,7 +95,8 @@ escape from each within 12 moves if no barrier is set. A bad town gets exit code
 that gives its first fault. For a file named `new`, or with only digits, write `./new` or `./17`.
 
 ## What's proved
-These hold in every game, in any town and whoever plays, for any step that finishes without a panic.
+These hold in every game, in any town and whoever plays, unless the program stops on an internal
+error (a panic).
 
 **The town** (src/playable.stet, src/game.stet)
 - A game begins only in a town that has a start, and where the engine could escape from every start
@@ -107,10 +108,12 @@ These hold in every game, in any town and whoever plays, for any step that finis
 **The referee** (src/game.stet)
 - Each pitch that the game records is the one for the engine's true position and velocity. A high
   note always means that it's nearing, and a low one that it's leaving.
-- The engine's true state is on the pursuers' list at every turn. Each step keeps just the states
-  that a legal move leads to, and that fit the sound and whether the chase is still on.
+- The engine's true state, which is its square, heading and speed, is always on the pursuers' list.
+  After a move, the list has just the states that are one legal move from the last list and make the
+  sound that was heard. While the chase is on, it drops any that would have ended it.
 - Every move keeps to the limits on braking and turning, and crosses no house, wall or barrier.
-  Every move that keeps to those rules is allowed.
+  Every move that keeps to those rules is allowed, even a diagonal one between two houses or
+  barriers that touch at a corner.
 - The pursuers give one order a turn. It moves one post at most 2 squares, or sets one barrier
   within 2 squares of a post, or does nothing. No two orders in a row set barriers. Any such order
   is accepted, unless its square isn't a street, or it would put a post on a post or a barrier on a
@@ -122,17 +125,19 @@ These hold in every game, in any town and whoever plays, for any step that finis
 
 **What you type** (src/session.stet)
 - A line that's read as a legal order or move is carried out, and takes one turn. Any other line
-  changes neither the game nor the computer's random numbers. Reading a line is only tested.
+  changes neither the game nor the computer's random numbers. Reading a line is only tested, and so
+  is which move each number stands for.
 
 **What the pursuers can learn** (src/secrecy.stet)
-- Take two games with the same town, sounds and orders. For as long as both go on and sound the
-  same, a pursuer gets the same first screen and the same reply to any line, wherever the two
-  engines are. That includes the brackets, the log, and whether they're told that it can't escape.
+- During the chase, a pursuer's first screen and every reply depend only on the town, what's been
+  heard, and what they've typed. Two engines that sound the same get the same words, wherever they
+  are. That includes the brackets, the log, and whether they're told that it can't escape. `hint`
+  also uses the seed, and `quit` prints the seed and the town's name.
 - When you drive, the computer's order depends only on what the pursuers know, and on its random
   numbers. That it doesn't peek in a game that you watch is only tested.
-- The two games name their town alike, and for `hint` and `quit` they need the same seed. Someone
-  who knows the seed can find out the whole route, by giving the same orders in a second game and
-  reading its replay. Nothing is claimed about how long a reply takes.
+- Nothing is proved about what the seed or those random numbers give away, or how long a reply
+  takes. The seed also picks the engine's start. Someone who knows it can find out the whole route,
+  by giving the same orders in a second game and reading its replay.
 
 **Too late to escape** (src/tactics.stet, src/screens.stet, src/no_escape.stet)
 - A state is too late if no legal moves would get it out of town by the twelfth, even with no more
@@ -143,26 +148,28 @@ These hold in every game, in any town and whoever plays, for any step that finis
 
 **The log** (src/session.stet, src/replay.stet, src/log_proof.stet)
 - `log` and `map` change nothing: not the game, the computer's random numbers or the replay's turn.
-- The log is drawn from every move so far, or in the replay from those up to the turn that was
-  brought up, if one was. It's given the engine just for a driver, or once the game is over.
-- Each cell in a row of the log is blank, or is the same as that cell of the replay's table, however
-  the game goes on. Putting those rows together, and keeping track of the turn that was brought up,
-  are only tested.
+- The log covers every move so far. In the replay, it stops at the turn that was brought up, if one
+  was. It tells where the engine was only to a driver, or once the game is over.
+- Each cell of the log is blank, or is the same as that cell of the replay's table, however the game
+  goes on. That the right cells are filled in is only tested, and so is keeping track of the turn
+  that was brought up.
 
 **What's printed**
 - After an order or `map`, a pursuer's screen gives each post's true pitch. On its map, every square
-  that fits has a mark: a `~`, or a heading and a speed that are true of each likely state there,
-  either of which may be a `?`. So an arrow can leave out a state that's too late to escape, which
-  only `list` then shows. Drawing those marks as rows of text is only tested.
+  that fits has a mark. That's a `~`, or a heading and a speed that are true of each likely state
+  there, with a `?` for either if need be. The likely states are those that can still escape, or all
+  of them if none can, and picking them is only tested. So an arrow can leave out a state that's too
+  late to escape, which only `list` then shows.
 - `list` prints every possibility's heading and speed, on a line that names its square.
-- The driver's choices are just the legal moves, each with its true sound, and a choice's row gives
-  X before Y. Putting the menu together from those rows is only tested.
-- Each row of the replay's table, but for an escape, has the true square and velocity, the true
-  pitches and the order that was given. Each frame has the true pitches and that order. Putting the
-  table together is only tested.
+- The driver's menu offers just the legal moves. Where it gives a move's sound, that's the true one,
+  with post X's pitch first.
+- Each row of the replay's table, but for an escape, has the engine's true state, the true pitches
+  and the order that was given. The replay's screen for a turn has those pitches and that order too.
 
-These take for granted how a square, a heading, a note, an order and a state in brackets are
-spelled, which is tested.
+For the log, the maps, the menu and the replay's table, what's proved is each row or mark. Putting
+those together on the screen is only tested, and so is how a square, a heading, a note, an order and
+a state in brackets are spelled. That a pursuer's first screen has the true pitches and marks is
+only tested too.
 
 ## What's only tested
 - The rest of what's printed. The tests play 24 games in the home town and 24 in others, each lot
@@ -172,12 +179,12 @@ spelled, which is tested.
   screen a driver or a watcher is shown when. Other tests check who's said to have won, and the
   help's numbers.
 - Reading commands, and that `main` passes each line on and prints the whole reply.
-- Which states are likely, and that the start is drawn evenly.
+- That the start is drawn evenly.
 - Reading `--town` and a plan, which fault is reported and in what words, and that a printed plan
   reads back as the same town.
 - The numbered towns. All 9999 are playable, with 20 to 45 houses that each have a neighbor. The
   first 200 all differ, and in `watch --town N --seed N` each side wins at least 60 of those.
-- That no step panics, on generated scripts of commands.
+- That the program never panics, on generated scripts of commands.
 - How well the computer plays. In 100 games in the home town against its own pursuers, its driver
   escapes 35 to 65 times. A driver who heeds neither the sound nor the posts escapes at most 25
   times.
