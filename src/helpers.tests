@@ -71,6 +71,36 @@ const corners_plan: Str = """
   ..........##.......#
   """
 
+// One lane, too narrow to turn around in.
+pub const one_lane_plan: Str = """
+  ####################
+  ####################
+  ####################
+  ####################
+  ##########X#########
+  ....................
+  ##########Y#########
+  ####################
+  ####################
+  ####################
+  ####################
+  """
+
+// Every way out goes through o6.
+pub const one_gate_plan: Str = """
+  ..............#.....
+  ..............#.....
+  ..............#.....
+  ..............#.....
+  .............X#.....
+  ....................
+  .............Y#.....
+  ..............#.....
+  ..............#.....
+  ..............#.....
+  ..............#.....
+  """
+
 fn drawn(text: Str) -> Playable {
   playable.check(plan.read(text)) catch _ { panic("the tests' towns are playable") }
 }
@@ -80,6 +110,8 @@ pub const gate: Playable = drawn(gate_plan)
 pub const maze: Playable = drawn(maze_plan)
 
 pub const corners: Playable = drawn(corners_plan)
+pub const one_lane: Playable = drawn(one_lane_plan)
+pub const one_gate: Playable = drawn(one_gate_plan)
 
 pub fn home_game(row: game.Row) -> Game { Game.new(playable.home(), row) }
 

@@ -2,8 +2,8 @@ import ./atlas
 import ./chart
 import ./engine { Maneuver }
 import ./helpers {
-  cells, home, home_game, late_states, positions, sample_games, sample_towns, shown, square,
-  town_for,
+  cells, home, home_game, late_states, one_gate, one_lane, positions, sample_games, sample_towns,
+  shown, square, town_for,
 }
 import ./siren
 
@@ -649,4 +649,50 @@ test "a log at every prompt changes no other reply, to the end of the replay" {
 
     expect sitting.answer(line) == undisturbed.answer(line)
   }
+}
+
+const no_odds: Text = "No barrier that can be set now would stop a likely one at once."
+
+test "list names the barriers that close a lane, whatever their odds of stopping it at once" {
+  var sitting = opened(:pursue, 1, one_lane)
+  _ = sitting.answer("wait")
+  expect sitting.told("list")[1..]
+    == ["  e6  →2", "  f6  →3", no_odds, "Sure to leave it no escape: i6, j6, k6, l6, m6."]
+
+  _ = sitting.answer("wait")
+  expect sitting.told("list").last_items(2) == [
+    "Best odds to stop it at once: i6 75%, j6 50%, k6 25%.",
+    "Sure to leave it no escape: i6, j6, k6, l6, m6.",
+  ]
+
+  expect sitting.told("b m6").last() == no_escape
+  expect sitting.told("list")[1..] == ["  i6  (→2)", "  j6  (→3) (→2)", no_odds]
+}
+
+test "list names a barrier that only makes the engine too late" {
+  var sitting = pursued_by(354, "y i11;y g9;y e7;y c5;b b3;x i1")
+  expect sitting.told("list")[1..]
+    == ["  d1  (↗1)", "  f1  →2", no_odds, "Sure to leave it no escape: g1, h1, i1, j1, k1."]
+  expect sitting.told("b k1").last() == no_escape
+  expect sitting.told("list")[1..] == ["  f1  (→2)", "  h1  (→2)", no_odds]
+}
+
+test "list names a distant gate, on just the turns when a barrier is ready" {
+  var sitting = opened(:pursue, 1, one_gate)
+  sure: List<Text> = [no_odds, "Sure to leave it no escape: o6."]
+  expect sitting.told("list").last_items(2) == sure
+
+  // The engine can still come at the gate from a corner.
+  expect sitting.told("b n6").last() != no_escape
+  expect sitting.told("list").last() == no_odds
+
+  _ = sitting.answer("wait")
+  expect sitting.told("list").last_items(2) == sure
+  expect sitting.told("b o6").last() == no_escape
+}
+
+test "a driver's help says that the risk is of being stopped at once" {
+  var sitting = opened(:drive, 1)
+  expect sitting.told("help").last()
+    == "odds that they'd see in a barrier which really would stop you at once."
 }
