@@ -203,6 +203,24 @@ pub fn late_states(known: Pursuit) -> Set<Engine> {
   })
 }
 
+fn could_escape(known: Pursuit) -> Bool {
+  var dead_ends = Set<(Engine, Int)>()
+  known.possible.any(state => {
+    finds_way_out(state, 12 - known.turn, known.town, known.barriers, edit dead_ends)
+  })
+}
+
+// Tries a barrier on every street, by column and then by row, and keeps the sure ones.
+pub fn sure_squares(known: Pursuit) -> List<Square> {
+  if not could_escape(known) { return [] }
+  known.town.streets().sorted_by(at => (at.column, at.row)).filter(at => {
+    var after = copy known
+    after.carry_out(:set_barrier(at)) catch _ { return false }
+    after.keep_fate(:running)
+    not could_escape(after)
+  })
+}
+
 // The screens are tested on the games with seeds below this. Half of them are in the home town.
 pub const sample_games = 48
 pub const home_games = 24
@@ -218,11 +236,47 @@ pub fn sample_towns() -> List<Playable> {
   [playable.home(), lanes, gate, maze, corners, atlas.numbered(17)]
 }
 
+// A numbered town with a wall across it, of any thickness. Each post begins in a gap in the wall,
+// and may share that gap with the other. Sure barriers are common here, and rare in the open.
+pub fn walled_town(seed: Int) -> Playable {
+  var rng = random.new(seed)
+  loop {
+    var houses = atlas.numbered(1 + rng.below(atlas.size)).town.houses
+    west = rng.between(3, 15)
+    east = west + rng.below(5)
+    first_gap = rng.below(town.height)
+    second_gap = if rng.below(2) == 0 { first_gap } else { rng.below(town.height) }
+    for row in 0..town.height {
+      for column in west..=east { houses[row][column] = row != first_gap and row != second_gap }
+    }
+
+    walled = Town {
+      houses,
+      post_x: Square { column: west, row: first_gap },
+      post_y: Square { column: east, row: second_gap },
+    }
+
+    if not walled.has_room_for_posts() { continue }
+    return playable.check(walled) catch _ { continue }
+  }
+}
+
+pub fn positions(seed: Int) -> List<Game> { positions_in(town_for(seed), seed) }
+
+// The pursuers' turns in a sample game, or for a later seed, in a game in a walled town.
+pub fn pursuers_turns(seed: Int) -> List<Game> {
+  chosen = if seed < sample_games { town_for(seed) } else { walled_town(seed) }
+  positions_in(chosen, seed).filter(played => played.stage == :ordering)
+}
+
+// Sure barriers are tested on the pursuers' turns with seeds below this.
+pub const barrier_games = 80
+
 // Returns every position of one game. The seed says how well each side plays, since only a poor
 // driver runs late, and only a good one gets far.
-pub fn positions(seed: Int) -> List<Game> {
+fn positions_in(chosen: Playable, seed: Int) -> List<Game> {
   var rng = random.new(seed)
-  var played = Game.at_random_start(town_for(seed), edit rng)
+  var played = Game.at_random_start(chosen, edit rng)
   var seen: List<Game> = [played]
   while played.stage is not :over(_) {
     if played.stage == :ordering {

@@ -2,8 +2,8 @@ import ./atlas
 import ./chart
 import ./engine { Maneuver }
 import ./helpers {
-  cells, home, home_game, late_states, one_gate, one_lane, positions, sample_games, sample_towns,
-  shown, square, town_for,
+  barrier_games, cells, home, home_game, late_states, one_gate, one_lane, positions, pursuers_turns,
+  sample_games, sample_towns, shown, square, sure_squares, town_for,
 }
 import ./siren
 
@@ -695,4 +695,36 @@ test "a driver's help says that the risk is of being stopped at once" {
   var sitting = opened(:drive, 1)
   expect sitting.told("help").last()
     == "odds that they'd see in a barrier which really would stop you at once."
+}
+
+test "list names the first five sure barriers after the odds, just when there are any" {
+  for played in pursuers_turns(each(0..barrier_games)) {
+    sure = sure_squares(played.known).first_items(5).map(at => at.name())
+    expected: List<Text> = if sure.is_empty() {
+      []
+    } else {
+      ["Sure to leave it no escape: {sure.join(", ")}."]
+    }
+
+    var sitting = sitting_at(:pursue, played)
+    after_odds = screens.possibilities(played.known).size + 1
+    expect sitting.told("list")[after_odds..] == expected
+  }
+}
+
+test "the walled towns have the cases that a sure barrier could be missed in" {
+  set_time_limit(120s)
+  turns = List
+    .filled_by(barrier_games - sample_games, index => pursuers_turns(sample_games + index))
+    .flat_map(game => game)
+    .map(played => (played.known, sure_squares(played.known)))
+  expect turns.count(((_, sure)) => not sure.is_empty()) >= 20
+  expect turns.any(((_, sure)) => sure.size > 5)
+
+  // One that lands on a possibility, and several that aren't in the same order by row.
+  expect turns.any(((known, sure)) => known.possible.any(state => sure.has(state.at)))
+  expect turns.any(((_, sure)) => not sure.first_items(5).map(at => at.row).is_sorted())
+
+  // A barrier is ready, but there's no escape left for it to take away.
+  expect turns.any(((known, _)) => known.is_barrier_ready and late_states(known) == known.possible)
 }
