@@ -14,8 +14,8 @@ These hold in every town that I'm allowed to play.
 3. The engine obeys its limits on braking and turning, whoever is driving, and never drives through
    a house or a barrier.
 4. The pursuers, human or computer, learn nothing about the engine but what they hear, and whether
-   it's still running. The brackets in `list`, the line that says that it can no longer escape, and
-   their `log` during the chase follow from what they've heard and ordered.
+   it's still running. The brackets and sure barriers in `list`, the line that says that it can no
+   longer escape, and their `log` during the chase follow from what they've heard and ordered.
 5. The pursuers obey their limits too: one order a turn, a short walk, and never two barriers
    running.
 6. A mistyped or refused command never costs me a turn.
@@ -24,6 +24,7 @@ These hold in every town that I'm allowed to play.
 9. The engine could escape from every start within 12 moves, if no barrier were set.
 10. Typing `log` never costs me a turn, or changes what the computer does later.
 11. Whatever the log says of a turn, the replay says too.
+12. After a barrier that `list` calls sure, the engine never escapes, whatever either side plays.
 
 ## Other rules that a player would notice
 - The starts are the streets in column a, with or without a post. The engine's is drawn evenly from
@@ -52,8 +53,9 @@ These hold in every town that I'm allowed to play.
 - Whenever every state is too late, a pursuer's screen ends with "The engine can no longer escape."
   Its map then has arrows in place of `~`, and the game goes on to its usual end. It isn't enough
   that the true engine is too late. A driver, a watcher and the replay never get the line.
-- `list` gives barrier odds only to the pursuers. A driver has each move's risk, which is 0% on the
-  twelfth move.
+- `list` gives barrier odds and sure barriers only to the pursuers. A driver has each move's risk,
+  which is 0% on the twelfth move. The odds and the risk count only a barrier that stops the engine
+  at once, and `list` and the driver's help say so. A tiny chance is rounded to 0%.
 - A driver's twelfth screen says "This is your last move." in place of whether a barrier is ready,
   and its map has no `+`. The replay's twelfth turn still has them.
 - The replay's guess is the likely square that's nearest to the others on average, judged after that

@@ -55,6 +55,14 @@ possibility is too late to get out, the pursuers are told so, and may still try 
 and `quit`. After the game, the replay lays the computer's guesses over the true route: all at once,
 and then a turn for each Enter.
 
+A pursuer's `list` also gives the best odds of stopping the engine at once. A barrier can win later
+than that, as by closing a lane. It's *sure* if it can be set now, some possibility can still
+escape, and once it's set, every possibility would be caught, crashed or too late. If there are any,
+`list` names the first five at most, by column and then by row.
+
+    Best odds to stop it at once: i6 75%, j6 50%, k6 25%.
+    Sure to leave it no escape: i6, j6, k6, l6, m6.
+
 `log`, at any prompt, prints the replay's table for the turns so far. In the replay, it stops at the
 turn that you last brought up, if any. A pursuer's has `Engine` and `Off by` blank until the game is
 over, since they'd give the engine away. This is the log of the game above.

@@ -140,7 +140,7 @@ const lanes_chase: Str = """
     b2  →1
     b6  →1
     b10 →1
-  Best odds for a barrier: b2 33%.
+  Best odds to stop it at once: b2 33%.
   Your order? (x SQUARE, y SQUARE, b SQUARE, wait, list, hint, help)
   That square isn't a street.
   Your order? (x SQUARE, y SQUARE, b SQUARE, wait, list, hint, help)

@@ -6,6 +6,7 @@ import ./engine { Engine, Maneuver }
 import ./game { Ending }
 import ./pursuit { Order, Post, Pursuit, Sound }
 import ./siren { Pitch }
+import ./sure
 import ./tactics { Routes }
 import ./town { Square }
 
@@ -43,7 +44,7 @@ const driver_page: Str = """
   map, log, help, quit
 
   Cover is how many squares they'd think likely after a move. Risk is the best
-  odds that they'd see in a barrier which really would stop you.
+  odds that they'd see in a barrier which really would stop you at once.
   """
 
 const replay_page: Str = """
@@ -174,10 +175,16 @@ pub fn barrier_odds(known: Pursuit) -> Text {
     .first_items(5)
     .map(entry => "{entry.key.name()} {(100.0 * entry.value).to_fixed(0)}%")
   if best.is_empty() {
-    return "No barrier that can be set now would stop a likely one."
+    return "No barrier that can be set now would stop a likely one at once."
   }
 
-  "Best odds for a barrier: {best.join(", ")}."
+  "Best odds to stop it at once: {best.join(", ")}."
+}
+
+// One line, or none if no barrier is sure.
+pub fn sure_barriers(known: Pursuit) -> List<Text> {
+  names = sure.barriers(known).first_items(5).map(at => at.name())
+  if names.is_empty() { [] } else { ["Sure to leave it no escape: {names.join(", ")}."] }
 }
 
 fn label(square: Square) -> Text { "  {square.name().pad_end(4)}" }

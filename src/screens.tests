@@ -174,7 +174,7 @@ test "list offers the best barriers that can be set now, at their true odds" {
       .sorted_by(count => -count)
 
     line = barrier_odds(known)
-    offers = line.strip_prefix("Best odds for a barrier: ")?.split_text(", ").list()
+    offers = line.strip_prefix("Best odds to stop it at once: ")?.split_text(", ").list()
     var counts = List<Int>()
     for offer in offers else [] {
       [place, odds] = offer.trim_suffix(".").words().list() else panic("not an offer")

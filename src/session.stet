@@ -108,7 +108,11 @@ pub fn Session.answer(edit self, line: Str) -> List<Text> {
   }
 
   claim if command.parse(line) == :list and @game.stage == :ordering {
-    result == screens.possibilities(@game.known) + [screens.barrier_odds(@game.known)] + @prompt()
+    result
+      == screens.possibilities(@game.known)
+        + [screens.barrier_odds(@game.known)]
+        + screens.sure_barriers(@game.known)
+        + @prompt()
   }
 
   claim if command.parse(line) == :list and @game.stage == :driving {
@@ -154,7 +158,7 @@ fn Session.obey(edit self, typed: Command) -> List<Text> {
   match typed {
     :order(order) => if @role == :pursue { @give_order(order) } else { [not_understood] }
     :number(number) => if @role == :drive { @drive(number) } else { [not_understood] }
-    :list => screens.possibilities(@game.known) + @odds()
+    :list => screens.possibilities(@game.known) + @barrier_advice()
     :hint => [@hint()]
     :map => @screen()
     :log => @log()
@@ -310,8 +314,9 @@ fn Session.log(self) -> List<Text> {
 }
 
 // A driver finds the odds that matter in the menu, as each move's risk.
-fn Session.odds(self) -> List<Text> {
-  if @game.stage == :ordering { [screens.barrier_odds(@game.known)] } else { [] }
+fn Session.barrier_advice(self) -> List<Text> {
+  if @game.stage != :ordering { return [] }
+  [screens.barrier_odds(@game.known)] + screens.sure_barriers(@game.known)
 }
 
 fn Session.help(self) -> List<Text> {

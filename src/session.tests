@@ -366,14 +366,15 @@ test "the twelfth move has no risk, since no order follows it" {
   expect rows.has(["6 right", "k4 ↙1", "392 494", "9", "2", "0%", "too late"])
 }
 
-test "list ends with the odds just when the game's next step could set a barrier" {
+test "list gives the odds just when the game's next step could set a barrier" {
   for played in positions(each(0..sample_games)).filter(played => played.stage is not :over(_)) {
     is_order_next = played.stage == :ordering
     var sitting = sitting_at(if is_order_next { :pursue } else { :drive }, played)
     odds: List<Text> = if is_order_next { [screens.barrier_odds(played.known)] } else { [] }
+    sure: List<Text> = if is_order_next { screens.sure_barriers(played.known) } else { [] }
     told = sitting.told("list")
-    expect told == screens.possibilities(played.known) + odds
-    expect told.filter(line => line.contains("barrier")) == odds
+    expect told == screens.possibilities(played.known) + odds + sure
+    expect told.filter(line => line.contains("barrier") or line.contains("odds")) == odds
   }
 }
 
@@ -404,6 +405,7 @@ fn pursued_by(seed: Int, orders: Str) -> Session {
 }
 
 const no_escape: Text = "The engine can no longer escape."
+const no_odds: Text = "No barrier that can be set now would stop a likely one at once."
 
 test "pursuers who can't lose any more are told so, and keep their arrows, odds and hint" {
   var sitting = pursued_by(102, "x i1;x g3")
@@ -418,7 +420,7 @@ test "pursuers who can't lose any more are told so, and keep their arrows, odds 
     "  a3  (↖1)",
     "  b1  (↖1)",
     "  b2  (↖1)",
-    "No barrier that can be set now would stop a likely one.",
+    no_odds,
   ]
   expect sitting.told("map") == screen
   expect sitting.told("hint") == ["The computer would type: x e1"]
@@ -650,8 +652,6 @@ test "a log at every prompt changes no other reply, to the end of the replay" {
     expect sitting.answer(line) == undisturbed.answer(line)
   }
 }
-
-const no_odds: Text = "No barrier that can be set now would stop a likely one at once."
 
 test "list names the barriers that close a lane, whatever their odds of stopping it at once" {
   var sitting = opened(:pursue, 1, one_lane)

@@ -167,6 +167,15 @@ pub fn Routes.spare_turns(self, state: Engine, turns_left: Int) -> Int? {
   if needed <= turns_left { turns_left - needed } else { none }
 }
 
+// Whether the engine gets out past these barriers by always taking the move that the routes rate
+// best. The routes needn't know of every barrier, so false doesn't mean that there's no way out.
+pub fn Routes.leads_past(self, state: Engine, town: Town, barriers: [Square], moves: Int) -> Bool {
+  if state.at.is_in_country() { return moves >= 0 }
+  if moves <= 0 { return false }
+  best = state.next_states(town, barriers).max_by(next => @spare_turns(next, moves - 1) else -1)
+  best is some(next) and @leads_past(next, town, barriers, moves - 1)
+}
+
 // Keeps the states that aren't too late to escape.
 pub fn Routes.hopeful(self, states: Set<Engine>, turns_left: Int) -> Set<Engine> {
   claim every state: Engine {

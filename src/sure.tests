@@ -1,0 +1,7 @@
+import ./helpers { barrier_games, pursuers_turns, sure_squares }
+
+test "all the sure barriers are found, and not just the five that list names" {
+  for played in pursuers_turns(each(0..barrier_games)) {
+    expect barriers(played.known) == sure_squares(played.known)
+  }
+}
