@@ -139,8 +139,8 @@ error (a panic).
 **What the pursuers can learn** (src/secrecy.stet)
 - During the chase, a pursuer's first screen and every reply depend only on the town, what's been
   heard, and what they've typed. Two engines that sound the same get the same words, wherever they
-  are. That includes the brackets, the log, and whether they're told that it can't escape. `hint`
-  also uses the seed, and `quit` prints the seed and the town's name.
+  are. That includes the brackets, the sure barriers, the log, and whether they're told that it
+  can't escape. `hint` also uses the seed, and `quit` prints the seed and the town's name.
 - When you drive, the computer's order depends only on what the pursuers know, and on its random
   numbers. That it doesn't peek in a game that you watch is only tested.
 - Nothing is proved about what the seed or those random numbers give away, or how long a reply
@@ -153,6 +153,11 @@ error (a panic).
 - A pursuer's screen ends with "The engine can no longer escape." just when every state on the list
   is too late. After that the engine never escapes, whatever either side plays. That the line is
   printed nowhere else is only tested.
+
+**Sure barriers** (src/sure.stet, src/screens.stet, src/no_escape.stet)
+- The search for sure barriers finds every one, and no other square. A pursuer's `list` has its
+  extra line just when there is one. That the line names the first five, in order, is only tested.
+- Once a sure barrier is set, the engine never escapes, whatever either side plays.
 
 **The log** (src/session.stet, src/replay.stet, src/log_proof.stet)
 - `log` and `map` change nothing: not the game, the computer's random numbers or the replay's turn.

@@ -52,6 +52,11 @@ pub type Game {
     )
   }
 
+  // Nor did the engine drive off once a barrier had landed on it.
+  claim every index, turn in @turns {
+    not turn.known.barriers.has(state_after(@start, @turns, index).at)
+  }
+
   // Moves and orders alternate, so there's one order a turn, unless the move ended the game.
   claim @orders.size <= @turns.size <= @orders.size + 1
   claim if @stage == :driving { @orders.size == @turns.size }
@@ -218,7 +223,7 @@ pub fn Game.drive(edit self, maneuver: Maneuver) {
   sound = @known.posts.hear(next)
   fate = next.fate(town, barriers)
 
-  prove engine.is_legal_move(@engine, next, town, barriers)
+  prove engine.is_legal_move(@engine, next, town, barriers) and not barriers.has(@engine.at)
   @engine = next
   @known.listen(sound)
   prove @known.possible.has(next)

@@ -1,5 +1,5 @@
-// Proves that an engine never escapes once the pursuers have been told that it can't. Nothing calls
-// this code.
+// Proves that an engine never escapes once the pursuers have been told that it can't, or have set a
+// barrier that they were told is sure. Nothing calls this code.
 part of session
 
 spec fn has_all(barriers: [Square], fewer: [Square]) -> Bool {
@@ -67,5 +67,25 @@ pub proof fn no_escape_is_final(told: Game, later: Game) {
   if later.stage == :over(:escaped) {
     route_was_open(later, last)
     prove not screens.is_too_late(told.engine, told.known)
+  }
+}
+
+// `later` is any game that begins with the same turns, and then has a barrier set on this square.
+pub proof fn sure_barrier_is_final(told: Game, at: Square, later: Game) {
+  require told.stage == :ordering
+  require told.turns.size <= later.turns.size
+  require identical(later.turns[..told.turns.size], told.turns)
+  require later.orders.get(told.turns.size - 1) == :set_barrier(at)
+  claim if sure.barriers(told.known).has(at) { later.stage != :over(:escaped) }
+
+  last = told.turns.size - 1
+  if later.stage == :over(:escaped) {
+    route_was_open(later, last + 1)
+    next = later.turns[last + 1]
+    prove next.known.barriers == told.known.barriers + [at]
+    prove engine.is_legal_move(told.engine, next.engine, told.known.town, next.known.barriers)
+    prove tactics.has_way_out(told.engine, told.known.town, next.known.barriers, 11 - last)
+    prove told.known.possible.has(told.engine) and told.engine.at != at
+    prove not sure.is_sure(at, told.known)
   }
 }

@@ -183,6 +183,10 @@ pub fn barrier_odds(known: Pursuit) -> Text {
 
 // One line, or none if no barrier is sure.
 pub fn sure_barriers(known: Pursuit) -> List<Text> {
+  claim if sure.is_on_streets(known) {
+    result.is_empty() == every at: Square { not sure.is_sure(at, known) }
+  }
+
   names = sure.barriers(known).first_items(5).map(at => at.name())
   if names.is_empty() { [] } else { ["Sure to leave it no escape: {names.join(", ")}."] }
 }

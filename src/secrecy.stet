@@ -70,6 +70,7 @@ pub fn reply_hides_engine(edit a: Session, edit b: Session, line: Str) -> ProofO
     prove identical(a.logged(), b.logged())
   }
 
+  prove if are_alike and typed is some(:list) { told_a == told_b }
   prove if are_alike and typed is some(:quit) { told_a == told_b }
   prove if are_alike and typed is some(:number(_)) { told_a == told_b }
   proof_only(not are_alike or told_a == told_b)

@@ -11,6 +11,7 @@ import ./pursuer
 import ./pursuit { Order, Pursuit }
 import ./replay
 import ./screens
+import ./sure
 import ./tactics
 import ./town { Square, Town }
 

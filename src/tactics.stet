@@ -170,8 +170,11 @@ pub fn Routes.spare_turns(self, state: Engine, turns_left: Int) -> Int? {
 // Whether the engine gets out past these barriers by always taking the move that the routes rate
 // best. The routes needn't know of every barrier, so false doesn't mean that there's no way out.
 pub fn Routes.leads_past(self, state: Engine, town: Town, barriers: [Square], moves: Int) -> Bool {
+  decreases moves
+  claim if result { has_way_out(state, town, barriers, moves) }
+
   if state.at.is_in_country() { return moves >= 0 }
-  if moves <= 0 { return false }
+  if moves <= 0 or @spare_turns(state, moves) is none { return false }
   best = state.next_states(town, barriers).max_by(next => @spare_turns(next, moves - 1) else -1)
   best is some(next) and @leads_past(next, town, barriers, moves - 1)
 }
