@@ -728,3 +728,22 @@ test "the walled towns have the cases that a sure barrier could be missed in" {
   // A barrier is ready, but there's no escape left for it to take away.
   expect turns.any(((known, _)) => known.is_barrier_ready and late_states(known) == known.possible)
 }
+
+test "hint names a sure barrier, however far off the engine is" {
+  var sitting = opened(:pursue, 1, one_gate)
+  expect sitting.told("hint") == ["The computer would type: barrier o6"]
+  for line in ["b n6", "wait"] { _ = sitting.answer(line) }
+  expect sitting.told("hint") == ["The computer would type: barrier o6"]
+
+  var in_home_town = pursued_by(354, "y i11;y g9;y e7;y c5;b b3;x i1")
+  expect in_home_town.told("hint") == ["The computer would type: barrier g1"]
+}
+
+test "the computer closes the only gate on turn 1, and wins" {
+  seed = each(1..=10)
+  watched = opened(:watch, seed, one_gate).game
+  expect watched.orders[0] == :set_barrier(square("o6")) and watched.stage != :over(:escaped)
+
+  var sitting = opened(:drive, seed, one_gate)
+  expect sitting.told("5").has("The pursuers set a barrier at o6.")
+}
