@@ -2,6 +2,7 @@
 import random
 import ./engine { Engine }
 import ./pursuit { Order, Post, Posts, Pursuit, Sound }
+import ./sure
 import ./tactics { Routes }
 import ./town { Square }
 
@@ -45,6 +46,8 @@ fn best_placement(known: Pursuit, routes: Routes, edit rng: random.Rng) -> Order
 // Sets the best barrier that has any chance, since holding out for better odds wins fewer games.
 // The noise keeps a driver from winning every game by one route.
 pub fn choose(known: Pursuit, edit rng: random.Rng) -> Order {
+  claim if sure.is_on_streets(known) { not sure.is_passed_up(result, known) }
+
   routes = Routes.new(known.town, known.barriers)
   likely = routes.likely(known.possible, known.turns_left())
   barriers = tactics.stopping_chances(likely, known.town, known.barriers)

@@ -212,6 +212,10 @@ fn Session.drive(edit self, number: Int) -> List<Text> {
 
 // Plays one move for whichever side's turn it is.
 fn Session.play_computer(edit self) {
+  claim if old @game.stage == :ordering {
+    @game.orders.last() is some(order) and not sure.is_passed_up(order, old @game.known)
+  }
+
   if @game.stage == :driving {
     maneuver = driver.choose(@game.engine, @game.known, edit @rng)
     @game.drive(maneuver) catch _ { panic("the computer chose an illegal move") }
@@ -330,6 +334,13 @@ fn Session.help(self) -> List<Text> {
 
 // A hint has its own random numbers, so that asking for one doesn't change the game.
 fn Session.hint(self) -> Text {
+  claim if @role == :pursue and @game.stage == :ordering {
+    any order: Order {
+      result == "The computer would type: {command.spell(order)}"
+        and not sure.is_passed_up(order, @game.known)
+    }
+  }
+
   var rng = random.stream(@seed, 1 + @game.turns.size)
   typed = match @role {
     :pursue => command.spell(pursuer.choose(@game.known, edit rng))

@@ -1,5 +1,5 @@
 // Finds the sure barriers: those that take away the engine's last way out, wherever it may be.
-import ./pursuit { Pursuit }
+import ./pursuit { Order, Pursuit }
 import ./tactics { Routes }
 import ./town { Square }
 
@@ -20,6 +20,11 @@ spec fn stops_all(at: Square, known: Pursuit) -> Bool {
     state.at == at
       or not tactics.has_way_out(state, known.town, known.barriers + [at], 12 - known.turn)
   }
+}
+
+// Whether this order is anything but a sure barrier, though there is one.
+pub spec fn is_passed_up(order: Order, known: Pursuit) -> Bool {
+  (any at: Square { is_sure(at, known) }) and not (order is :set_barrier(at) and is_sure(at, known))
 }
 
 // This holds while the chase is on.
