@@ -25,6 +25,7 @@ These hold in every town that I'm allowed to play.
 10. Typing `log` never costs me a turn, or changes what the computer does later.
 11. Whatever the log says of a turn, the replay says too.
 12. After a barrier that `list` calls sure, the engine never escapes, whatever either side plays.
+13. The computer never passes up a sure barrier, and neither does `hint`.
 
 ## Other rules that a player would notice
 - The starts are the streets in column a, with or without a post. The engine's is drawn evenly from
@@ -74,6 +75,9 @@ These hold in every town that I'm allowed to play.
   square fits. A driver's has every cell, and so has anyone's in the replay.
 - In the replay, the log stops at the turn that I last brought up, or has every turn if I've brought
   up none. Neither `log` nor `map` changes that turn, or the one that Enter shows next.
+- The computer, and so `hint`, keeps the order that it would give by the odds if that's a sure
+  barrier, even one past the five that `list` names. Otherwise it takes the first that `list` would
+  name, if there is one.
 - Asking for a hint doesn't change what the computer does later.
 - The end of the input quits, with exit code 0.
 - On every map, a row with a house in column t ends at that house, with no `»`. The engine can still

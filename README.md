@@ -58,7 +58,8 @@ and then a turn for each Enter.
 A pursuer's `list` also gives the best odds of stopping the engine at once. A barrier can win later
 than that, as by closing a lane. It's *sure* if it can be set now, some possibility can still
 escape, and once it's set, every possibility would be caught, crashed or too late. If there are any,
-`list` names the first five at most, by column and then by row.
+`list` names the first five at most, by column and then by row. The computer always sets one, and
+`hint` always names one.
 
     Best odds to stop it at once: i6 75%, j6 50%, k6 25%.
     Sure to leave it no escape: i6, j6, k6, l6, m6.
@@ -154,10 +155,12 @@ error (a panic).
   is too late. After that the engine never escapes, whatever either side plays. That the line is
   printed nowhere else is only tested.
 
-**Sure barriers** (src/sure.stet, src/screens.stet, src/no_escape.stet)
+**Sure barriers** (src/sure.stet, src/pursuer.stet, src/no_escape.stet)
 - The search for sure barriers finds every one, and no other square. A pursuer's `list` has its
   extra line just when there is one. That the line names the first five, in order, is only tested.
 - Once a sure barrier is set, the engine never escapes, whatever either side plays.
+- Whenever there's a sure barrier, the computer sets one, and a pursuer's `hint` names one. Which of
+  several it takes is only tested.
 
 **The log** (src/session.stet, src/replay.stet, src/log_proof.stet)
 - `log` and `map` change nothing: not the game, the computer's random numbers or the replay's turn.

@@ -45,9 +45,7 @@ fn best_placement(known: Pursuit, routes: Routes, edit rng: random.Rng) -> Order
 
 // Sets the best barrier that has any chance, since holding out for better odds wins fewer games.
 // The noise keeps a driver from winning every game by one route.
-pub fn choose(known: Pursuit, edit rng: random.Rng) -> Order {
-  claim if sure.is_on_streets(known) { not sure.is_passed_up(result, known) }
-
+fn order_by_odds(known: Pursuit, edit rng: random.Rng) -> Order {
   routes = Routes.new(known.town, known.barriers)
   likely = routes.likely(known.possible, known.turns_left())
   barriers = tactics.stopping_chances(likely, known.town, known.barriers)
@@ -56,4 +54,14 @@ pub fn choose(known: Pursuit, edit rng: random.Rng) -> Order {
 
   if barriers.max_by(((_, chance)) => chance) is some((order, _)) { return order }
   best_placement(known, routes, edit rng)
+}
+
+// Goes by the odds, unless that would pass up a sure barrier.
+pub fn choose(known: Pursuit, edit rng: random.Rng) -> Order {
+  claim if sure.is_on_streets(known) { not sure.is_passed_up(result, known) }
+
+  usual = order_by_odds(known, edit rng)
+  winning = sure.barriers(known)
+  if usual is :set_barrier(at) and winning.has(at) { return usual }
+  if winning.first() is some(at) { :set_barrier(at) } else { usual }
 }

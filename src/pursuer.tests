@@ -1,6 +1,11 @@
 import ./driver
 import ./game { Game }
-import ./helpers { home, home_game, positions, sample_games }
+import ./helpers {
+  barrier_games, home, home_game, positions, pursuers_turns, sample_games, sure_squares,
+}
+import ./plan
+import ./playable
+import ./screens
 
 type Driver = computer | careless | flat_out
 
@@ -59,4 +64,45 @@ test "its guess is a likely square, and no other is nearer to the likely states"
     total = likely.sum(state => guess.distance(state.at))
     expect likely.all(rival => likely.sum(state => rival.at.distance(state.at)) >= total)
   }
+}
+
+test "its order by the odds stands if it's sure or none is, and else it sets the first sure one" {
+  seed = each(0..barrier_games)
+  for played in pursuers_turns(seed) {
+    var rng = random.new(seed), usual_rng = random.new(seed)
+    (order, usual) = (choose(played.known, edit rng), order_by_odds(played.known, edit usual_rng))
+    winning = sure_squares(played.known).map(at => Order.set_barrier(at))
+    expect order == if winning.is_empty() or winning.has(usual) { usual } else { winning[0] }
+
+    // It draws no other random numbers, so a seed's game goes on in the same way.
+    expect rng.float() == usual_rng.float()
+  }
+}
+
+// The lane runs north in column g, so its last squares are the first that list names.
+const north_lane_plan: Str = """
+  ########............
+  #######.############
+  ######.#############
+  ######Y#############
+  ######.#############
+  ######.#############
+  ######.#############
+  ######X#############
+  ######.#############
+  #####.##############
+  .....###############
+  """
+
+test "a sure barrier with the best odds stands, though it isn't among the first five" {
+  var played = Game.new(playable.check(plan.read(north_lane_plan)), 10)
+  for maneuver in [engine.Maneuver.rush, :straight] {
+    played.drive(maneuver)
+    played.give_order(:wait)
+  }
+
+  played.drive(:left)
+  expect screens.sure_barriers(played.known) == ["Sure to leave it no escape: g3, g4, g5, g6, g7."]
+  var rng = random.new(each(0..5))
+  expect choose(played.known, edit rng) is :set_barrier(at) and at.name() is "g8" | "g9"
 }
