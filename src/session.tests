@@ -747,3 +747,10 @@ test "the computer closes the only gate on turn 1, and wins" {
   var sitting = opened(:drive, seed, one_gate)
   expect sitting.told("5").has("The pursuers set a barrier at o6.")
 }
+
+test "the replay says that ? fits too only under a map that has one" {
+  var sitting = opened(:watch, 22)
+  expect sitting.told("8")
+    .has("The engine (@) is at k11 →1. The guess (*) is k10, 1 square off. ? fits too.")
+  expect sitting.told("9").has("The engine (@) is at m11 →2. The guess (*) is m11, dead on.")
+}
