@@ -320,3 +320,21 @@ test "a step with two digits is shown too, though a barrier is on it" {
   expect route_of(played)[10] == square("k5")
   expect_whole_route(played)
 }
+
+test "the line under a replay's map names each of @, * and ? just when the map shows it" {
+  set_time_limit(120s)
+  seed = each(0..sample_games)
+  played = if seed % 3 == 0 { trailed_game(seed) } else { witnessed(seed).0 }
+  for index, turn in played.turns {
+    if turn.engine.at.is_in_country() { continue }
+    lines = frame(played, index + 1)
+    for mark in ["@", "*", "?"] {
+      expect lines[18].contains(mark) == lines[4..18].any(line => line.contains(mark))
+    }
+  }
+
+  whole = summary(played)
+  for mark in ["@", "*", "?"] {
+    expect whole[16].contains(mark) == whole[2..16].any(line => line.contains(mark))
+  }
+}
