@@ -63,7 +63,8 @@ These hold in every town that I'm allowed to play.
   turn's pitches and before its order.
 - In the replay, a step of the route that has a barrier on it reads `2#`, or from turn 10 on just its
   number. A square that the engine stopped on twice has the later number. On one turn's map, the
-  engine and the guess cover whatever else is on their squares.
+  engine and the guess cover whatever else is on their squares. The line below it ends with
+  "? fits too." only if a `?` is left showing.
 - A watcher starts at the replay's first turn, and sees the whole route only by typing `map`, which
   asks for the ending too.
 - `log` prints the replay's table, with its heading line and nothing else, at any prompt. It has no

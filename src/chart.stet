@@ -31,6 +31,11 @@ pub fn Chart.mark(edit self, square: Square, mark: Str) { @marks[square] = mark 
 
 pub fn Chart.flag(edit self, square: Square, flag: Str) { @flags[square] = flag }
 
+// Whether this mark is left uncovered on any street.
+pub fn Chart.shows(self, mark: Str) -> Bool {
+  @marks.any((square, shown) => shown == mark and square.is_street(@town))
+}
+
 fn Chart.cell(self, square: Square) -> Text {
   if square.is_house(@town) { return "███" }
   mark = @marks.get(square) else "·"

@@ -89,12 +89,13 @@ pub fn summary(played: Game) -> List<Text> {
     + turn_table(entries(played, played.turns.size, shows_engine: true))
 }
 
-fn verdict(turn: Turn) -> Text {
+fn verdict(turn: Turn, picture: Chart) -> Text {
   guessed = guess(turn) else return "The engine has left town."
   miss = guessed.distance(turn.engine.at)
   how_close = if miss == 0 { "dead on" } else { "{miss.with_noun("square", "squares")} off" }
   "The engine (@) is at {turn.engine.at.name()} {chart.velocity(turn.engine)}. "
-    + "The guess (*) is {guessed.name()}, {how_close}. ? fits too."
+    + "The guess (*) is {guessed.name()}, {how_close}."
+    + if picture.shows("?") { " ? fits too." } else { "" }
 }
 
 // One turn, counted from 1: the route so far, under all that the pursuers thought possible.
@@ -123,7 +124,7 @@ pub fn frame(played: Game, number: Int) -> List<Text> {
   var lines = screens.banner("Replay: turn {number}")
     + screens.sound_lines(turn.sound, turn.known)
     + picture.lines()
-    + [verdict(turn)]
+    + [verdict(turn, picture)]
   if order is some(given) { lines.push(screens.order_line(given)) }
   lines
 }

@@ -209,8 +209,9 @@ test "a frame tells what was heard, where the engine was, the guess and the orde
         steps => "{steps} squares off"
       }
 
+      others = if lines[4..18].any(line => line.contains("?")) { " ? fits too." } else { "" }
       expected = [
-        "The engine (@) is at {turn.place()}. The guess (*) is {guessed.name()}, {miss}. ? fits too.",
+        "The engine (@) is at {turn.place()}. The guess (*) is {guessed.name()}, {miss}.{others}",
       ]
     }
 
