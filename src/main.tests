@@ -1,4 +1,5 @@
 // These tests run the real main on a simulated machine.
+import shlex
 import server/scenarios { run_command, start_command, write_file }
 import ./helpers { gate_plan, lanes_plan, maze_plan }
 
@@ -310,6 +311,23 @@ test "any other value names a file" with scenarios {
     write_file(name.trim_prefix("./"), gate_plan)
     expect run_command("plan --town '{name}'").stdout == "{gate_plan}\n"
     expect run_command("--town '{name}' --seed 4").stdout.ends_with("--seed 4 --town {name}.\n")
+  })
+}
+
+test "the last line gives a file's name as a shell needs it" with scenarios {
+  (name, pasted) = each(
+    ("my town.txt", "'my town.txt'"),
+    ("cat's lane.txt", `'cat'\''s lane.txt'`),
+    ("-gate.txt", "./-gate.txt"),
+    ("-my gate", "'./-my gate'"),
+    ("a+b", "'a+b'"),
+    ("café", "'café'"),
+    ("towns/Gate_2-b.txt", "towns/Gate_2-b.txt"),
+  )
+  with_tool(() => {
+    write_file(name, gate_plan)
+    expect run_command(shlex.join(["--town={name}", "--seed", "1"])).stdout.lines().last()
+      == "To play this game again, use --seed 1 --town {pasted}."
   })
 }
 
