@@ -97,5 +97,6 @@ These hold in every town that I'm allowed to play.
   least 60 of the 200.
 - `plan` prints the chosen town with LF endings and nothing else, reads no input, and ignores a seed.
   The saved plan gives the same game as its town, but for the last line.
-- After `--town`, the last line names the town too: by its number, or by the file's name as typed.
-  It isn't quoted for a shell, and a byte that isn't UTF-8 is shown as a stand-in character.
+- After `--town`, the last line names the town too: by its number, or by the file's name. A name
+  that begins with `-` gets `./` before it. Then, if it has any character but ASCII letters, digits,
+  `.`, `_`, `-` and `/`, it goes in single quotes, with each `'` written as `'\''`.

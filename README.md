@@ -103,6 +103,10 @@ The starts are the streets in column a. A town needs at least one, and the engin
 escape from each within 12 moves if no barrier is set. A bad town gets exit code 2, and one line
 that gives its first fault. For a file named `new`, or with only digits, write `./new` or `./17`.
 
+The last line quotes a file's name for a POSIX shell where it needs that, as in
+`--town 'my town.txt'`. Paste it without the sentence's full stop. A byte that isn't UTF-8 is shown
+as a stand-in character, so a name that has one can't be pasted.
+
 ## What's proved
 These hold in every game, in any town and whoever plays, unless the program stops on an internal
 error (a panic).

@@ -307,10 +307,18 @@ test "the numbers run from 1 to 9999" with scenarios {
 
 test "any other value names a file" with scenarios {
   with_tool(() => {
-    name = each("./new", "New", "./17", "+17", "-17", "17.txt", "my town")
+    (name, pasted) = each(
+      ("./new", "./new"),
+      ("New", "New"),
+      ("./17", "./17"),
+      ("+17", "'+17'"),
+      ("-17", "./-17"),
+      ("17.txt", "17.txt"),
+      ("my town", "'my town'"),
+    )
     write_file(name.trim_prefix("./"), gate_plan)
     expect run_command("plan --town '{name}'").stdout == "{gate_plan}\n"
-    expect run_command("--town '{name}' --seed 4").stdout.ends_with("--seed 4 --town {name}.\n")
+    expect run_command("--town '{name}' --seed 4").stdout.ends_with("--seed 4 --town {pasted}.\n")
   })
 }
 

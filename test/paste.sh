@@ -33,3 +33,9 @@ mkdir -- '-old towns'
 for name in - --help --seed "'" '~' '$HOME' '{a,b}' 'café' '-old towns/gate'; do
   paste_back "$name"
 done
+
+# A byte that isn't UTF-8 is shown as a stand-in, in quotes, so that name can't be pasted.
+name=$(printf 'a\377b')
+"$PROGRAM" plan > "$name"
+"$PROGRAM" --seed 1 --town "$name" < /dev/null > out
+test "$(tail -n 1 out)" = "To play this game again, use --seed 1 --town '$(printf 'a\364\217\273\277b')'."
