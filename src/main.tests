@@ -253,6 +253,13 @@ test "a file that can't be read is named, on one line" with scenarios {
   })
 }
 
+const no_name: Str = "--town needs a number, new or a file's name"
+
+test "an empty town name is told what --town needs, in every role" with scenarios {
+  task = each(Task.all)
+  with_tool(() => expect_refusal("{task.name} {each("--town ''", "--town=")}", no_name))
+}
+
 test "the longest plan is read far enough to find one byte more" with scenarios {
   with_tool(() => {
     write_file("long.txt", home_plan().replace("\n", "\r\n") + ".")
