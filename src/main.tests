@@ -260,6 +260,20 @@ test "an empty town name is told what --town needs, in every role" with scenario
   with_tool(() => expect_refusal("{task.name} {each("--town ''", "--town=")}", no_name))
 }
 
+test "a refusal of an odd name repeats that name, or says that there's none" with scenarios {
+  pieces = ["", ".", "/", " ", "-", "a"]
+  first = each(pieces)
+  with_tool(() => {
+    for name in pieces.flat_map(second => pieces.map(third => "{first}{second}{third}")) {
+      result = run_command(shlex.join(["--town={name}"]))
+      expect result.exit_code == 2 and result.stdout == "" and result.stderr.lines().size == 1
+      expect result.stderr.starts_with(
+        if name.is_empty() { "siren: {no_name}" } else { "siren: {name}: " }
+      )
+    }
+  })
+}
+
 test "the longest plan is read far enough to find one byte more" with scenarios {
   with_tool(() => {
     write_file("long.txt", home_plan().replace("\n", "\r\n") + ".")
