@@ -90,7 +90,8 @@ These hold in every town that I'm allowed to play.
 - A plan's lines end in LF or CRLF, and the last needs no ending. A blank twelfth line is extra, and
   a byte-order mark, a lone CR or a small `x` makes its line wrong.
 - A `--town` of digits alone is a number from 1 to 9999, so `007` is town 7. `new` is one of those,
-  picked at random and not from the seed. Anything else, even `-3` or `New`, names a file.
+  picked at random and not from the seed. An empty one is refused in every role, with exit code 2
+  and "--town needs a number, new or a file's name". Anything else, even `-3` or `New`, names a file.
 - A numbered town depends on its number alone. It has 20 to 45 houses, each sharing a side with
   another, and wouldn't be refused as a file. The posts' squares vary.
 - No two of towns 1 to 200 are alike, and in the games `watch --town N --seed N` each side wins at

@@ -52,6 +52,7 @@ fn shell_word(name: Str) -> Text {
   "'{path.replace("'", `'\''`)}'"
 }
 
+type NoName {}
 type NoSuchNumber {}
 
 fn numbered_town(number: atlas.Number) -> Chosen {
@@ -61,10 +62,11 @@ fn numbered_town(number: atlas.Number) -> Chosen {
 fn choose_town(option: cli.Setting?) -> Chosen {
   given = option else return Chosen { playable: playable.home(), name: none }
   name = given.text()
+  if name.is_empty() { fail NoName {} }
 
   // This isn't drawn from the seed, or the town would give the seed away.
   if name == "new" { return numbered_town(1 + Random.below(atlas.size)) }
-  if not name.is_empty() and name.bytes.all(byte => byte.is_digit()) {
+  if name.bytes.all(byte => byte.is_digit()) {
     number = name.to_int() else fail NoSuchNumber {}
     return numbered_town(atlas.Number.of(number) else fail NoSuchNumber {})
   }
@@ -95,6 +97,7 @@ fn main() -> u8 {
   chosen = choose_town(options.town) catch e {
     return match e {
       io.Error(unread) => refuse(unread.unquoted())
+      NoName(_) => refuse("--town needs a number, new or a file's name")
       NoSuchNumber(_) => refuse("the towns are numbered from 1 to {atlas.size}")
       plan.Fault(fault) => refuse(fault.message())
     }

@@ -267,9 +267,13 @@ test "a refusal of an odd name repeats that name, or says that there's none" wit
     for name in pieces.flat_map(second => pieces.map(third => "{first}{second}{third}")) {
       result = run_command(shlex.join(["--town={name}"]))
       expect result.exit_code == 2 and result.stdout == "" and result.stderr.lines().size == 1
-      expect result.stderr.starts_with(
-        if name.is_empty() { "siren: {no_name}" } else { "siren: {name}: " }
-      )
+      opening: Text = match name {
+        "" => no_name
+        "/./" => "/: "  // The runtime tidies this path.
+        else => "{name}: "
+      }
+
+      expect result.stderr.starts_with("siren: {opening}")
     }
   })
 }
