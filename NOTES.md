@@ -1,10 +1,7 @@
 # Notes
 
 ## Open questions about the spec
-- Should a pursuer's `log` show the engine during the chase? It was asked for as the replay's table,
-  in every role. But that table's "Engine" is the true state, and "Off by" is its distance from a
-  known square, so either would break rule 4. For now the rule wins: a pursuer's log keeps both
-  headings, and leaves their cells blank until the game is over.
+None.
 
 ## Rules that must always hold
 These hold in every town that I'm allowed to play.
