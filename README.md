@@ -195,9 +195,12 @@ only tested too.
 - The rest of what's printed. The tests play 24 games in the home town and 24 in others, each lot
   with all four endings, and compare every screen with the game, a square or a cell at a time. That
   covers the maps and their exits, the brackets and odds in `list`, the menu's other columns, a
-  driver's warnings of barriers and of the last move, the replay's guesses, the log, and which
-  screen a driver or a watcher is shown when. Other tests check who's said to have won, and the
-  help's numbers.
+  driver's warnings of barriers and of the last move, the replay's guesses and the marks that it
+  names, the log, and which screen a driver or a watcher is shown when. Other tests check who's said
+  to have won, and the help's numbers.
+- The sure barriers that `list` names, and the one that the computer takes. They're compared with a
+  search that tries a barrier on every street, in those 48 games and 32 more in walled towns.
+- That the last line can be pasted, into a real shell, for names with every ASCII character.
 - Reading commands, and that `main` passes each line on and prints the whole reply.
 - That the start is drawn evenly.
 - Reading `--town` and a plan, which fault is reported and in what words, and that a printed plan

@@ -39,6 +39,13 @@ grep -q -e 'the driver wins!' -e 'The pursuers win!' out
 { printf '%s\n' 8 3 4 5 5 5 5 4 8 2 9 4; yes log | head -n 100; } | "$PROGRAM" drive --seed 25 > out
 test "$(grep -c '^12    q5 ' out)" = 101
 
+# The search for sure barriers is longest in an open town whose only way out is a lane in reach.
+for row in 1 2 3 4 5 6 7 8 9 10 11; do
+  if [ "$row" = 6 ]; then echo '............X....Y..'; else echo '..........##########'; fi
+done > funnel.txt
+yes list | head -n 100 | timeout 60 "$PROGRAM" --town funnel.txt --seed 1 > out
+test "$(grep -c '^Sure to leave it no escape: k6, l6, m6, n6, o6\.$' out)" = 100
+
 # One enormous line is only a mistyped command.
 head -c 50000000 /dev/zero | tr '\0' x | "$PROGRAM" --seed 1 > out
 grep -q "I don't understand" out
