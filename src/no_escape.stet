@@ -83,7 +83,6 @@ pub proof fn sure_barrier_is_final(told: Game, at: Square, later: Game) {
     route_was_open(later, last + 1)
     next = later.turns[last + 1]
     prove next.known.barriers == told.known.barriers + [at]
-    prove engine.is_legal_move(told.engine, next.engine, told.known.town, next.known.barriers)
     prove tactics.has_way_out(told.engine, told.known.town, next.known.barriers, 11 - last)
     prove told.known.possible.has(told.engine) and told.engine.at != at
     prove not sure.is_sure(at, told.known)

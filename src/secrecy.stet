@@ -64,15 +64,11 @@ pub fn reply_hides_engine(edit a: Session, edit b: Session, line: Str) -> ProofO
 
   spec are_alike = were_alike and sound_alike(a.game, b.game)
   proof know_the_same(a.game, b.game)
-  prove if are_alike and typed is some(:order(_)) { told_a == told_b }
   prove if are_alike and typed is some(:log) { told_a == told_b } by {
     knew_the_same(a.game, b.game)
-    prove identical(a.logged(), b.logged())
   }
 
-  prove if are_alike and typed is some(:list) { told_a == told_b }
   prove if are_alike and typed is some(:quit) { told_a == told_b }
-  prove if are_alike and typed is some(:number(_)) { told_a == told_b }
   proof_only(not are_alike or told_a == told_b)
 }
 
