@@ -101,6 +101,21 @@ pub const one_gate_plan: Str = """
   ..............#.....
   """
 
+// The lane runs north in column g, so its last squares are the first that list names.
+pub const north_lane_plan: Str = """
+  ########............
+  #######.############
+  ######.#############
+  ######Y#############
+  ######.#############
+  ######.#############
+  ######.#############
+  ######X#############
+  ######.#############
+  #####.##############
+  .....###############
+  """
+
 fn drawn(text: Str) -> Playable {
   playable.check(plan.read(text)) catch _ { panic("the tests' towns are playable") }
 }

@@ -1,7 +1,7 @@
 // These tests run the real main on a simulated machine.
 import shlex
 import server/scenarios { run_command, start_command, write_file }
-import ./helpers { gate_plan, lanes_plan, maze_plan }
+import ./helpers { gate_plan, lanes_plan, maze_plan, north_lane_plan }
 
 fn with_tool(scene: fn()) { scenarios.run(main, autostart: false, scene) }
 
@@ -221,6 +221,112 @@ test "so do a driver's moves, the computer's play and the replay" with scenarios
   })
 }
 
+// Expects a sitting to end well, and to print these whole lines in this order, among others.
+fn expect_lines(arguments: Str, input: Str, lines: [Str]) {
+  result = run_command(arguments, input: input)
+  expect result.exit_code == 0 and result.stderr == ""
+  var missing = Deque<Str>()
+  for line in lines { missing.push_back(line) }
+  for line in result.stdout.lines() {
+    if missing.first() == line { _ = missing.pop_front() }
+  }
+
+  expect missing.first() is none
+}
+
+test "a pursuer's refusals, short forms and capitals, in one sitting" with scenarios {
+  input = "x h3\nx k3\ny k6\nb z1\n5\n\nBARRIER K5\nb l5\nw\nb k5\nm\n?\n"
+  with_tool(() => expect_lines("--seed 1", input, [
+    "A post can move at most 2 squares in a turn.",
+    "There's a post there already.",
+    "That square isn't a street.",
+    "I don't understand that. Type help for the commands.",
+    "I don't understand that. Type help for the commands.",
+    "20 squares fit what you've heard. No barrier this turn.",
+    "You can't set barriers two turns running.",
+    "12 squares fit what you've heard. A barrier is ready.",
+    "There's a barrier there already.",
+    "12 squares fit what you've heard. A barrier is ready.",
+    "wait         do nothing            map, log, help, quit",
+    "To play this game again, use --seed 1.",
+  ]))
+}
+
+test "a driver's refusals, a crash, and commands that come too late" with scenarios {
+  input = "2\nwait\nhint\n8\n1\n8\n6\n9\nhint\n2\nlist\nhint\nb k5\nq\n"
+  with_tool(() => expect_lines("drive --seed 5", input, [
+    "A runaway engine can't stop.",
+    "I don't understand that. Type help for the commands.",
+    "The computer would type: 9",
+    "A house, a wall or a barrier is in the way.",
+    "2 brake  h4 →2  494 440  -            10     23%   4",
+    "At speed 3, you can only brake or go straight on.",
+    "At speed 3, you can only brake or go straight on.",
+    "The computer would type: 2",
+    "The pursuers set a barrier at i5.",
+    "Crash! At h4, it can't brake or turn in time. The pursuers win!",
+    "The chase is over.",
+    "The chase is over.",
+    "The chase is over.",
+    "To play this game again, use --seed 5.",
+  ]))
+}
+
+test "a hint may be a sure barrier past the five that list names" with scenarios {
+  input = "w\nw\nw\nlist\nhint\nb g9\n-1\nlist\nhint\nwait\nq\n"
+  with_tool(() => {
+    write_file("north.txt", north_lane_plan)
+    expect_lines("--town north.txt --seed 1", input, [
+      "  f10 (↗1)",
+      "  g9  ↗2",
+      "Best odds to stop it at once: g9 100%, g8 100%.",
+      "Sure to leave it no escape: g3, g4, g5, g6, g7.",
+      "The computer would type: barrier g9",
+      "Clang! The barrier lands right on the engine at g9. The pursuers win!",
+      "The turns are numbered from 1 to 4.",
+      "The chase is over.",
+      "The chase is over.",
+      "The chase is over.",
+      "To play this game again, use --seed 1 --town north.txt.",
+    ])
+  })
+}
+
+test "an escape on the twelfth move is replayed, past a barrier on the tenth step" with scenarios {
+  var rows = maze_plan.lines()
+  rows[0] = "####################"
+  rows[3] = "#.........#.....X..."
+  with_tool(() => {
+    write_file("maze.txt", rows.join("\n"))
+    expect_lines("--town maze.txt --seed 1", "w\n".repeat(10) + "b p4\n11\n\n\n", [
+      " 4 │███ · *1 *·  2 *3  ·  ·  ·  · ███ ·  ·  ·  · *10 · *11 ·  ·  »",
+      "11    r4 →2    392 392  2                 r4     0       barrier p4",
+      "12    escaped",
+      "The siren fades into the country. The engine has escaped: the driver wins!",
+      " 4 │███ ·  1  ·  2  3  ·  ·  ·  · ███ ·  ·  ·  +  10X+  @* +  ·  »",
+      "The engine (@) is at r4 →2. The guess (*) is r4, dead on. ? fits too.",
+      "Post X at q4 hears 349 Hz, very low: leaving fast.",
+      " 4 │███ ·  1  ·  2  3  ·  ·  ·  · ███ ·  ·  ·  ·  10X·  11 ·  ·  »",
+      "The engine has left town.",
+      "Press Enter to leave. (or a turn's number, map, help, quit)",
+      "To play this game again, use --seed 1 --town maze.txt.",
+    ])
+  })
+}
+
+test "a watcher's help and map leave the replay at its first turn" with scenarios {
+  with_tool(() => expect_lines("watch --town 007 --seed 3", "help\nmap\nquit\n", [
+    "The engine (@) is at b7 ↗1. The guess (*) is c6, 1 square off. ? fits too.",
+    "Press Enter to see turn 2. (or a turn's number, map, help, quit)",
+    "5       turn 5             log, help, quit",
+    "Press Enter to see turn 2. (or a turn's number, map, help, quit)",
+    "11    r8 ↘2    392 392  1                 r8     0       y o2",
+    "12    escaped",
+    "Press Enter to see turn 2. (or a turn's number, map, help, quit)",
+    "To play this game again, use --seed 3 --town 7.",
+  ]))
+}
+
 fn expect_refusal(arguments: Str, reason: Str) {
   result = run_command(arguments, input: "quit\n")
   expect result.exit_code == 2 and result.stdout == "" and result.stderr == "siren: {reason}\n"
@@ -235,6 +341,8 @@ test "a bad town is refused in one line, before anything is printed" with scenar
     (slip.replace("X", "."), "line 4 isn't 20 characters long"),
     (walled.replace("X", ".").replace("Y", "."), "post X is missing"),
     (walled.replace("Y", "."), "post Y is missing"),
+    (home_plan().replace("Y", "X"), "post X is there more than once"),
+    (home_plan() + "\n", "line 12 is extra: a plan has 11 lines"),
     (walled, "there's no start: column a has only houses"),
     (longer_maze, "the engine couldn't escape from a6 within 12 moves"),
   )
@@ -290,6 +398,27 @@ test "plan prints the home town, and waits for no input" with scenarios {
     result = run_command(each("plan", "plan --seed 4"), input: "help\n")
     expect result.exit_code == 0 and result.stderr == "" and result.stdout == home_plan()
     expect start_command("plan").wait_for_exit(1m) == 0
+  })
+}
+
+const last_town_plan: Str = """
+  ##..................
+  .............#......
+  ##...........#......
+  ##...........###....
+  ..............###...
+  ##..................
+  ....................
+  ....###.....Y.......
+  .....##...........##
+  ..#..##..X........##
+  ###...............#.
+  """
+
+test "plan prints a numbered town, whatever the seed and the input" with scenarios {
+  with_tool(() => {
+    result = run_command("plan --town 9999 --seed 3", input: "help\n")
+    expect result.exit_code == 0 and result.stdout == "{last_town_plan}\n"
   })
 }
 

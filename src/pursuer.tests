@@ -1,7 +1,8 @@
 import ./driver
 import ./game { Game }
 import ./helpers {
-  barrier_games, home, home_game, positions, pursuers_turns, sample_games, sure_squares,
+  barrier_games, home, home_game, north_lane_plan, positions, pursuers_turns, sample_games,
+  sure_squares,
 }
 import ./plan
 import ./playable
@@ -78,21 +79,6 @@ test "its order by the odds stands if it's sure or none is, and else it sets the
     expect rng.float() == usual_rng.float()
   }
 }
-
-// The lane runs north in column g, so its last squares are the first that list names.
-const north_lane_plan: Str = """
-  ########............
-  #######.############
-  ######.#############
-  ######Y#############
-  ######.#############
-  ######.#############
-  ######.#############
-  ######X#############
-  ######.#############
-  #####.##############
-  .....###############
-  """
 
 test "a sure barrier with the best odds stands, though it isn't among the first five" {
   var played = Game.new(playable.check(plan.read(north_lane_plan)), 10)
