@@ -1,17 +1,7 @@
 import random
 import ./helpers {
-  engine_at, home_game, lanes, random_order, sample_games, sample_towns, square, town_for,
-}
-
-// Drives these maneuvers while the pursuers wait. It stops before their last order.
-fn after_driving(row: Row, maneuvers: [Maneuver]) -> Game {
-  var game = home_game(row)
-  for maneuver in maneuvers {
-    if game.stage == :ordering { game.give_order(:wait) }
-    game.drive(maneuver)
-  }
-
-  game
+  after_driving, engine_at, home_game, lanes, random_order, sample_games, sample_towns, square,
+  town_for,
 }
 
 test "an engine that nobody stops escapes" {

@@ -130,6 +130,18 @@ pub const one_gate: Playable = drawn(one_gate_plan)
 
 pub fn home_game(row: game.Row) -> Game { Game.new(playable.home(), row) }
 
+// Drives these maneuvers in the home town while the pursuers wait. It stops before their last
+// order.
+pub fn after_driving(row: game.Row, maneuvers: [Maneuver]) -> Game {
+  var played = home_game(row)
+  for maneuver in maneuvers {
+    if played.stage == :ordering { played.give_order(:wait) }
+    played.drive(maneuver)
+  }
+
+  played
+}
+
 pub fn square(name: Str) -> Square { town.parse_square(name) else panic("no such square") }
 
 pub fn engine_at(name: Str, heading: Heading, speed: Speed) -> Engine {

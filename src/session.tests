@@ -2,21 +2,57 @@ import ./atlas
 import ./chart
 import ./engine { Maneuver }
 import ./helpers {
-  barrier_games, cells, home, home_game, late_states, one_gate, one_lane, positions, pursuers_turns,
-  sample_games, sample_towns, shown, square, sure_squares, town_for,
+  after_driving, barrier_games, cells, home, home_game, late_states, one_gate, one_lane, positions,
+  pursuers_turns, sample_games, sample_towns, shown, square, sure_squares, town_for,
 }
 import ./siren
 
-fn at_home(role: Role, seed: Int) -> Session { Session.new(role, seed, playable.home(), none) }
-
-fn opened(role: Role, seed: Int, chosen: Playable = playable.home()) -> Session {
+// A sitting that has shown its first screen, and answered the lines typed, which have ; between
+// them.
+fn opened(role: Role, seed: Int, chosen: Playable = playable.home(), typed: Str = "") -> Session {
   var sitting = Session.new(role, seed, chosen, none)
   _ = sitting.open()
+  for line in typed.split(';').filter(line => not line.is_empty()) { _ = sitting.answer(line) }
   sitting
+}
+
+// A sitting at this position, for the side whose turn it is, or for the viewer if the game is over.
+fn sitting_at(played: Game, seed: Int = 1, viewer: Role = :watch) -> Session {
+  role: Role = match played.stage {
+    :ordering => :pursue
+    :driving => :drive
+    :over(_) => viewer
+  }
+
+  Session { ..Session.new(role, seed, playable.home(), none), game: played }
+}
+
+// The roles take turns at seeing the sample games' replays.
+fn viewer_of(seed: Int) -> Role { Role.all[seed % 3] }
+
+// Drops the prompt from a reply.
+fn Session.told(edit self, line: Str) -> List<Text> {
+  reply = @answer(line)
+  reply[..reply.size - 1]
 }
 
 fn Session.says(edit self, line: Str, words: Str) -> Bool {
   @answer(line).join("\n").contains(words)
+}
+
+// Asks for a hint, and returns the line that it says to type.
+fn Session.advice(edit self) -> Text {
+  reply = @answer("hint")
+  "{reply[0].trim_prefix("The computer would type: ")}"
+}
+
+fn maneuver_to(next: Engine, from: Engine) -> Maneuver {
+  Maneuver.all.first_where(move => from.steered(move) == next) else panic("no move leads there")
+}
+
+fn last_screen(played: Game) -> List<Text> {
+  :over(ending) = played.stage else panic("the game isn't over")
+  replay.summary(played) + ["", screens.outcome(ending, played.engine)]
 }
 
 test "an order takes a turn" {
@@ -80,19 +116,10 @@ test "a mistake or a question costs a driver nothing" {
   expect sitting.answer("5") == undisturbed.answer("5")
 }
 
-// Starts on the top row, and speeds up this many times while the pursuers wait.
-fn driving_after(rushes: Int) -> Session {
-  var game = home_game(0)
-  for _ in 0..rushes {
-    game.drive(:rush)
-    game.give_order(:wait)
-  }
-
-  Session { ..at_home(:drive, 1), game }
-}
-
 test "a human driver is held to the engine's limits" {
-  var slow = driving_after(0), fast = driving_after(2)
+  var sped_up = after_driving(0, [:rush, :rush])
+  sped_up.give_order(:wait)
+  var slow = sitting_at(home_game(0)), fast = sitting_at(sped_up)
   expect slow.says("4", "in the way")
   expect fast.says("map", "at speed 3")
   expect fast.says(each("3", "6", "8", "9"), "only brake or go straight on")
@@ -103,20 +130,14 @@ test "following the hints plays either side to the end" {
   var sitting = opened(each(Role.pursue, Role.drive), each(0..3), each(sample_towns()))
   while sitting.game.stage is not :over(_) {
     before = (sitting.game.turns.size, sitting.game.orders.size)
-    advice = sitting.answer("hint")
-    _ = sitting.answer(advice[0].trim_prefix("The computer would type: "))
+    advice = sitting.advice()
+    _ = sitting.answer(advice)
     expect (sitting.game.turns.size, sitting.game.orders.size) != before
   }
 }
 
-fn lost_by_waiting() -> Session {
-  var sitting = opened(:pursue, 1)
-  while sitting.game.stage == :ordering { _ = sitting.answer("wait") }
-  sitting
-}
-
 test "after the game, Enter steps through the replay and then leaves" {
-  var sitting = lost_by_waiting()
+  var sitting = opened(:pursue, 1, typed: "wait;".repeat(12))
   for number in 1..=sitting.game.turns.size {
     expect sitting.says("map", "Press Enter to see turn {number}.")
     expect sitting.says("", "Replay: turn {number} ")
@@ -128,7 +149,7 @@ test "after the game, Enter steps through the replay and then leaves" {
 }
 
 test "the replay goes to any turn that was played" {
-  var sitting = lost_by_waiting()
+  var sitting = opened(:pursue, 1, typed: "wait;".repeat(12))
   expect sitting.says("3", "Replay: turn 3 ")
   expect sitting.says(each("0", "13", "-1"), "numbered from 1 to")
   expect sitting.says("b k5", "The chase is over.")
@@ -168,18 +189,12 @@ test "whatever is typed gets an answer that fits in 80 columns" (
 }
 
 test "every help page fits in 80 columns" {
-  expect at_home(each(Role.all), 1).help().all(line => line.char_count() <= 80)
-}
-
-// The pursuers' first turn, after the engine has sped up from this row.
-fn pursuing_from(row: game.Row) -> Session {
-  var played = home_game(row)
-  played.drive(:rush)
-  Session { ..at_home(:pursue, 1), game: played }
+  expect opened(each(Role.all), 1).help().all(line => line.char_count() <= 80)
 }
 
 test "a pursuer is told the same about two engines that sound the same" {
-  var north = pursuing_from(0), south = pursuing_from(10)
+  var north = sitting_at(after_driving(0, [:rush]))
+  var south = sitting_at(after_driving(10, [:rush]))
   expect north.game.engine != south.game.engine
   line = each("map", "list", "log", "hint", "help", "b c1")
   expect north.answer(line) == south.answer(line)
@@ -206,8 +221,7 @@ fn twin_of(real: Game, end: Engine) -> Game {
 
   var twin = Game.new(playable.check(real.known.town), route[0].at.row)
   for index, next in route[1..] {
-    maneuver = Maneuver.all.first_where(move => twin.engine.steered(move) == next)
-    twin.drive(maneuver else panic("the route has a gap"))
+    twin.drive(maneuver_to(next, from: twin.engine))
     if real.orders.get(index) is some(order) { twin.give_order(order) }
   }
 
@@ -220,7 +234,7 @@ test "a pursuer is told the same about two routes that sound the same, on every 
   for seed in each([0, 1, 2, 3, 4, 5, 6, 7], [24, 25, 30, 31, 34, 38, 39, 42]) {
     for real in positions(seed).filter(played => played.stage == :ordering) {
       other = real.known.possible.keys().filter(state => state != real.engine).last() else continue
-      var first = Session { ..at_home(:pursue, seed), game: real }
+      var first = sitting_at(real, seed)
       var second = Session { ..first, game: twin_of(real, other), rng: random.new(seed + 1) }
       too_far = if real.known.posts.x.distance(square("a1")) > 2 { "x a1" } else { "x t1" }
       for line in ["map", "list", "log", "hint", "help", "", "5", too_far, "where?"] {
@@ -228,7 +242,7 @@ test "a pursuer is told the same about two routes that sound the same, on every 
       }
 
       // An order at the engine's own square is the likeliest to give it away.
-      advice = "{first.hint().trim_prefix("The computer would type: ")}"
+      advice = first.advice()
       for line in [advice, "x {real.engine.at.name()}", "b {real.engine.at.name()}"] {
         var (one, two) = (copy first, copy second)
         (told_one, told_two) = (one.answer(line), two.answer(line))
@@ -243,28 +257,13 @@ test "a pursuer is told the same about two routes that sound the same, on every 
   expect orders_compared >= 20
 }
 
-// A sitting that has come to a position of a sample game.
-fn sitting_at(role: Role, played: Game) -> Session { Session { ..at_home(role, 1), game: played } }
-
-// Drops the prompt from a reply.
-fn Session.told(edit self, line: Str) -> List<Text> {
-  reply = @answer(line)
-  reply[..reply.size - 1]
-}
-
-fn last_screen(played: Game) -> List<Text> {
-  :over(ending) = played.stage else panic("the game isn't over")
-  replay.summary(played) + ["", screens.outcome(ending, played.engine)]
-}
-
 test "a driver is told what the posts heard and what the pursuers did, and then sees the new turn" {
   seen = positions(each(0..sample_games))
   for index, before in seen {
     if before.stage != :driving { continue }
     moved = seen[index + 1]
-    maneuver = Maneuver.all.first_where(move => before.engine.steered(move) == moved.engine)
-    var sitting = sitting_at(:drive, before)
-    told = sitting.told("{command.number_of(maneuver else panic("it made a move"))}")
+    var sitting = sitting_at(before)
+    told = sitting.told("{command.number_of(maneuver_to(moved.engine, from: before.engine))}")
 
     after = sitting.game
     var expected = List<Text>()
@@ -287,7 +286,7 @@ test "a pursuer's last order is followed by the whole route and the ending" {
   seen = positions(each(0..sample_games))
   last_turn = seen.last_where(played => played.stage == :ordering) else panic("they had a turn")
   order = seen[seen.size - 1].orders[last_turn.orders.size]
-  var sitting = sitting_at(:pursue, last_turn)
+  var sitting = sitting_at(last_turn)
   var told = sitting.told(command.spell(order))
   while sitting.game.stage == :ordering { told = sitting.told("wait") }
   expect told == last_screen(sitting.game)
@@ -296,7 +295,7 @@ test "a pursuer's last order is followed by the whole route and the ending" {
 test "the replay steps through the game that was played, and ends with who won" {
   seed = each(0..sample_games)
   played = positions(seed).last() else panic("a game has a start")
-  var sitting = sitting_at(Role.all[seed % 3], played)
+  var sitting = sitting_at(played, viewer: viewer_of(seed))
   expect sitting.told("map") == last_screen(played)
 
   last = played.turns.size
@@ -312,14 +311,14 @@ test "a hint is what the computer would choose" {
   for played in positions(each(0, 1, 2, 3, 26, 31, 34, 39))
       .filter(played => played.stage is not :over(_)) {
     var rng = random.stream(1, 1 + played.turns.size)
-    (role, choice): (Role, Command) = if played.stage == :ordering {
-      (:pursue, :order(pursuer.choose(played.known, edit rng)))
+    choice: Command = if played.stage == :ordering {
+      :order(pursuer.choose(played.known, edit rng))
     } else {
-      (:drive, :number(command.number_of(driver.choose(played.engine, played.known, edit rng))))
+      :number(command.number_of(driver.choose(played.engine, played.known, edit rng)))
     }
 
-    expect command.parse(sitting_at(role, played).hint().trim_prefix("The computer would type: "))
-      == choice
+    var sitting = sitting_at(played)
+    expect command.parse(sitting.advice()) == choice
   }
 }
 
@@ -333,35 +332,28 @@ test "each refused order is told its own reason" {
     ("wait", "b n5", "A barrier has to be within 2 squares of a post."),
     ("b k5;wait", "b k5", "There's a barrier there already."),
   )
-  var sitting = opened(:pursue, 1)
-  for line in first.split(';') { _ = sitting.answer(line) }
+  var sitting = opened(:pursue, 1, typed: first)
   expect sitting.told(second) == [reason]
 }
 
 test "the engine can start on any row, as the pursuers' first list supposes" {
-  starts = List.filled_by(200, seed => at_home(:pursue, seed).game.engine)
+  starts = List.filled_by(200, seed => opened(:pursue, seed).game.start)
   expect Set.of(starts) == pursuit.Pursuit.new(home).possible
 }
 
-fn driven_by(seed: Int, moves: Str) -> Session {
-  var sitting = opened(:drive, seed)
-  for number in moves.words() { _ = sitting.answer(number) }
-  sitting
-}
-
 test "a driver isn't told that no barrier would stop them, just before one does" {
-  var sitting = driven_by(39, "8")
+  var sitting = opened(:drive, 39, typed: "8")
   expect sitting.told("list").last() == "  c11 →2"
   expect sitting.says("8", "The pursuers win!")
 }
 
 test "a driver isn't given odds on the square that they're about to leave" {
-  var sitting = driven_by(209, "8 7 2")
+  var sitting = opened(:drive, 209, typed: "8;7;2")
   expect sitting.told("list")[1..] == ["  h2  ↗2"]
 }
 
 test "the twelfth move has no risk, since no order follows it" {
-  var sitting = driven_by(75, "7 1 6 4 6 8 2 5 9 3 6")
+  var sitting = opened(:drive, 75, typed: "7;1;6;4;6;8;2;5;9;3;6")
   rows = sitting.told("map").map(line => cells(line))
   expect rows.has(["6 right", "k4 ↙1", "392 494", "9", "2", "0%", "too late"])
 }
@@ -369,7 +361,7 @@ test "the twelfth move has no risk, since no order follows it" {
 test "list gives the odds just when the game's next step could set a barrier" {
   for played in positions(each(0..sample_games)).filter(played => played.stage is not :over(_)) {
     is_order_next = played.stage == :ordering
-    var sitting = sitting_at(if is_order_next { :pursue } else { :drive }, played)
+    var sitting = sitting_at(played)
     odds: List<Text> = if is_order_next { [screens.barrier_odds(played.known)] } else { [] }
     sure: List<Text> = if is_order_next { screens.sure_barriers(played.known) } else { [] }
     told = sitting.told("list")
@@ -379,7 +371,7 @@ test "list gives the odds just when the game's next step could set a barrier" {
 }
 
 test "the replay keeps a step of the route that a barrier was later set on" {
-  var sitting = driven_by(203, "8 4 3 5 4")
+  var sitting = opened(:drive, 203, typed: "8;4;3;5;4")
   expect sitting.game.turns[1].engine.at == square("e4")
   expect sitting.game.orders[2] == :set_barrier(square("e4"))
   expect shown(sitting.told(each("map", "4")), square("e4")).contains("2")
@@ -398,17 +390,11 @@ test "a watched game is played by pursuers who are given only what they know" {
   expect watched.orders == played.orders and watched.engine == played.engine
 }
 
-fn pursued_by(seed: Int, orders: Str) -> Session {
-  var sitting = opened(:pursue, seed)
-  for order in orders.split(';') { _ = sitting.answer(order) }
-  sitting
-}
-
 const no_escape: Text = "The engine can no longer escape."
 const no_odds: Text = "No barrier that can be set now would stop a likely one at once."
 
 test "pursuers who can't lose any more are told so, and keep their arrows, odds and hint" {
-  var sitting = pursued_by(102, "x i1;x g3")
+  var sitting = opened(:pursue, 102, typed: "x i1;x g3")
   screen = sitting.told("b e1")
   expect screen.last_items(2)
     == ["4 squares fit what you've heard. No barrier this turn.", no_escape]
@@ -427,7 +413,7 @@ test "pursuers who can't lose any more are told so, and keep their arrows, odds 
 }
 
 test "they're told from the turn when the last state is too late, and the game goes on to its end" {
-  var sitting = pursued_by(34, "x i1;x g3;b e5;y i10;b f1")
+  var sitting = opened(:pursue, 34, typed: "x i1;x g3;b e5;y i10;b f1")
   expect sitting.told("x i5").last() == "25 squares fit what you've heard. A barrier is ready."
   expect sitting.told("list")[17..19] == ["  h6  (↑1)", "  h11 →1"]
 
@@ -444,7 +430,7 @@ test "they're told from the turn when the last state is too late, and the game g
 }
 
 test "they aren't told while another state could escape, though the true engine is too late" {
-  var sitting = pursued_by(36, "x j1;x h3;x f3")
+  var sitting = opened(:pursue, 36, typed: "x j1;x h3;x f3")
   for (order, readiness) in [("b d1", "No barrier this turn."), ("y i7", "A barrier is ready.")] {
     expect sitting.told(order).last() == "13 squares fit what you've heard. {readiness}"
     truth = sitting.game.engine
@@ -453,7 +439,7 @@ test "they aren't told while another state could escape, though the true engine 
 }
 
 test "a driver's list has brackets too, when every state is too late" {
-  var sitting = driven_by(25, "8 3 4 5 5 5 5 4 8 2 9")
+  var sitting = opened(:drive, 25, typed: "8;3;4;5;5;5;5;4;8;2;9")
   expect sitting.told("list")[1..] == ["  n7  (→2)", "  o7  (→2)", "  p4  (↗2)", "  p6  (→2)"]
   expect not sitting.told("map").has(no_escape)
   expect sitting.told("4").last() == "The clockwork runs down at q5. The pursuers win!"
@@ -462,14 +448,8 @@ test "a driver's list has brackets too, when every state is too late" {
 test "only a pursuer's screen says that there's no escape, and just when every state is too late" {
   seed = each(0..sample_games)
   for played in positions(seed) {
-    role: Role = match played.stage {
-      :ordering => :pursue
-      :driving => :drive
-      :over(_) => Role.all[seed % 3]
-    }
-
     is_due = played.stage == :ordering and late_states(played.known) == played.known.possible
-    var sitting = sitting_at(role, played)
+    var sitting = sitting_at(played, viewer: viewer_of(seed))
     screen = sitting.told("map")
     expect screen.count(line => line == no_escape) == if is_due { 1 } else { 0 }
     if is_due {
@@ -484,7 +464,7 @@ test "only a pursuer's screen says that there's no escape, and just when every s
 }
 
 test "a driver's twelfth screen doesn't warn of a barrier, since no order follows it" {
-  var sitting = driven_by(9, "9 3 5 4 6 7 1 9 7")
+  var sitting = opened(:drive, 9, typed: "9;3;5;4;6;7;1;9;7")
   expect sitting.told("5").has("You're at o11, heading east at speed 3. A barrier is ready.")
   for line in ["5", "map"] {
     screen = sitting.told(line)
@@ -497,7 +477,7 @@ test "a driver's twelfth screen doesn't warn of a barrier, since no order follow
 }
 
 test "the twelfth screen says that it's the last move when no barrier is ready, too" {
-  var sitting = driven_by(25, "8 3 4 5 5 5 5 4 8 2")
+  var sitting = opened(:drive, 25, typed: "8;3;4;5;5;5;5;4;8;2")
   expect sitting.told("9").has("You're at o7, heading east at speed 2. This is your last move.")
   expect not sitting.game.known.is_barrier_ready
 }
@@ -552,7 +532,7 @@ const lifted_log: Str = """
   """
 
 test "a pursuer's log leaves the engine out until the game is over" {
-  var sitting = pursued_by(2, "y i11;y g9;b e7;x i5")
+  var sitting = opened(:pursue, 2, typed: "y i11;y g9;b e7;x i5")
   expect sitting.answer("log").join("\n") == pursuer_log
 
   _ = sitting.answer("b e8")
@@ -564,8 +544,7 @@ test "a pursuer's log leaves the engine out until the game is over" {
 }
 
 test "the log's columns widen only once the escape is in it" {
-  var sitting = opened(:drive, 23, atlas.numbered(17))
-  for number in "9 6 1 7 5 8 2 8 2 3".words() { _ = sitting.answer(number) }
+  var sitting = opened(:drive, 23, atlas.numbered(17), typed: "9;6;1;7;5;8;2;8;2;3")
   expect sitting.told("log")[10..]
     == ["10    s11 ↘1  392 392  32                s8     3       barrier q11"]
 
@@ -608,9 +587,9 @@ test "at every prompt of a chase, the log says what the replay will, as far as t
   ended = seen[seen.size - 1]
   whole = read_table(replay.summary(ended).last_items(ended.turns.size + 1))
   for played in seen[1..seen.size - 1] {
-    role: Role = if played.stage == :ordering { :pursue } else { :drive }
+    var sitting = sitting_at(played)
     var expected = copy whole[..played.turns.size]
-    if role == :pursue {
+    if sitting.role == :pursue {
       for edit row in expected {
         row[1] = ""
         row[5] = ""
@@ -619,7 +598,6 @@ test "at every prompt of a chase, the log says what the replay will, as far as t
       expected[expected.size - 1][6] = ""
     }
 
-    var sitting = sitting_at(role, played)
     expect read_table(sitting.told("log")) == expected
   }
 }
@@ -629,7 +607,7 @@ test "in the replay, the log is the summary's table as far as the turn that was 
   played = positions(seed).last() else panic("a game has a start")
   last = played.turns.size
   whole = copy replay.summary(played).last_items(last + 1)
-  var sitting = sitting_at(Role.all[seed % 3], played)
+  var sitting = sitting_at(played, viewer: viewer_of(seed))
   expect sitting.told("log") == whole
 
   for turn in [last, 1 + seed % last] {
@@ -643,19 +621,13 @@ test "a log at every prompt changes no other reply, to the end of the replay" {
   var sitting = opened(role, seed, town_for(seed)), undisturbed = opened(role, seed, town_for(seed))
   while not sitting.is_finished {
     expect sitting.answer("log").last_items(1) == undisturbed.prompt()
-    line: Text = if sitting.game.stage is :over(_) {
-      ""
-    } else {
-      sitting.hint().trim_prefix("The computer would type: ")
-    }
-
+    line: Text = if sitting.game.stage is :over(_) { "" } else { sitting.advice() }
     expect sitting.answer(line) == undisturbed.answer(line)
   }
 }
 
 test "list names the barriers that close a lane, whatever their odds of stopping it at once" {
-  var sitting = opened(:pursue, 1, one_lane)
-  _ = sitting.answer("wait")
+  var sitting = opened(:pursue, 1, one_lane, typed: "wait")
   expect sitting.told("list")[1..]
     == ["  e6  →2", "  f6  →3", no_odds, "Sure to leave it no escape: i6, j6, k6, l6, m6."]
 
@@ -670,7 +642,7 @@ test "list names the barriers that close a lane, whatever their odds of stopping
 }
 
 test "list names a barrier that only makes the engine too late" {
-  var sitting = pursued_by(354, "y i11;y g9;y e7;y c5;b b3;x i1")
+  var sitting = opened(:pursue, 354, typed: "y i11;y g9;y e7;y c5;b b3;x i1")
   expect sitting.told("list")[1..]
     == ["  d1  (↗1)", "  f1  →2", no_odds, "Sure to leave it no escape: g1, h1, i1, j1, k1."]
   expect sitting.told("b k1").last() == no_escape
@@ -706,7 +678,7 @@ test "list names the first five sure barriers after the odds, just when there ar
       ["Sure to leave it no escape: {sure.join(", ")}."]
     }
 
-    var sitting = sitting_at(:pursue, played)
+    var sitting = sitting_at(played)
     after_odds = screens.possibilities(played.known).size + 1
     expect sitting.told("list")[after_odds..] == expected
   }
@@ -735,7 +707,7 @@ test "hint names a sure barrier, however far off the engine is" {
   for line in ["b n6", "wait"] { _ = sitting.answer(line) }
   expect sitting.told("hint") == ["The computer would type: barrier o6"]
 
-  var in_home_town = pursued_by(354, "y i11;y g9;y e7;y c5;b b3;x i1")
+  var in_home_town = opened(:pursue, 354, typed: "y i11;y g9;y e7;y c5;b b3;x i1")
   expect in_home_town.told("hint") == ["The computer would type: barrier g1"]
 }
 
