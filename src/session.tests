@@ -1,3 +1,5 @@
+// These play whole sittings. They're grouped by subject: pursuing, driving, the odds in list, too
+// late to escape, sure barriers, hints, help, the replay, the log, secrecy, and any line at all.
 import ./atlas
 import ./chart
 import ./engine { Maneuver }
@@ -6,6 +8,11 @@ import ./helpers {
   pursuers_turns, sample_games, sample_towns, shown, square, sure_squares, town_for,
 }
 import ./siren
+
+// ── Helpers ─────────────────────────────────────────────────────────────────────────────────────
+
+const no_escape: Text = "The engine can no longer escape."
+const no_odds: Text = "No barrier that can be set now would stop a likely one at once."
 
 // A sitting that has shown its first screen, and answered the lines typed, which have ; between
 // them.
@@ -55,11 +62,30 @@ fn last_screen(played: Game) -> List<Text> {
   replay.summary(played) + ["", screens.outcome(ending, played.engine)]
 }
 
+// ── Pursuing ────────────────────────────────────────────────────────────────────────────────────
+
+test "the engine can start on any row, as the pursuers' first list supposes" {
+  starts = List.filled_by(200, seed => opened(:pursue, seed).game.start)
+  expect Set.of(starts) == pursuit.Pursuit.new(home).possible
+}
+
 test "an order takes a turn" {
   var sitting = opened(:pursue, 1)
   expect sitting.says("x j4", "Post X at j4 hears")
   expect sitting.says("b k5", "No barrier this turn.")
   expect sitting.game.turns.size == 3
+}
+
+test "the screen gives the pitches that were really heard" {
+  var sitting = opened(:pursue, each(0..5))
+  for _ in 0..5 {
+    lines = sitting.answer("wait")
+    posts = sitting.game.known.posts
+    for (name, at) in [("X", posts.x), ("Y", posts.y)] {
+      hertz = siren.pitch(sitting.game.engine, at).hertz
+      expect lines.any(line => line.starts_with("Post {name} at {at.name()} hears {hertz} Hz"))
+    }
+  }
 }
 
 test "a mistake or a question costs a pursuer nothing" {
@@ -81,22 +107,61 @@ test "a mistake or a question costs a pursuer nothing" {
   for _ in 0..3 { expect sitting.answer("wait") == undisturbed.answer("wait") }
 }
 
-test "the screen gives the pitches that were really heard" {
-  var sitting = opened(:pursue, each(0..5))
-  for _ in 0..5 {
-    lines = sitting.answer("wait")
-    posts = sitting.game.known.posts
-    for (name, at) in [("X", posts.x), ("Y", posts.y)] {
-      hertz = siren.pitch(sitting.game.engine, at).hertz
-      expect lines.any(line => line.starts_with("Post {name} at {at.name()} hears {hertz} Hz"))
-    }
-  }
+test "each refused order is told its own reason" {
+  (first, second, reason) = each(
+    ("wait", "x i3", "That square isn't a street."),
+    ("wait", "y k6", "That square isn't a street."),
+    ("wait", "y n7", "A post can move at most 2 squares in a turn."),
+    ("wait", "x k3", "There's a post there already."),
+    ("b k5", "b l5", "You can't set barriers two turns running."),
+    ("wait", "b n5", "A barrier has to be within 2 squares of a post."),
+    ("b k5;wait", "b k5", "There's a barrier there already."),
+  )
+  var sitting = opened(:pursue, 1, typed: first)
+  expect sitting.told(second) == [reason]
 }
+
+test "a pursuer's last order is followed by the whole route and the ending" {
+  seen = positions(each(0..sample_games))
+  last_turn = seen.last_where(played => played.stage == :ordering) else panic("they had a turn")
+  order = seen[seen.size - 1].orders[last_turn.orders.size]
+  var sitting = sitting_at(last_turn)
+  var told = sitting.told(command.spell(order))
+  while sitting.game.stage == :ordering { told = sitting.told("wait") }
+  expect told == last_screen(sitting.game)
+}
+
+// ── Driving ─────────────────────────────────────────────────────────────────────────────────────
 
 test "a driver's move is answered by the pursuers" {
   var sitting = opened(:drive, 1)
   expect sitting.says("8", "The pursuers move post")
   expect sitting.game.engine.speed == 2 and sitting.game.orders.size == 1
+}
+
+test "a driver is told what the posts heard and what the pursuers did, and then sees the new turn" {
+  seen = positions(each(0..sample_games))
+  for index, before in seen {
+    if before.stage != :driving { continue }
+    moved = seen[index + 1]
+    var sitting = sitting_at(before)
+    told = sitting.told("{command.number_of(maneuver_to(moved.engine, from: before.engine))}")
+
+    after = sitting.game
+    var expected = List<Text>()
+    if after.orders.get(before.orders.size) is some(order) {
+      expected += screens.sound_lines(before.known.posts.hear(moved.engine), before.known)
+      expected.push(screens.order_line(order))
+    }
+
+    expected += if after.stage == :driving {
+      screens.driver_turn(moved.engine, after.known)
+    } else {
+      last_screen(after)
+    }
+
+    expect told == expected
+  }
 }
 
 test "a mistake or a question costs a driver nothing" {
@@ -126,237 +191,32 @@ test "a human driver is held to the engine's limits" {
   expect slow.game.turns.size == 0 and fast.game.turns.size == 2
 }
 
-test "following the hints plays either side to the end" {
-  var sitting = opened(each(Role.pursue, Role.drive), each(0..3), each(sample_towns()))
-  while sitting.game.stage is not :over(_) {
-    before = (sitting.game.turns.size, sitting.game.orders.size)
-    advice = sitting.advice()
-    _ = sitting.answer(advice)
-    expect (sitting.game.turns.size, sitting.game.orders.size) != before
-  }
-}
-
-test "after the game, Enter steps through the replay and then leaves" {
-  var sitting = opened(:pursue, 1, typed: "wait;".repeat(12))
-  for number in 1..=sitting.game.turns.size {
-    expect sitting.says("map", "Press Enter to see turn {number}.")
-    expect sitting.says("", "Replay: turn {number} ")
-  }
-
-  expect sitting.says("map", "Press Enter to leave.")
-  expect not sitting.is_finished
-  expect sitting.says("", "--seed 1") and sitting.is_finished
-}
-
-test "the replay goes to any turn that was played" {
-  var sitting = opened(:pursue, 1, typed: "wait;".repeat(12))
-  expect sitting.says("3", "Replay: turn 3 ")
-  expect sitting.says(each("0", "13", "-1"), "numbered from 1 to")
-  expect sitting.says("b k5", "The chase is over.")
-  expect sitting.says("map", "The fog lifts")
-  expect sitting.says("", "Replay: turn 4 ")
-}
-
-type Typed = number(i8) | order(verb: u8, column: u8, row: u8) | word(u8) | junk(Text)
-
-fn Typed.line(self) -> Text {
-  words = ["", "wait", "list", "hint", "map", "log", "help", "5", "8"]
-  match self {
-    :number(number) => "{number % 14}"
-    :order(verb, column, row) => "{["x", "y", "b"][verb % 3]} {Char('a' + column % 21)}{row % 13}"
-    :word(index) => "{words[index % 9]}"
-    :junk(text) => text
-  }
-}
-
-test "whatever is typed gets an answer that fits in 80 columns" (
-  role: Role,
-  seed: Int,
-  script: List<Typed>,
-  sample: u8,
-) {
-  set_time_limit(120s)
-  var sitting = Session.new(role, seed, town_for(sample % sample_games), none)
-  var printed = sitting.open()
-  for typed in script {
-    if sitting.is_finished { break }
-    reply = sitting.answer(typed.line())
-    expect not reply.is_empty()
-    printed += reply
-  }
-
-  expect printed.filter(line => line.char_count() > 80) == []
-}
-
-test "every help page fits in 80 columns" {
-  expect opened(each(Role.all), 1).help().all(line => line.char_count() <= 80)
-}
-
-test "a pursuer is told the same about two engines that sound the same" {
-  var north = sitting_at(after_driving(0, [:rush]))
-  var south = sitting_at(after_driving(10, [:rush]))
-  expect north.game.engine != south.game.engine
-  line = each("map", "list", "log", "hint", "help", "b c1")
-  expect north.answer(line) == south.answer(line)
-}
-
-// Returns a game with the same sounds and orders, whose engine has ended up in this state.
-fn twin_of(real: Game, end: Engine) -> Game {
-  var route: List<Engine> = [end]
-  for index, turn in reverse real.turns {
-    earlier = if index == 0 {
-      pursuit.Pursuit.new(real.known.town)
-    } else {
-      real.turns[index - 1].known
-    }
-
-    barriers = turn.known.barriers
-    step = earlier.possible.keys().first_where(state => {
-      state.fate(real.known.town, barriers) == :running
-        and state.next_states(real.known.town, barriers).has(route[0])
-    })
-
-    route.insert(0, step else panic("the list has a state that no route leads to"))
-  }
-
-  var twin = Game.new(playable.check(real.known.town), route[0].at.row)
-  for index, next in route[1..] {
-    twin.drive(maneuver_to(next, from: twin.engine))
-    if real.orders.get(index) is some(order) { twin.give_order(order) }
-  }
-
-  twin
-}
-
-test "a pursuer is told the same about two routes that sound the same, on every turn" {
-  set_time_limit(120s)
-  var orders_compared = 0
-  for seed in each([0, 1, 2, 3, 4, 5, 6, 7], [24, 25, 30, 31, 34, 38, 39, 42]) {
-    for real in positions(seed).filter(played => played.stage == :ordering) {
-      other = real.known.possible.keys().filter(state => state != real.engine).last() else continue
-      var first = sitting_at(real, seed)
-      var second = Session { ..first, game: twin_of(real, other), rng: random.new(seed + 1) }
-      too_far = if real.known.posts.x.distance(square("a1")) > 2 { "x a1" } else { "x t1" }
-      for line in ["map", "list", "log", "hint", "help", "", "5", too_far, "where?"] {
-        expect first.answer(line) == second.answer(line)
-      }
-
-      // An order at the engine's own square is the likeliest to give it away.
-      advice = first.advice()
-      for line in [advice, "x {real.engine.at.name()}", "b {real.engine.at.name()}"] {
-        var (one, two) = (copy first, copy second)
-        (told_one, told_two) = (one.answer(line), two.answer(line))
-        if one.game.stage != :ordering or two.game.stage != :ordering { continue }
-        if one.game.turns.last()?.sound != two.game.turns.last()?.sound { continue }
-        expect told_one == told_two
-        if one.game.orders.size > real.orders.size { orders_compared += 1 }
-      }
-    }
-  }
-
-  expect orders_compared >= 20
-}
-
-test "a driver is told what the posts heard and what the pursuers did, and then sees the new turn" {
-  seen = positions(each(0..sample_games))
-  for index, before in seen {
-    if before.stage != :driving { continue }
-    moved = seen[index + 1]
-    var sitting = sitting_at(before)
-    told = sitting.told("{command.number_of(maneuver_to(moved.engine, from: before.engine))}")
-
-    after = sitting.game
-    var expected = List<Text>()
-    if after.orders.get(before.orders.size) is some(order) {
-      expected += screens.sound_lines(before.known.posts.hear(moved.engine), before.known)
-      expected.push(screens.order_line(order))
-    }
-
-    expected += if after.stage == :driving {
-      screens.driver_turn(moved.engine, after.known)
-    } else {
-      last_screen(after)
-    }
-
-    expect told == expected
-  }
-}
-
-test "a pursuer's last order is followed by the whole route and the ending" {
-  seen = positions(each(0..sample_games))
-  last_turn = seen.last_where(played => played.stage == :ordering) else panic("they had a turn")
-  order = seen[seen.size - 1].orders[last_turn.orders.size]
-  var sitting = sitting_at(last_turn)
-  var told = sitting.told(command.spell(order))
-  while sitting.game.stage == :ordering { told = sitting.told("wait") }
-  expect told == last_screen(sitting.game)
-}
-
-test "the replay steps through the game that was played, and ends with who won" {
-  seed = each(0..sample_games)
-  played = positions(seed).last() else panic("a game has a start")
-  var sitting = sitting_at(played, viewer: viewer_of(seed))
-  expect sitting.told("map") == last_screen(played)
-
-  last = played.turns.size
-  for number in 1..last { expect sitting.told("") == replay.frame(played, number) }
-  expect sitting.told("") == replay.frame(played, last) + last_screen(played).last_items(2)
-
-  // Where a post begins near a start, the first turn may be the last.
-  ending: List<Text> = if last == 1 { last_screen(played).last_items(2) } else { [] }
-  expect sitting.told("1") == replay.frame(played, 1) + ending
-}
-
-test "a hint is what the computer would choose" {
-  for played in positions(each(0, 1, 2, 3, 26, 31, 34, 39))
-      .filter(played => played.stage is not :over(_)) {
-    var rng = random.stream(1, 1 + played.turns.size)
-    choice: Command = if played.stage == :ordering {
-      :order(pursuer.choose(played.known, edit rng))
-    } else {
-      :number(command.number_of(driver.choose(played.engine, played.known, edit rng)))
-    }
-
-    var sitting = sitting_at(played)
-    expect command.parse(sitting.advice()) == choice
-  }
-}
-
-test "each refused order is told its own reason" {
-  (first, second, reason) = each(
-    ("wait", "x i3", "That square isn't a street."),
-    ("wait", "y k6", "That square isn't a street."),
-    ("wait", "y n7", "A post can move at most 2 squares in a turn."),
-    ("wait", "x k3", "There's a post there already."),
-    ("b k5", "b l5", "You can't set barriers two turns running."),
-    ("wait", "b n5", "A barrier has to be within 2 squares of a post."),
-    ("b k5;wait", "b k5", "There's a barrier there already."),
-  )
-  var sitting = opened(:pursue, 1, typed: first)
-  expect sitting.told(second) == [reason]
-}
-
-test "the engine can start on any row, as the pursuers' first list supposes" {
-  starts = List.filled_by(200, seed => opened(:pursue, seed).game.start)
-  expect Set.of(starts) == pursuit.Pursuit.new(home).possible
-}
-
-test "a driver isn't told that no barrier would stop them, just before one does" {
-  var sitting = opened(:drive, 39, typed: "8")
-  expect sitting.told("list").last() == "  c11 →2"
-  expect sitting.says("8", "The pursuers win!")
-}
-
-test "a driver isn't given odds on the square that they're about to leave" {
-  var sitting = opened(:drive, 209, typed: "8;7;2")
-  expect sitting.told("list")[1..] == ["  h2  ↗2"]
-}
-
 test "the twelfth move has no risk, since no order follows it" {
   var sitting = opened(:drive, 75, typed: "7;1;6;4;6;8;2;5;9;3;6")
   rows = sitting.told("map").map(line => cells(line))
   expect rows.has(["6 right", "k4 ↙1", "392 494", "9", "2", "0%", "too late"])
 }
+
+test "a driver's twelfth screen doesn't warn of a barrier, since no order follows it" {
+  var sitting = opened(:drive, 9, typed: "9;3;5;4;6;7;1;9;7")
+  expect sitting.told("5").has("You're at o11, heading east at speed 3. A barrier is ready.")
+  for line in ["5", "map"] {
+    screen = sitting.told(line)
+    expect screen.has("You're at r11, heading east at speed 3. This is your last move.")
+    expect not screen.any(row => row.contains("+"))
+    expect shown(screen, square("i2")) == "X· " and shown(screen, square("e5")) == " ##"
+  }
+
+  expect sitting.says("5", "the driver wins!")
+}
+
+test "the twelfth screen says that it's the last move when no barrier is ready, too" {
+  var sitting = opened(:drive, 25, typed: "8;3;4;5;5;5;5;4;8;2")
+  expect sitting.told("9").has("You're at o7, heading east at speed 2. This is your last move.")
+  expect not sitting.game.known.is_barrier_ready
+}
+
+// ── The odds in list ────────────────────────────────────────────────────────────────────────────
 
 test "list gives the odds just when the game's next step could set a barrier" {
   for played in positions(each(0..sample_games)).filter(played => played.stage is not :over(_)) {
@@ -370,28 +230,18 @@ test "list gives the odds just when the game's next step could set a barrier" {
   }
 }
 
-test "the replay keeps a step of the route that a barrier was later set on" {
-  var sitting = opened(:drive, 203, typed: "8;4;3;5;4")
-  expect sitting.game.turns[1].engine.at == square("e4")
-  expect sitting.game.orders[2] == :set_barrier(square("e4"))
-  expect shown(sitting.told(each("map", "4")), square("e4")).contains("2")
+test "a driver isn't told that no barrier would stop them, just before one does" {
+  var sitting = opened(:drive, 39, typed: "8")
+  expect sitting.told("list").last() == "  c11 →2"
+  expect sitting.says("8", "The pursuers win!")
 }
 
-test "a watched game is played by pursuers who are given only what they know" {
-  seed = each(0..sample_games)
-  var rng = random.new(seed)
-  var played = Game.at_random_start(town_for(seed), edit rng)
-  while played.stage == :driving {
-    played.drive(driver.choose(played.engine, played.known, edit rng))
-    if played.stage == :ordering { played.give_order(pursuer.choose(played.known, edit rng)) }
-  }
-
-  watched = opened(:watch, seed, town_for(seed)).game
-  expect watched.orders == played.orders and watched.engine == played.engine
+test "a driver isn't given odds on the square that they're about to leave" {
+  var sitting = opened(:drive, 209, typed: "8;7;2")
+  expect sitting.told("list")[1..] == ["  h2  ↗2"]
 }
 
-const no_escape: Text = "The engine can no longer escape."
-const no_odds: Text = "No barrier that can be set now would stop a likely one at once."
+// ── Too late to escape ──────────────────────────────────────────────────────────────────────────
 
 test "pursuers who can't lose any more are told so, and keep their arrows, odds and hint" {
   var sitting = opened(:pursue, 102, typed: "x i1;x g3")
@@ -463,23 +313,127 @@ test "only a pursuer's screen says that there's no escape, and just when every s
   }
 }
 
-test "a driver's twelfth screen doesn't warn of a barrier, since no order follows it" {
-  var sitting = opened(:drive, 9, typed: "9;3;5;4;6;7;1;9;7")
-  expect sitting.told("5").has("You're at o11, heading east at speed 3. A barrier is ready.")
-  for line in ["5", "map"] {
-    screen = sitting.told(line)
-    expect screen.has("You're at r11, heading east at speed 3. This is your last move.")
-    expect not screen.any(row => row.contains("+"))
-    expect shown(screen, square("i2")) == "X· " and shown(screen, square("e5")) == " ##"
-  }
+// ── Sure barriers ───────────────────────────────────────────────────────────────────────────────
 
-  expect sitting.says("5", "the driver wins!")
+test "list names the barriers that close a lane, whatever their odds of stopping it at once" {
+  var sitting = opened(:pursue, 1, one_lane, typed: "wait")
+  expect sitting.told("list")[1..]
+    == ["  e6  →2", "  f6  →3", no_odds, "Sure to leave it no escape: i6, j6, k6, l6, m6."]
+
+  _ = sitting.answer("wait")
+  expect sitting.told("list").last_items(2) == [
+    "Best odds to stop it at once: i6 75%, j6 50%, k6 25%.",
+    "Sure to leave it no escape: i6, j6, k6, l6, m6.",
+  ]
+
+  expect sitting.told("b m6").last() == no_escape
+  expect sitting.told("list")[1..] == ["  i6  (→2)", "  j6  (→3) (→2)", no_odds]
 }
 
-test "the twelfth screen says that it's the last move when no barrier is ready, too" {
-  var sitting = opened(:drive, 25, typed: "8;3;4;5;5;5;5;4;8;2")
-  expect sitting.told("9").has("You're at o7, heading east at speed 2. This is your last move.")
-  expect not sitting.game.known.is_barrier_ready
+test "list names a barrier that only makes the engine too late" {
+  var sitting = opened(:pursue, 354, typed: "y i11;y g9;y e7;y c5;b b3;x i1")
+  expect sitting.told("list")[1..]
+    == ["  d1  (↗1)", "  f1  →2", no_odds, "Sure to leave it no escape: g1, h1, i1, j1, k1."]
+  expect sitting.told("b k1").last() == no_escape
+  expect sitting.told("list")[1..] == ["  f1  (→2)", "  h1  (→2)", no_odds]
+}
+
+test "list names a distant gate, on just the turns when a barrier is ready" {
+  var sitting = opened(:pursue, 1, one_gate)
+  sure: List<Text> = [no_odds, "Sure to leave it no escape: o6."]
+  expect sitting.told("list").last_items(2) == sure
+
+  // The engine can still come at the gate from a corner.
+  expect sitting.told("b n6").last() != no_escape
+  expect sitting.told("list").last() == no_odds
+
+  _ = sitting.answer("wait")
+  expect sitting.told("list").last_items(2) == sure
+  expect sitting.told("b o6").last() == no_escape
+}
+
+test "list names the first five sure barriers after the odds, just when there are any" {
+  for played in pursuers_turns(each(0..barrier_games)) {
+    sure = sure_squares(played.known).first_items(5).map(at => at.name())
+    expected: List<Text> = if sure.is_empty() {
+      []
+    } else {
+      ["Sure to leave it no escape: {sure.join(", ")}."]
+    }
+
+    var sitting = sitting_at(played)
+    after_odds = screens.possibilities(played.known).size + 1
+    expect sitting.told("list")[after_odds..] == expected
+  }
+}
+
+test "hint names a sure barrier, however far off the engine is" {
+  var sitting = opened(:pursue, 1, one_gate)
+  expect sitting.told("hint") == ["The computer would type: barrier o6"]
+  for line in ["b n6", "wait"] { _ = sitting.answer(line) }
+  expect sitting.told("hint") == ["The computer would type: barrier o6"]
+
+  var in_home_town = opened(:pursue, 354, typed: "y i11;y g9;y e7;y c5;b b3;x i1")
+  expect in_home_town.told("hint") == ["The computer would type: barrier g1"]
+}
+
+test "the computer closes the only gate on turn 1, and wins" {
+  seed = each(1..=10)
+  watched = opened(:watch, seed, one_gate).game
+  expect watched.orders[0] == :set_barrier(square("o6")) and watched.stage != :over(:escaped)
+
+  var sitting = opened(:drive, seed, one_gate)
+  expect sitting.told("5").has("The pursuers set a barrier at o6.")
+}
+
+test "the walled towns have the cases that a sure barrier could be missed in" {
+  set_time_limit(120s)
+  turns = List
+    .filled_by(barrier_games - sample_games, index => pursuers_turns(sample_games + index))
+    .flat_map(game => game)
+    .map(played => (played.known, sure_squares(played.known)))
+  expect turns.count(((_, sure)) => not sure.is_empty()) >= 20
+  expect turns.any(((_, sure)) => sure.size > 5)
+
+  // One that lands on a possibility, and several that aren't in the same order by row.
+  expect turns.any(((known, sure)) => known.possible.any(state => sure.has(state.at)))
+  expect turns.any(((_, sure)) => not sure.first_items(5).map(at => at.row).is_sorted())
+
+  // A barrier is ready, but there's no escape left for it to take away.
+  expect turns.any(((known, _)) => known.is_barrier_ready and late_states(known) == known.possible)
+}
+
+// ── Hints ───────────────────────────────────────────────────────────────────────────────────────
+
+test "a hint is what the computer would choose" {
+  for played in positions(each(0, 1, 2, 3, 26, 31, 34, 39))
+      .filter(played => played.stage is not :over(_)) {
+    var rng = random.stream(1, 1 + played.turns.size)
+    choice: Command = if played.stage == :ordering {
+      :order(pursuer.choose(played.known, edit rng))
+    } else {
+      :number(command.number_of(driver.choose(played.engine, played.known, edit rng)))
+    }
+
+    var sitting = sitting_at(played)
+    expect command.parse(sitting.advice()) == choice
+  }
+}
+
+test "following the hints plays either side to the end" {
+  var sitting = opened(each(Role.pursue, Role.drive), each(0..3), each(sample_towns()))
+  while sitting.game.stage is not :over(_) {
+    before = (sitting.game.turns.size, sitting.game.orders.size)
+    advice = sitting.advice()
+    _ = sitting.answer(advice)
+    expect (sitting.game.turns.size, sitting.game.orders.size) != before
+  }
+}
+
+// ── Help ────────────────────────────────────────────────────────────────────────────────────────
+
+test "every help page fits in 80 columns" {
+  expect opened(each(Role.all), 1).help().all(line => line.char_count() <= 80)
 }
 
 test "every help page names log" {
@@ -491,6 +445,66 @@ test "every help page names log" {
   var sitting = opened(role, 1)
   expect sitting.told("help").has(line)
 }
+
+test "a driver's help says that the risk is of being stopped at once" {
+  var sitting = opened(:drive, 1)
+  expect sitting.told("help").last()
+    == "odds that they'd see in a barrier which really would stop you at once."
+}
+
+// ── The replay ──────────────────────────────────────────────────────────────────────────────────
+
+test "after the game, Enter steps through the replay and then leaves" {
+  var sitting = opened(:pursue, 1, typed: "wait;".repeat(12))
+  for number in 1..=sitting.game.turns.size {
+    expect sitting.says("map", "Press Enter to see turn {number}.")
+    expect sitting.says("", "Replay: turn {number} ")
+  }
+
+  expect sitting.says("map", "Press Enter to leave.")
+  expect not sitting.is_finished
+  expect sitting.says("", "--seed 1") and sitting.is_finished
+}
+
+test "the replay goes to any turn that was played" {
+  var sitting = opened(:pursue, 1, typed: "wait;".repeat(12))
+  expect sitting.says("3", "Replay: turn 3 ")
+  expect sitting.says(each("0", "13", "-1"), "numbered from 1 to")
+  expect sitting.says("b k5", "The chase is over.")
+  expect sitting.says("map", "The fog lifts")
+  expect sitting.says("", "Replay: turn 4 ")
+}
+
+test "the replay steps through the game that was played, and ends with who won" {
+  seed = each(0..sample_games)
+  played = positions(seed).last() else panic("a game has a start")
+  var sitting = sitting_at(played, viewer: viewer_of(seed))
+  expect sitting.told("map") == last_screen(played)
+
+  last = played.turns.size
+  for number in 1..last { expect sitting.told("") == replay.frame(played, number) }
+  expect sitting.told("") == replay.frame(played, last) + last_screen(played).last_items(2)
+
+  // Where a post begins near a start, the first turn may be the last.
+  ending: List<Text> = if last == 1 { last_screen(played).last_items(2) } else { [] }
+  expect sitting.told("1") == replay.frame(played, 1) + ending
+}
+
+test "the replay keeps a step of the route that a barrier was later set on" {
+  var sitting = opened(:drive, 203, typed: "8;4;3;5;4")
+  expect sitting.game.turns[1].engine.at == square("e4")
+  expect sitting.game.orders[2] == :set_barrier(square("e4"))
+  expect shown(sitting.told(each("map", "4")), square("e4")).contains("2")
+}
+
+test "the replay says that ? fits too only under a map that has one" {
+  var sitting = opened(:watch, 22)
+  expect sitting.told("8")
+    .has("The engine (@) is at k11 →1. The guess (*) is k10, 1 square off. ? fits too.")
+  expect sitting.told("9").has("The engine (@) is at m11 →2. The guess (*) is m11, dead on.")
+}
+
+// ── The log ─────────────────────────────────────────────────────────────────────────────────────
 
 const driver_log: Str = """
   Turn  Engine  X   Y    Squares that fit  Guess  Off by  Order
@@ -626,103 +640,115 @@ test "a log at every prompt changes no other reply, to the end of the replay" {
   }
 }
 
-test "list names the barriers that close a lane, whatever their odds of stopping it at once" {
-  var sitting = opened(:pursue, 1, one_lane, typed: "wait")
-  expect sitting.told("list")[1..]
-    == ["  e6  →2", "  f6  →3", no_odds, "Sure to leave it no escape: i6, j6, k6, l6, m6."]
+// ── Secrecy ─────────────────────────────────────────────────────────────────────────────────────
 
-  _ = sitting.answer("wait")
-  expect sitting.told("list").last_items(2) == [
-    "Best odds to stop it at once: i6 75%, j6 50%, k6 25%.",
-    "Sure to leave it no escape: i6, j6, k6, l6, m6.",
-  ]
-
-  expect sitting.told("b m6").last() == no_escape
-  expect sitting.told("list")[1..] == ["  i6  (→2)", "  j6  (→3) (→2)", no_odds]
+test "a pursuer is told the same about two engines that sound the same" {
+  var north = sitting_at(after_driving(0, [:rush]))
+  var south = sitting_at(after_driving(10, [:rush]))
+  expect north.game.engine != south.game.engine
+  line = each("map", "list", "log", "hint", "help", "b c1")
+  expect north.answer(line) == south.answer(line)
 }
 
-test "list names a barrier that only makes the engine too late" {
-  var sitting = opened(:pursue, 354, typed: "y i11;y g9;y e7;y c5;b b3;x i1")
-  expect sitting.told("list")[1..]
-    == ["  d1  (↗1)", "  f1  →2", no_odds, "Sure to leave it no escape: g1, h1, i1, j1, k1."]
-  expect sitting.told("b k1").last() == no_escape
-  expect sitting.told("list")[1..] == ["  f1  (→2)", "  h1  (→2)", no_odds]
-}
-
-test "list names a distant gate, on just the turns when a barrier is ready" {
-  var sitting = opened(:pursue, 1, one_gate)
-  sure: List<Text> = [no_odds, "Sure to leave it no escape: o6."]
-  expect sitting.told("list").last_items(2) == sure
-
-  // The engine can still come at the gate from a corner.
-  expect sitting.told("b n6").last() != no_escape
-  expect sitting.told("list").last() == no_odds
-
-  _ = sitting.answer("wait")
-  expect sitting.told("list").last_items(2) == sure
-  expect sitting.told("b o6").last() == no_escape
-}
-
-test "a driver's help says that the risk is of being stopped at once" {
-  var sitting = opened(:drive, 1)
-  expect sitting.told("help").last()
-    == "odds that they'd see in a barrier which really would stop you at once."
-}
-
-test "list names the first five sure barriers after the odds, just when there are any" {
-  for played in pursuers_turns(each(0..barrier_games)) {
-    sure = sure_squares(played.known).first_items(5).map(at => at.name())
-    expected: List<Text> = if sure.is_empty() {
-      []
+// Returns a game with the same sounds and orders, whose engine has ended up in this state.
+fn twin_of(real: Game, end: Engine) -> Game {
+  var route: List<Engine> = [end]
+  for index, turn in reverse real.turns {
+    earlier = if index == 0 {
+      pursuit.Pursuit.new(real.known.town)
     } else {
-      ["Sure to leave it no escape: {sure.join(", ")}."]
+      real.turns[index - 1].known
     }
 
-    var sitting = sitting_at(played)
-    after_odds = screens.possibilities(played.known).size + 1
-    expect sitting.told("list")[after_odds..] == expected
+    barriers = turn.known.barriers
+    step = earlier.possible.keys().first_where(state => {
+      state.fate(real.known.town, barriers) == :running
+        and state.next_states(real.known.town, barriers).has(route[0])
+    })
+
+    route.insert(0, step else panic("the list has a state that no route leads to"))
+  }
+
+  var twin = Game.new(playable.check(real.known.town), route[0].at.row)
+  for index, next in route[1..] {
+    twin.drive(maneuver_to(next, from: twin.engine))
+    if real.orders.get(index) is some(order) { twin.give_order(order) }
+  }
+
+  twin
+}
+
+test "a pursuer is told the same about two routes that sound the same, on every turn" {
+  set_time_limit(120s)
+  var orders_compared = 0
+  for seed in each([0, 1, 2, 3, 4, 5, 6, 7], [24, 25, 30, 31, 34, 38, 39, 42]) {
+    for real in positions(seed).filter(played => played.stage == :ordering) {
+      other = real.known.possible.keys().filter(state => state != real.engine).last() else continue
+      var first = sitting_at(real, seed)
+      var second = Session { ..first, game: twin_of(real, other), rng: random.new(seed + 1) }
+      too_far = if real.known.posts.x.distance(square("a1")) > 2 { "x a1" } else { "x t1" }
+      for line in ["map", "list", "log", "hint", "help", "", "5", too_far, "where?"] {
+        expect first.answer(line) == second.answer(line)
+      }
+
+      // An order at the engine's own square is the likeliest to give it away.
+      advice = first.advice()
+      for line in [advice, "x {real.engine.at.name()}", "b {real.engine.at.name()}"] {
+        var (one, two) = (copy first, copy second)
+        (told_one, told_two) = (one.answer(line), two.answer(line))
+        if one.game.stage != :ordering or two.game.stage != :ordering { continue }
+        if one.game.turns.last()?.sound != two.game.turns.last()?.sound { continue }
+        expect told_one == told_two
+        if one.game.orders.size > real.orders.size { orders_compared += 1 }
+      }
+    }
+  }
+
+  expect orders_compared >= 20
+}
+
+test "a watched game is played by pursuers who are given only what they know" {
+  seed = each(0..sample_games)
+  var rng = random.new(seed)
+  var played = Game.at_random_start(town_for(seed), edit rng)
+  while played.stage == :driving {
+    played.drive(driver.choose(played.engine, played.known, edit rng))
+    if played.stage == :ordering { played.give_order(pursuer.choose(played.known, edit rng)) }
+  }
+
+  watched = opened(:watch, seed, town_for(seed)).game
+  expect watched.orders == played.orders and watched.engine == played.engine
+}
+
+// ── Any line at all ─────────────────────────────────────────────────────────────────────────────
+
+type Typed = number(i8) | order(verb: u8, column: u8, row: u8) | word(u8) | junk(Text)
+
+fn Typed.line(self) -> Text {
+  words = ["", "wait", "list", "hint", "map", "log", "help", "5", "8"]
+  match self {
+    :number(number) => "{number % 14}"
+    :order(verb, column, row) => "{["x", "y", "b"][verb % 3]} {Char('a' + column % 21)}{row % 13}"
+    :word(index) => "{words[index % 9]}"
+    :junk(text) => text
   }
 }
 
-test "the walled towns have the cases that a sure barrier could be missed in" {
+test "whatever is typed gets an answer that fits in 80 columns" (
+  role: Role,
+  seed: Int,
+  script: List<Typed>,
+  sample: u8,
+) {
   set_time_limit(120s)
-  turns = List
-    .filled_by(barrier_games - sample_games, index => pursuers_turns(sample_games + index))
-    .flat_map(game => game)
-    .map(played => (played.known, sure_squares(played.known)))
-  expect turns.count(((_, sure)) => not sure.is_empty()) >= 20
-  expect turns.any(((_, sure)) => sure.size > 5)
+  var sitting = Session.new(role, seed, town_for(sample % sample_games), none)
+  var printed = sitting.open()
+  for typed in script {
+    if sitting.is_finished { break }
+    reply = sitting.answer(typed.line())
+    expect not reply.is_empty()
+    printed += reply
+  }
 
-  // One that lands on a possibility, and several that aren't in the same order by row.
-  expect turns.any(((known, sure)) => known.possible.any(state => sure.has(state.at)))
-  expect turns.any(((_, sure)) => not sure.first_items(5).map(at => at.row).is_sorted())
-
-  // A barrier is ready, but there's no escape left for it to take away.
-  expect turns.any(((known, _)) => known.is_barrier_ready and late_states(known) == known.possible)
-}
-
-test "hint names a sure barrier, however far off the engine is" {
-  var sitting = opened(:pursue, 1, one_gate)
-  expect sitting.told("hint") == ["The computer would type: barrier o6"]
-  for line in ["b n6", "wait"] { _ = sitting.answer(line) }
-  expect sitting.told("hint") == ["The computer would type: barrier o6"]
-
-  var in_home_town = opened(:pursue, 354, typed: "y i11;y g9;y e7;y c5;b b3;x i1")
-  expect in_home_town.told("hint") == ["The computer would type: barrier g1"]
-}
-
-test "the computer closes the only gate on turn 1, and wins" {
-  seed = each(1..=10)
-  watched = opened(:watch, seed, one_gate).game
-  expect watched.orders[0] == :set_barrier(square("o6")) and watched.stage != :over(:escaped)
-
-  var sitting = opened(:drive, seed, one_gate)
-  expect sitting.told("5").has("The pursuers set a barrier at o6.")
-}
-
-test "the replay says that ? fits too only under a map that has one" {
-  var sitting = opened(:watch, 22)
-  expect sitting.told("8")
-    .has("The engine (@) is at k11 →1. The guess (*) is k10, 1 square off. ? fits too.")
-  expect sitting.told("9").has("The engine (@) is at m11 →2. The guess (*) is m11, dead on.")
+  expect printed.filter(line => line.char_count() > 80) == []
 }
