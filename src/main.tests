@@ -459,37 +459,32 @@ test "the numbers run from 1 to 9999" with scenarios {
   })
 }
 
-test "any other value names a file" with scenarios {
-  with_tool(() => {
-    (name, pasted) = each(
-      ("./new", "./new"),
-      ("New", "New"),
-      ("./17", "./17"),
-      ("+17", "'+17'"),
-      ("-17", "./-17"),
-      ("17.txt", "17.txt"),
-      ("my town", "'my town'"),
-    )
-    write_file(name.trim_prefix("./"), gate_plan)
-    expect run_command("plan --town '{name}'").stdout == "{gate_plan}\n"
-    expect run_command("--town '{name}' --seed 4").stdout.ends_with("--seed 4 --town {pasted}.\n")
-  })
-}
-
-test "the last line gives a file's name as a shell needs it" with scenarios {
+test "any other value names a file, which the last line gives as a shell needs it" with scenarios {
   (name, pasted) = each(
-    ("my town.txt", "'my town.txt'"),
-    ("cat's lane.txt", `'cat'\''s lane.txt'`),
+    ("./new", "./new"),
+    ("New", "New"),
+    ("./17", "./17"),
+    ("17.txt", "17.txt"),
+    ("towns/Gate_2-b.txt", "towns/Gate_2-b.txt"),
+    ("-17", "./-17"),
     ("-gate.txt", "./-gate.txt"),
-    ("-my gate", "'./-my gate'"),
+    ("+17", "'+17'"),
     ("a+b", "'a+b'"),
     ("café", "'café'"),
-    ("towns/Gate_2-b.txt", "towns/Gate_2-b.txt"),
+    ("my town", "'my town'"),
+    ("my town.txt", "'my town.txt'"),
+    ("-my gate", "'./-my gate'"),
+    ("cat's lane.txt", `'cat'\''s lane.txt'`),
   )
+
+  // A value that looks like an option has to be joined to --town.
+  is_joined = each(true, false) or (name.starts_with("-") and name.to_int() is none)
+  option = if is_joined { shlex.join(["--town={name}"]) } else { shlex.join(["--town", name]) }
   with_tool(() => {
-    write_file(name, gate_plan)
-    expect run_command(shlex.join(["--town={name}", "--seed", "1"])).stdout.lines().last()
-      == "To play this game again, use --seed 1 --town {pasted}."
+    write_file(name.trim_prefix("./"), gate_plan)
+    expect run_command("plan {option}").stdout == "{gate_plan}\n"
+    expect run_command("{option} --seed 4").stdout
+      .ends_with("\nTo play this game again, use --seed 4 --town {pasted}.\n")
   })
 }
 
