@@ -2,8 +2,9 @@
 // pursuers do, and hides in the part of it that's hardest to stop.
 import random
 import ./engine { Engine, Fate, Maneuver }
+import ./outlook { Outlook }
 import ./pursuit { Pursuit, Sound }
-import ./tactics { Routes }
+import ./tactics
 
 // A legal move, and what would come of it.
 pub data Choice {
@@ -35,7 +36,7 @@ spec fn is_true_choice(choice: Choice, state: Engine, known: Pursuit) -> Bool {
     and choice.fate == engine.true_fate(choice.engine, known.town, known.barriers)
 }
 
-fn consider(state: Engine, maneuver: Maneuver, known: Pursuit, routes: Routes) -> Choice? {
+fn consider(state: Engine, maneuver: Maneuver, known: Pursuit, now: Outlook) -> Choice? {
   claim (result is none) == (state.driven(maneuver, known.town, known.barriers) is none)
   claim if result is some(choice) {
     is_true_choice(choice, state, known)
@@ -50,7 +51,7 @@ fn consider(state: Engine, maneuver: Maneuver, known: Pursuit, routes: Routes) -
   var imagined = copy known
   imagined.listen(sound)
   imagined.keep_fate(fate)
-  likely = routes.likely(imagined.possible, imagined.turns_left())
+  likely = now.likely_after_move(imagined.possible)
 
   Choice {
     maneuver,
@@ -59,7 +60,7 @@ fn consider(state: Engine, maneuver: Maneuver, known: Pursuit, routes: Routes) -
     sound,
     cover: tactics.squares_of(likely).size,
     risk: risk(next, likely, imagined),
-    spare_turns: routes.spare_turns(next, imagined.turns_left()),
+    spare_turns: now.spare_turns_after_move(next),
   }
 }
 
@@ -74,8 +75,8 @@ pub fn choices(state: Engine, known: Pursuit) -> List<Choice> {
     }
   }
 
-  routes = Routes.new(known.town, known.barriers)
-  Maneuver.all.filter_map(maneuver => consider(state, maneuver, known, routes))
+  now = Outlook.new(known)
+  Maneuver.all.filter_map(maneuver => consider(state, maneuver, known, now))
 }
 
 // Escaping comes first, then keeping an escape possible, and then not crashing.

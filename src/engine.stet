@@ -33,6 +33,10 @@ pub table Maneuver | steer: Int | pedal: Int | title: Str {
 
 pub data Engine { at: Square, heading: Heading, speed: Speed }
 
+pub spec fn is_on_street(state: Engine, town: Town) -> Bool {
+  town.is_paved(state.at.column, state.at.row)
+}
+
 // The limits on one move, said without reference to maneuvers.
 pub spec fn obeys_limits(before: Engine, after: Engine) -> Bool {
   // Two compass points are at most 45 degrees apart just when their dot product is positive.

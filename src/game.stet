@@ -95,9 +95,7 @@ pub type Game {
   claim @turns.size < 12 or @stage is :over(_)
 
   // While the chase is on, every possibility is on a street, where a map can show it.
-  claim if @stage is not :over(_) {
-    every state in @known.possible { @known.town.is_paved(state.at.column, state.at.row) }
-  }
+  claim if @stage is not :over(_) { @known.is_on_streets() }
 
   // While the chase is on, all that the pursuers know follows from the sounds and their own orders.
   claim if @stage is not :over(_) {

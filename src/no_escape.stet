@@ -66,7 +66,7 @@ pub proof fn no_escape_is_final(told: Game, later: Game) {
   last = told.turns.size - 1
   if later.stage == :over(:escaped) {
     route_was_open(later, last)
-    prove not screens.is_too_late(told.engine, told.known)
+    prove not outlook.is_too_late(told.engine, told.known)
   }
 }
 

@@ -1,14 +1,15 @@
 // The computer as pursuer. It's given only a Pursuit, and never the true engine.
 import random
 import ./engine { Engine }
+import ./outlook { Outlook }
 import ./pursuit { Order, Post, Posts, Pursuit, Sound }
 import ./sure
-import ./tactics { Routes }
+import ./tactics
 import ./town { Square }
 
 // Returns the likely square that's nearest to all the likely states, on average.
 pub fn best_guess(known: Pursuit) -> Square {
-  likely = Routes.new(known.town, known.barriers).likely(known.possible, known.turns_left()).keys()
+  likely = Outlook.new(known).likely.keys()
   central = likely.min_by(guess => likely.sum(other => guess.at.distance(other.at)))
     else panic("the true state is always on the list")
   central.at
@@ -26,8 +27,8 @@ fn placement_value(posts: Posts, ahead: Set<Engine>) -> F64 {
   0.6 * in_reach - confusion - 0.01 * F64(gaps.sum()) / F64(ahead.size)
 }
 
-fn best_placement(known: Pursuit, routes: Routes, edit rng: random.Rng) -> Order {
-  ahead = routes.likely(known.forecast(), known.turns_left() - 1)
+fn best_placement(known: Pursuit, now: Outlook, edit rng: random.Rng) -> Order {
+  ahead = now.likely_after_move(known.forecast())
   var best = Order.wait, best_value = placement_value(known.posts, ahead)
   for post in Post.all {
     for to in known.town.streets() {
@@ -46,19 +47,18 @@ fn best_placement(known: Pursuit, routes: Routes, edit rng: random.Rng) -> Order
 // Sets the best barrier that has any chance, since holding out for better odds wins fewer games.
 // The noise keeps a driver from winning every game by one route.
 fn order_by_odds(known: Pursuit, edit rng: random.Rng) -> Order {
-  routes = Routes.new(known.town, known.barriers)
-  likely = routes.likely(known.possible, known.turns_left())
-  barriers = tactics.stopping_chances(likely, known.town, known.barriers)
+  now = Outlook.new(known)
+  barriers = tactics.stopping_chances(now.likely, known.town, known.barriers)
     .map((square, chance) => (Order.set_barrier(square), chance + 0.02 * rng.float()))
     .filter(((order, _)) => known.refusal(order) is none)
 
   if barriers.max_by(((_, chance)) => chance) is some((order, _)) { return order }
-  best_placement(known, routes, edit rng)
+  best_placement(known, now, edit rng)
 }
 
 // Goes by the odds, unless that would pass up a sure barrier.
 pub fn choose(known: Pursuit, edit rng: random.Rng) -> Order {
-  claim if sure.is_on_streets(known) { not sure.is_passed_up(result, known) }
+  claim if known.is_on_streets() { not sure.is_passed_up(result, known) }
 
   usual = order_by_odds(known, edit rng)
   winning = sure.barriers(known)

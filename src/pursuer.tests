@@ -57,8 +57,7 @@ test "its first guess is the middle of the starting column" {
 test "its guess is a likely square, and no other is nearer to the likely states" {
   for played in positions(each(0..sample_games)) {
     known = played.known
-    likely =
-      Routes.new(known.town, known.barriers).likely(known.possible, 12 - played.turns.size).keys()
+    likely = Outlook.new(known).likely.keys()
     guess = best_guess(known)
     expect likely.any(state => state.at == guess)
 

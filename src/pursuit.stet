@@ -77,6 +77,11 @@ pub fn Pursuit.new(town: Town) -> Pursuit {
   Pursuit { town, turn: 0, posts, barriers: [], possible }
 }
 
+// Whether every possibility is on a street, as it is while the chase is on.
+pub spec fn Pursuit.is_on_streets(self) -> Bool {
+  every state in @possible { engine.is_on_street(state, @town) }
+}
+
 pub fn Pursuit.turns_left(self) -> Int { max_turns - @turn }
 
 // Returns every state that the engine may be in after its next move, whatever that sounds like.

@@ -4,10 +4,11 @@ import ./command
 import ./driver { Choice }
 import ./engine { Engine, Maneuver }
 import ./game { Ending }
+import ./outlook { Outlook }
 import ./pursuit { Order, Post, Pursuit, Sound }
 import ./siren { Pitch }
 import ./sure
-import ./tactics { Routes }
+import ./tactics
 import ./town { Square }
 
 const rules_page: Str = """
@@ -80,10 +81,6 @@ pub fn sound_lines(sound: Sound, known: Pursuit) -> List<Text> {
   [hearing(:x, sound.x, known), hearing(:y, sound.y, known)]
 }
 
-fn likely_states(known: Pursuit) -> Set<Engine> {
-  Routes.new(known.town, known.barriers).likely(known.possible, known.turns_left())
-}
-
 fn readiness(known: Pursuit) -> Str {
   if known.is_barrier_ready { "A barrier is ready." } else { "No barrier this turn." }
 }
@@ -126,26 +123,17 @@ fn pursuers_chart(known: Pursuit, likely: Set<Engine>) -> Chart {
   picture
 }
 
-// No legal moves would get it out of town by the twelfth, even if no more barriers were set.
-pub spec fn is_too_late(state: Engine, known: Pursuit) -> Bool {
-  not tactics.has_way_out(state, known.town, known.barriers, 12 - known.turn)
-}
-
 pub spec fn says_no_escape(screen: [Text]) -> Bool {
   screen.last() == "The engine can no longer escape."
 }
 
 pub fn pursuer_turn(sound: Sound, known: Pursuit) -> List<Text> {
   claim result[2..4] == sound_lines(sound, known)
-  claim result[4..18] == pursuers_chart(known, likely_states(known)).lines()
+  claim result[4..18] == pursuers_chart(known, Outlook.new(known).likely).lines()
+  claim if known.is_on_streets() { says_no_escape(result) == outlook.all_are_too_late(known) }
 
-  // While the chase is on, every possibility is on a street.
-  claim if every state in known.possible { tactics.is_on_street(state, known.town) } {
-    says_no_escape(result) == every state in known.possible { is_too_late(state, known) }
-  }
-
-  routes = Routes.new(known.town, known.barriers)
-  picture = pursuers_chart(known, routes.likely(known.possible, known.turns_left()))
+  now = Outlook.new(known)
+  picture = pursuers_chart(known, now.likely)
   squares = tactics.squares_of(known.possible).size
   summary =
     "{squares.with_noun("square fits", "squares fit")} what you've heard. " + readiness(known)
@@ -154,20 +142,14 @@ pub fn pursuer_turn(sound: Sound, known: Pursuit) -> List<Text> {
     + picture.lines()
     + [summary]
   prove not says_no_escape(lines)
-  hopeful = routes.hopeful(known.possible, known.turns_left())
-  prove every state in hopeful {
-    known.possible.has(state)
-      and (not tactics.is_on_street(state, known.town) or not is_too_late(state, known))
-  }
-
-  if hopeful.is_empty() { lines.push("The engine can no longer escape.") }
+  if now.hopeful.is_empty() { lines.push("The engine can no longer escape.") }
 
   lines
 }
 
 // These hold only on the pursuers' turn. On the driver's, the engine moves before the next barrier.
 pub fn barrier_odds(known: Pursuit) -> Text {
-  likely = likely_states(known)
+  likely = Outlook.new(known).likely
   best = tactics.stopping_chances(likely, known.town, known.barriers)
     .entry_list()
     .filter(entry => known.refusal(:set_barrier(entry.key)) is none)
@@ -183,7 +165,7 @@ pub fn barrier_odds(known: Pursuit) -> Text {
 
 // One line, or none if no barrier is sure.
 pub fn sure_barriers(known: Pursuit) -> List<Text> {
-  claim if sure.is_on_streets(known) {
+  claim if known.is_on_streets() {
     result.is_empty() == every at: Square { not sure.is_sure(at, known) }
   }
 
@@ -242,14 +224,14 @@ pub fn possibilities(known: Pursuit) -> List<Text> {
 
   // One that's too late is in brackets, whatever else is on the list.
   claim every state in known.possible {
-    if tactics.is_on_street(state, known.town) and is_too_late(state, known) {
+    if engine.is_on_street(state, known.town) and outlook.is_too_late(state, known) {
       any line in result {
         line.starts_with(label(state.at)) and line.contains(bracketed(state))
       }
     }
   }
 
-  hopeful = Routes.new(known.town, known.barriers).hopeful(known.possible, known.turns_left())
+  hopeful = Outlook.new(known).hopeful
   rows = list_rows(known.possible)
   listed = rows.map(row => list_line(row, hopeful))
 

@@ -6,6 +6,7 @@ import ./helpers {
   sample_games, shown, square,
 }
 import ./siren
+import ./tactics { Routes }
 import ./town
 
 fn positions_at(stage: Stage, seed: Int) -> List<Game> {

@@ -49,7 +49,8 @@ spec fn is_searched(
 spec fn misses_no_move(moves_needed: Map<Engine, Int>, town: Town, barriers: [Square]) -> Bool {
   every earlier: Engine {
     every next: Engine {
-      if is_on_street(earlier, town) and engine.is_legal_move(earlier, next, town, barriers) {
+      if engine.is_on_street(earlier, town)
+          and engine.is_legal_move(earlier, next, town, barriers) {
         (next.at.column < 20 or moves_needed.get(next) == 0)
           and if moves_needed.get(next) is some(moves) {
             needs_at_most(moves_needed, earlier, moves + 1)
@@ -85,7 +86,7 @@ proof fn table_is_exact(
 ) {
   require are_enough(moves_needed, town, barriers), misses_no_move(moves_needed, town, barriers)
   decreases moves
-  claim if is_on_street(state, town) {
+  claim if engine.is_on_street(state, town) {
     needs_at_most(moves_needed, state, moves) == has_way_out(state, town, barriers, moves)
   }
 
@@ -93,7 +94,7 @@ proof fn table_is_exact(
     more_moves_help(state, town, barriers, needed, moves)
   }
 
-  if moves > 0 and is_on_street(state, town) {
+  if moves > 0 and engine.is_on_street(state, town) {
     prove every next: Engine {
       if engine.is_legal_move(state, next, town, barriers)
           and has_way_out(next, town, barriers, moves - 1) {

@@ -6,6 +6,7 @@ import ./command { Command }
 import ./driver
 import ./engine { Engine }
 import ./game { Game }
+import ./outlook
 import ./playable { Playable }
 import ./pursuer
 import ./pursuit { Order, Pursuit }

@@ -16,10 +16,6 @@ pub spec fn has_way_out(state: Engine, town: Town, barriers: [Square], moves: In
   }
 }
 
-pub spec fn is_on_street(state: Engine, town: Town) -> Bool {
-  town.is_paved(state.at.column, state.at.row)
-}
-
 // The fewest moves in which each state can escape, if no more barriers are set.
 pub type Routes { moves_needed: Map<Engine, Int> }
 
@@ -33,7 +29,7 @@ pub spec fn Routes.is_in_time(self, state: Engine, moves: Int) -> Bool {
 
 fn all_states(town: Town) -> List<Engine> {
   claim every state: Engine {
-    if is_on_street(state, town) { result.has(state) }
+    if engine.is_on_street(state, town) { result.has(state) }
   }
 
   town.streets().flat_map(at => states_on(at))
@@ -63,7 +59,8 @@ fn moves_backward(town: Town, barriers: [Square]) -> Map<Engine, List<Engine>> {
 
   claim every earlier: Engine {
     every next: Engine {
-      if is_on_street(earlier, town) and engine.is_legal_move(earlier, next, town, barriers) {
+      if engine.is_on_street(earlier, town)
+          and engine.is_legal_move(earlier, next, town, barriers) {
         is_listed(result, earlier, next)
       }
     }
@@ -90,7 +87,7 @@ fn moves_backward(town: Town, barriers: [Square]) -> Map<Engine, List<Engine>> {
 pub fn Routes.new(town: Town, barriers: [Square]) -> Routes {
   claim every state: Engine {
     every moves: Int {
-      if is_on_street(state, town) {
+      if engine.is_on_street(state, town) {
         result.is_in_time(state, moves) == has_way_out(state, town, barriers, moves)
       }
     }
@@ -148,7 +145,7 @@ pub fn Routes.new(town: Town, barriers: [Square]) -> Routes {
   prove misses_no_move(moves_needed, town, barriers)
   prove every state: Engine {
     every moves: Int {
-      if is_on_street(state, town) {
+      if engine.is_on_street(state, town) {
         needs_at_most(moves_needed, state, moves) == has_way_out(state, town, barriers, moves)
       }
     }
@@ -177,21 +174,6 @@ pub fn Routes.leads_past(self, state: Engine, town: Town, barriers: [Square], mo
   if moves <= 0 or @spare_turns(state, moves) is none { return false }
   best = state.next_states(town, barriers).max_by(next => @spare_turns(next, moves - 1) else -1)
   best is some(next) and @leads_past(next, town, barriers, moves - 1)
-}
-
-// Keeps the states that aren't too late to escape.
-pub fn Routes.hopeful(self, states: Set<Engine>, turns_left: Int) -> Set<Engine> {
-  claim every state: Engine {
-    result.has(state) == (states.has(state) and @is_in_time(state, turns_left))
-  }
-
-  states.filter(state => @spare_turns(state, turns_left) is not none)
-}
-
-// A driver means to escape, so the likely states are those that still can, if there are any.
-pub fn Routes.likely(self, states: Set<Engine>, turns_left: Int) -> Set<Engine> {
-  hopeful = @hopeful(states, turns_left)
-  if hopeful.is_empty() { states } else { hopeful }
 }
 
 pub fn squares_of(states: Set<Engine>) -> Set<Square> { Set.of(states.map(state => state.at)) }

@@ -45,11 +45,3 @@ test "one barrier can stop several states" {
   expect stopping_chances(states, home, [])
     == Map.of_pairs([(square("h5"), 0.5), (square("i5"), 0.5), (square("j5"), 1.0)])
 }
-
-test "states that are too late are unlikely, unless all of them are" {
-  routes = Routes.new(home, [])
-  near = engine_at("s5", :east, 2)
-  far = engine_at("b5", :east, 2)
-  expect routes.likely(Set.of([near, far]), 2) == Set.of([near])
-  expect routes.likely(Set.of([far]), 2) == Set.of([far])
-}
