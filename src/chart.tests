@@ -1,4 +1,4 @@
-import ./helpers { engine_at, home, lanes, square }
+import ./testing/towns { engine_at, home, lanes, square }
 
 test "a chart shows houses, posts, barriers and the posts' reach" {
   var known = Pursuit.new(home)

@@ -1,5 +1,5 @@
-import ./helpers { square }
 import ./plan
+import ./testing/towns { square }
 
 test "case and spacing don't matter" {
   expect parse("  X\tK5 ") == :order(:move_post(:x, square("k5")))

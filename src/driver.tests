@@ -1,5 +1,6 @@
 import ./game { Game }
-import ./helpers { home, home_game, sample_towns }
+import ./testing/games { home_game }
+import ./testing/towns { home, sample_towns }
 
 test "the choices are the legal moves, with what the pursuers would really hear" {
   start = home_game(each(0, 2, 5))

@@ -1,4 +1,4 @@
-import ./helpers { engine_at, home, square }
+import ./testing/towns { engine_at, home, square }
 
 test "the engine turns, changes speed, and then travels" {
   slow = engine_at("g5", :east, 1)

@@ -1,8 +1,6 @@
 import random
-import ./helpers {
-  after_driving, engine_at, home_game, lanes, random_order, sample_games, sample_towns, square,
-  town_for,
-}
+import ./testing/games { after_driving, home_game, random_order, sample_games, town_for }
+import ./testing/towns { engine_at, lanes, sample_towns, square }
 
 test "an engine that nobody stops escapes" {
   game = after_driving(4, [:rush, :rush, :straight, :straight, :straight, :straight, :straight])

@@ -1,7 +1,9 @@
 // These tests run the real main on a simulated machine.
 import shlex
 import server/scenarios { run_command, start_command, write_file }
-import ./helpers { gate_plan, lanes_plan, maze_plan, north_lane_plan }
+import ./testing/towns {
+  gate, gate_plan, home, lanes, lanes_plan, maze, maze_plan, north_lane_plan,
+}
 
 fn with_tool(scene: fn()) { scenarios.run(main, autostart: false, scene) }
 

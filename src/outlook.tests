@@ -1,4 +1,4 @@
-import ./helpers { engine_at, home }
+import ./testing/towns { engine_at, home }
 
 test "states that are too late are unlikely, unless all of them are" {
   three_moves_left = Outlook { ..Outlook.new(Pursuit.new(home)), turns_left: 3 }

@@ -1,5 +1,5 @@
 import random
-import ./helpers { square }
+import ./testing/towns { square }
 
 test "the home town has its houses and posts where its plan draws them" {
   expect home.post_x == square("k3") and home.post_y == square("k9")

@@ -1,6 +1,7 @@
 import random
-import ./helpers { gate, lanes, late_states, maze, square }
 import ./pursuit { Pursuit }
+import ./testing/models { late_states }
+import ./testing/towns { gate, lanes, maze, square }
 import ./town { Square, height, width }
 
 fn with_houses(town: Town, names: Str) -> Town {

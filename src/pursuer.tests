@@ -1,12 +1,11 @@
 import ./driver
 import ./game { Game }
-import ./helpers {
-  barrier_games, home, home_game, north_lane_plan, positions, pursuers_turns, sample_games,
-  sure_squares,
-}
 import ./plan
 import ./playable
 import ./screens
+import ./testing/games { barrier_games, home_game, positions, pursuers_turns, sample_games }
+import ./testing/models { sure_squares }
+import ./testing/towns { home, north_lane_plan }
 
 type Driver = computer | careless | flat_out
 

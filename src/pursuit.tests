@@ -1,4 +1,4 @@
-import ./helpers { engine_at, home, lanes, square }
+import ./testing/towns { engine_at, home, lanes, square }
 
 test "at first, the engine may be on any row of the first column" {
   expect Pursuit.new(home).possible.map(state => state.at.name())

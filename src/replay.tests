@@ -1,10 +1,9 @@
 import random
 import ./engine { Maneuver }
-import ./helpers {
-  aimless_move, background, cells, expect_town, home_game, home_games, positions, post_flag,
-  sample_games, shown, square, town_for,
-}
 import ./siren
+import ./testing/games { aimless_move, home_game, home_games, positions, sample_games, town_for }
+import ./testing/reading { background, cells, expect_town, post_flag, shown }
+import ./testing/towns { square }
 
 // The engine runs flat out along row 5, and crashes at i5 with a barrier ahead.
 fn short_game() -> Game {

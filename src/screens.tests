@@ -1,12 +1,12 @@
 // These read each screen back as a player would, and compare it with the referee's game.
 import ./engine { Heading, Speed }
 import ./game { Game, Stage }
-import ./helpers {
-  background, cells, engine_at, expect_town, home, home_games, late_states, positions, post_flag,
-  sample_games, shown, square,
-}
 import ./siren
 import ./tactics { Routes }
+import ./testing/games { home_games, positions, sample_games }
+import ./testing/models { late_states }
+import ./testing/reading { background, cells, expect_town, post_flag, shown }
+import ./testing/towns { engine_at, home, square }
 import ./town
 
 fn positions_at(stage: Stage, seed: Int) -> List<Game> {

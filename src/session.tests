@@ -3,11 +3,13 @@
 import ./atlas
 import ./chart
 import ./engine { Maneuver }
-import ./helpers {
-  after_driving, barrier_games, cells, home, home_game, late_states, one_gate, one_lane, positions,
-  pursuers_turns, sample_games, sample_towns, shown, square, sure_squares, town_for,
-}
 import ./siren
+import ./testing/games {
+  after_driving, barrier_games, home_game, positions, pursuers_turns, sample_games, town_for,
+}
+import ./testing/models { late_states, sure_squares }
+import ./testing/reading { cells, shown }
+import ./testing/towns { home, one_gate, one_lane, sample_towns, square }
 
 // ── Helpers ─────────────────────────────────────────────────────────────────────────────────────
 

@@ -1,5 +1,5 @@
 import ./engine { Heading }
-import ./helpers { engine_at, home, square }
+import ./testing/towns { engine_at, home, square }
 
 test "the pitch falls as the engine passes a post" {
   heard = ["c5", "i5", "k5", "m5", "s5"].map(at => pitch(engine_at(at, :east, 2), square("k7")))

@@ -1,4 +1,4 @@
-import ./helpers { engine_at, home, sample_towns, square }
+import ./testing/towns { engine_at, home, sample_towns, square }
 
 test "a clear run from the start takes seven moves" {
   routes = Routes.new(home, [])

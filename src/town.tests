@@ -1,4 +1,4 @@
-import ./helpers { home }
+import ./testing/towns { home }
 
 test "every street's name reads back as that street" {
   for square in home.streets() { expect parse_square(square.name()) == square }
