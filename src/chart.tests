@@ -1,4 +1,4 @@
-import ./testing/towns { engine_at, home, lanes, square }
+import ./testing/towns { engine_at, home, square, three_starts }
 
 test "a chart shows houses, posts, barriers and the posts' reach" {
   var known = Pursuit.new(home)
@@ -15,7 +15,7 @@ test "a chart shows houses, posts, barriers and the posts' reach" {
 }
 
 test "a row with a house in column t ends at that house" {
-  expect Chart.new(lanes.town).lines()[5..8] == [
+  expect Chart.new(three_starts.town).lines()[5..8] == [
     " 4 │███ ·  ·  · ███ ·  ·  ·  ·  ·  ·  ·  ·  ·  ·  ·  ·  ·  ·  ·  »",
     " 5 │██████ ·  · ███ ·  ·  ·  ·  ·  · █████████ ·  ·  ·  ·  · ███",
     " 6 │ ·  · ███ ·  ·  ·  ·  ·  ·  ·  ·  ·  ·  ·  ·  ·  ·  ·  · ███",

@@ -1,6 +1,6 @@
 import random
 import ./testing/games { after_driving, home_game, random_order, sample_games, town_for }
-import ./testing/towns { engine_at, lanes, sample_towns, square }
+import ./testing/towns { engine_at, sample_towns, square, three_starts }
 
 test "an engine that nobody stops escapes" {
   game = after_driving(4, [:rush, :rush, :straight, :straight, :straight, :straight, :straight])
@@ -44,7 +44,7 @@ test "the engine's start is drawn evenly from the streets in column a" {
   var counts = Map<Text, Int>()
   for seed in 0..900 {
     var rng = random.new(seed)
-    counts.increment(Game.at_random_start(lanes, edit rng).start.at.name())
+    counts.increment(Game.at_random_start(three_starts, edit rng).start.at.name())
   }
 
   expect counts.keys().sorted() == ["a10", "a2", "a6"]

@@ -2,7 +2,8 @@
 import shlex
 import server/scenarios { run_command, start_command, write_file }
 import ./testing/towns {
-  gate, gate_plan, home, lanes, lanes_plan, maze, maze_plan, north_lane_plan,
+  home, maze, maze_plan, north_lane_plan, one_start, one_start_plan, three_starts,
+  three_starts_plan,
 }
 
 fn with_tool(scene: fn()) { scenarios.run(main, autostart: false, scene) }
@@ -120,7 +121,7 @@ test "the home town's plan, with CRLF endings, gives the home town's game" with 
   })
 }
 
-const lanes_chase: Str = """
+const three_starts_chase: Str = """
   Post X at d3 hears 440 Hz, steady: barely nearing or leaving.
   Post Y at p8 hears 440 Hz, steady: barely nearing or leaving.
        a  b  c  d  e  f  g  h  i  j  k  l  m  n  o  p  q  r  s  t
@@ -149,18 +150,18 @@ const lanes_chase: Str = """
   Your order? (x SQUARE, y SQUARE, b SQUARE, wait, list, hint, help)
   A barrier has to be within 2 squares of a post.
   Your order? (x SQUARE, y SQUARE, b SQUARE, wait, list, hint, help)
-  To play this game again, use --seed 1 --town lanes.txt.
+  To play this game again, use --seed 1 --town three_starts.txt.
   """
 
 test "a pursuer's map, list, odds and orders go by the chosen town" with scenarios {
   with_tool(() => {
-    write_file("lanes.txt", lanes_plan)
-    result = run_command("--town lanes.txt --seed 1", input: "list\nx e4\nb k5\nquit\n")
-    expect result.exit_code == 0 and result.stdout.ends_with("{lanes_chase}\n")
+    write_file("three_starts.txt", three_starts_plan)
+    result = run_command("--town three_starts.txt --seed 1", input: "list\nx e4\nb k5\nquit\n")
+    expect result.exit_code == 0 and result.stdout.ends_with("{three_starts_chase}\n")
   })
 }
 
-const gate_chase: Str = """
+const one_start_chase: Str = """
   ══ Turn 1 of 12 ════════════════════════════════════════════════
        a  b  c  d  e  f  g  h  i  j  k  l  m  n  o  p  q  r  s  t
      ┌────────────────────────────────────────────────────────────
@@ -216,10 +217,12 @@ const gate_chase: Str = """
 
 test "so do a driver's moves, the computer's play and the replay" with scenarios {
   with_tool(() => {
-    write_file("towns/gate.txt", gate_plan)
-    result = run_command("drive --town towns/gate.txt --seed 2", input: "list\n5\n\n\n")
-    expect result.exit_code == 0 and result.stdout.contains(gate_chase)
-    expect result.stdout.ends_with("To play this game again, use --seed 2 --town towns/gate.txt.\n")
+    write_file("towns/one_start.txt", one_start_plan)
+    result = run_command("drive --town towns/one_start.txt --seed 2", input: "list\n5\n\n\n")
+    expect result.exit_code == 0 and result.stdout.contains(one_start_chase)
+    expect result.stdout.ends_with(
+      "To play this game again, use --seed 2 --town towns/one_start.txt.\n"
+    )
   })
 }
 
@@ -337,7 +340,7 @@ fn expect_refusal(arguments: Str, reason: Str) {
 test "a bad town is refused in one line, before anything is printed" with scenarios {
   task = each(Task.all)
   slip = home_plan()[..82] + home_plan()[83..].replace("\n.....", "\no....")
-  walled = gate_plan.replace("...X", "#..X")
+  walled = one_start_plan.replace("...X", "#..X")
   longer_maze = maze_plan[..68] + "#" + maze_plan[69..]
   (text, reason): (Text, Str) = each(
     (slip.replace("X", "."), "line 4 isn't 20 characters long"),
@@ -356,8 +359,8 @@ test "a bad town is refused in one line, before anything is printed" with scenar
 
 test "a file that can't be read is named, on one line" with scenarios {
   with_tool(() => {
-    write_file("towns/gate.txt", gate_plan)
-    expect_refusal("--town gate.txt", "gate.txt: no such file or folder")
+    write_file("towns/one_start.txt", one_start_plan)
+    expect_refusal("--town one_start.txt", "one_start.txt: no such file or folder")
     expect_refusal("--town towns", "towns: it's a folder")
     expect_refusal("--town 'a\nb'", `a\u{a}b: no such file or folder`)
   })
@@ -444,7 +447,7 @@ test "the help explains --town and plan" with scenarios {
 test "digits alone are a town's number, even if a file has that name" with scenarios {
   with_tool(() => {
     name = each("17", "017", "000000000000000000000017")
-    write_file(name, gate_plan)
+    write_file(name, one_start_plan)
     expect run_command("plan --town {name} --seed {each(1, 2)}").stdout
       == plan.lines(atlas.numbered(17).town).join("\n") + "\n"
     expect run_command("--town {name} --seed 4").stdout.ends_with("use --seed 4 --town 17.\n")
@@ -455,7 +458,7 @@ test "the numbers run from 1 to 9999" with scenarios {
   with_tool(() => {
     for name in ["1", "9999"] { expect run_command("plan --town {name}").exit_code == 0 }
     for name in ["0", "000", "10000", "18446744073709551617"] {
-      write_file(name, gate_plan)
+      write_file(name, one_start_plan)
       expect_refusal("plan --town {name}", "the towns are numbered from 1 to 9999")
     }
   })
@@ -483,8 +486,8 @@ test "any other value names a file, which the last line gives as a shell needs i
   is_joined = each(true, false) or (name.starts_with("-") and name.to_int() is none)
   option = if is_joined { shlex.join(["--town={name}"]) } else { shlex.join(["--town", name]) }
   with_tool(() => {
-    write_file(name.trim_prefix("./"), gate_plan)
-    expect run_command("plan {option}").stdout == "{gate_plan}\n"
+    write_file(name.trim_prefix("./"), one_start_plan)
+    expect run_command("plan {option}").stdout == "{one_start_plan}\n"
     expect run_command("{option} --seed 4").stdout
       .ends_with("\nTo play this game again, use --seed 4 --town {pasted}.\n")
   })
@@ -492,7 +495,7 @@ test "any other value names a file, which the last line gives as a shell needs i
 
 test "new picks a numbered town, whatever the seed, and names it at the end" with scenarios {
   with_tool(() => {
-    write_file("new", gate_plan)
+    write_file("new", one_start_plan)
     first = run_command("--town new --seed 4", input: "wait\n")
     (_, number) = first.stdout.trim_suffix(".\n").cut_last(' ')
     expect number?.to_int() is some(1..=9999)

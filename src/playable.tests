@@ -1,7 +1,7 @@
 import random
 import ./pursuit { Pursuit }
 import ./testing/models { late_states }
-import ./testing/towns { gate, lanes, maze, square }
+import ./testing/towns { maze, one_start, square, three_starts }
 import ./town { Square, height, width }
 
 fn with_houses(town: Town, names: Str) -> Town {
@@ -16,14 +16,15 @@ fn complaint(town: Town) -> Text {
 }
 
 test "a town with no street in column a is refused" {
-  expect complaint(with_houses(gate.town, "a6")) == "there's no start: column a has only houses"
+  expect complaint(with_houses(one_start.town, "a6"))
+    == "there's no start: column a has only houses"
 }
 
 test "a street with a post on it is a start" {
-  var town = with_houses(gate.town, "b5 b6 b7")
+  var town = with_houses(one_start.town, "b5 b6 b7")
   town.post_x = square("a6")
   expect check(town) fails :no_escape(square("a6"))
-  expect Town { ..gate.town, post_y: square("a6") }.start_rows() == [5]
+  expect Town { ..one_start.town, post_y: square("a6") }.start_rows() == [5]
 }
 
 test "an escape that takes all twelve moves will do, and one that takes more won't" {
@@ -34,9 +35,9 @@ test "an escape that takes all twelve moves will do, and one that takes more won
 }
 
 test "the northernmost start with no escape is named" {
-  expect check(with_houses(lanes.town, "b10")) fails :no_escape(square("a10"))
-  expect check(with_houses(lanes.town, "b10 b6")) fails :no_escape(square("a6"))
-  expect check(with_houses(lanes.town, "b10 b2")) fails :no_escape(square("a2"))
+  expect check(with_houses(three_starts.town, "b10")) fails :no_escape(square("a10"))
+  expect check(with_houses(three_starts.town, "b10 b6")) fails :no_escape(square("a6"))
+  expect check(with_houses(three_starts.town, "b10 b2")) fails :no_escape(square("a2"))
 }
 
 test "the verdict on crowded towns agrees with trying the routes one by one" {

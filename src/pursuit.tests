@@ -1,4 +1,4 @@
-import ./testing/towns { engine_at, home, lanes, square }
+import ./testing/towns { engine_at, home, square, three_starts }
 
 test "at first, the engine may be on any row of the first column" {
   expect Pursuit.new(home).possible.map(state => state.at.name())
@@ -6,7 +6,7 @@ test "at first, the engine may be on any row of the first column" {
 }
 
 test "in another town, the list begins with its starts, and the posts are where it has them" {
-  known = Pursuit.new(lanes.town)
+  known = Pursuit.new(three_starts.town)
   expect known.possible.map(state => state.at.name()) == ["a2", "a6", "a10"]
   expect known.posts == Posts { x: square("d3"), y: square("p8") }
 }

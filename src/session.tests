@@ -9,7 +9,7 @@ import ./testing/games {
 }
 import ./testing/models { late_states, sure_squares }
 import ./testing/reading { cells, shown }
-import ./testing/towns { home, one_gate, one_lane, sample_towns, square }
+import ./testing/towns { corridor, gateway, home, sample_towns, square }
 
 // ── Helpers ─────────────────────────────────────────────────────────────────────────────────────
 
@@ -318,7 +318,7 @@ test "only a pursuer's screen says that there's no escape, and just when every s
 // ── Sure barriers ───────────────────────────────────────────────────────────────────────────────
 
 test "list names the barriers that close a lane, whatever their odds of stopping it at once" {
-  var sitting = opened(:pursue, 1, one_lane, typed: "wait")
+  var sitting = opened(:pursue, 1, corridor, typed: "wait")
   expect sitting.told("list")[1..]
     == ["  e6  →2", "  f6  →3", no_odds, "Sure to leave it no escape: i6, j6, k6, l6, m6."]
 
@@ -341,7 +341,7 @@ test "list names a barrier that only makes the engine too late" {
 }
 
 test "list names a distant gate, on just the turns when a barrier is ready" {
-  var sitting = opened(:pursue, 1, one_gate)
+  var sitting = opened(:pursue, 1, gateway)
   sure: List<Text> = [no_odds, "Sure to leave it no escape: o6."]
   expect sitting.told("list").last_items(2) == sure
 
@@ -370,7 +370,7 @@ test "list names the first five sure barriers after the odds, just when there ar
 }
 
 test "hint names a sure barrier, however far off the engine is" {
-  var sitting = opened(:pursue, 1, one_gate)
+  var sitting = opened(:pursue, 1, gateway)
   expect sitting.told("hint") == ["The computer would type: barrier o6"]
   for line in ["b n6", "wait"] { _ = sitting.answer(line) }
   expect sitting.told("hint") == ["The computer would type: barrier o6"]
@@ -381,10 +381,10 @@ test "hint names a sure barrier, however far off the engine is" {
 
 test "the computer closes the only gate on turn 1, and wins" {
   seed = each(1..=10)
-  watched = opened(:watch, seed, one_gate).game
+  watched = opened(:watch, seed, gateway).game
   expect watched.orders[0] == :set_barrier(square("o6")) and watched.stage != :over(:escaped)
 
-  var sitting = opened(:drive, seed, one_gate)
+  var sitting = opened(:drive, seed, gateway)
   expect sitting.told("5").has("The pursuers set a barrier at o6.")
 }
 

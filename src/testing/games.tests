@@ -7,7 +7,7 @@ import ../game { Game }
 import ../playable { Playable }
 import ../pursuer
 import ../pursuit { Order, Pursuit }
-import ./towns { corners, gate, lanes, maze, walled_town }
+import ./towns { corners, maze, one_start, three_starts, walled_town }
 
 pub fn home_game(row: game.Row) -> Game { Game.new(playable.home(), row) }
 
@@ -53,7 +53,7 @@ pub const home_games = 24
 // The town of a sample game. Each drawn town has four seeds in a row, for every kind of play.
 pub fn town_for(seed: Int) -> Playable {
   if seed < home_games { return playable.home() }
-  [lanes, gate, maze, corners].get((seed - home_games) / 4) else atlas.numbered(seed)
+  [three_starts, one_start, maze, corners].get((seed - home_games) / 4) else atlas.numbered(seed)
 }
 
 pub fn positions(seed: Int) -> List<Game> { positions_in(town_for(seed), seed) }

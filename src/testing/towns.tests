@@ -15,7 +15,7 @@ pub fn engine_at(name: Str, heading: Heading, speed: Speed) -> Engine {
 pub const home: Town = plan.home
 
 // Three starts, each at the end of a lane, and two houses in column t.
-pub const lanes_plan: Str = """
+pub const three_starts_plan: Str = """
   ##..................
   ..#.....##....#.....
   ##.X....##....#.....
@@ -30,7 +30,7 @@ pub const lanes_plan: Str = """
   """
 
 // One start, in reach of a post.
-pub const gate_plan: Str = """
+pub const one_start_plan: Str = """
   #...................
   #.....##.......##...
   #.....##............
@@ -75,7 +75,7 @@ const corners_plan: Str = """
   """
 
 // One lane, too narrow to turn around in.
-pub const one_lane_plan: Str = """
+pub const corridor_plan: Str = """
   ####################
   ####################
   ####################
@@ -90,7 +90,7 @@ pub const one_lane_plan: Str = """
   """
 
 // Every way out goes through o6.
-pub const one_gate_plan: Str = """
+pub const gateway_plan: Str = """
   ..............#.....
   ..............#.....
   ..............#.....
@@ -123,17 +123,17 @@ fn drawn(text: Str) -> Playable {
   playable.check(plan.read(text)) catch _ { panic("the tests' towns are playable") }
 }
 
-pub const lanes: Playable = drawn(lanes_plan)
-pub const gate: Playable = drawn(gate_plan)
+pub const three_starts: Playable = drawn(three_starts_plan)
+pub const one_start: Playable = drawn(one_start_plan)
 pub const maze: Playable = drawn(maze_plan)
 
 pub const corners: Playable = drawn(corners_plan)
-pub const one_lane: Playable = drawn(one_lane_plan)
-pub const one_gate: Playable = drawn(one_gate_plan)
+pub const corridor: Playable = drawn(corridor_plan)
+pub const gateway: Playable = drawn(gateway_plan)
 
 // The home town, each drawn town and a numbered one.
 pub fn sample_towns() -> List<Playable> {
-  [playable.home(), lanes, gate, maze, corners, atlas.numbered(17)]
+  [playable.home(), three_starts, one_start, maze, corners, atlas.numbered(17)]
 }
 
 // A numbered town with a wall across it, of any thickness. Each post begins in a gap in the wall,
