@@ -1,5 +1,5 @@
 import random
-import ./testing/games { after_driving, home_game, random_order, sample_games, town_for }
+import ./testing/games { after_driving, home_game, random_order, samples }
 import ./testing/towns { engine_at, sample_towns, square, three_starts }
 
 test "an engine that nobody stops escapes" {
@@ -87,9 +87,9 @@ fn try_every_route(real: Game, other: Game, edit endings: Set<Engine>) {
 }
 
 test "the list holds just the ends of the routes that sound the same, whichever was driven" {
-  seed = each(0..sample_games)
-  chosen = town_for(seed)
-  real = random_game(chosen, seed, turns: 4)
+  sample = each(samples)
+  chosen = sample.town()
+  real = random_game(chosen, sample.seed, turns: 4)
   var endings = Set<Engine>()
   for start in chosen.town.streets().filter(at => at.column == 0) {
     try_every_route(real, Game.new(chosen, start.row), edit endings)

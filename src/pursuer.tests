@@ -3,7 +3,7 @@ import ./game { Game }
 import ./plan
 import ./playable
 import ./screens
-import ./testing/games { barrier_games, home_game, positions, pursuers_turns, sample_games }
+import ./testing/games { home_game, samples, walled_samples }
 import ./testing/models { sure_squares }
 import ./testing/towns { home, north_lane_plan }
 
@@ -54,7 +54,7 @@ test "its first guess is the middle of the starting column" {
 }
 
 test "its guess is a likely square, and no other is nearer to the likely states" {
-  for played in positions(each(0..sample_games)) {
+  for played in each(samples).positions(:whole_game) {
     known = played.known
     likely = Outlook.new(known).likely.keys()
     guess = best_guess(known)
@@ -66,9 +66,9 @@ test "its guess is a likely square, and no other is nearer to the likely states"
 }
 
 test "its order by the odds stands if it's sure or none is, and else it sets the first sure one" {
-  seed = each(0..barrier_games)
-  for played in pursuers_turns(seed) {
-    var rng = random.new(seed), usual_rng = random.new(seed)
+  sample = each(samples + walled_samples)
+  for played in sample.positions(:pursuers_turns) {
+    var rng = random.new(sample.seed), usual_rng = random.new(sample.seed)
     (order, usual) = (choose(played.known, edit rng), order_by_odds(played.known, edit usual_rng))
     winning = sure_squares(played.known).map(at => Order.set_barrier(at))
     expect order == if winning.is_empty() or winning.has(usual) { usual } else { winning[0] }

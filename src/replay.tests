@@ -1,7 +1,7 @@
 import random
 import ./engine { Maneuver }
 import ./siren
-import ./testing/games { aimless_move, home_game, home_games, positions, sample_games, town_for }
+import ./testing/games { Sample, aimless_move, away_samples, home_game, home_samples, samples }
 import ./testing/reading { background, cells, expect_town, post_flag, shown }
 import ./testing/towns { square }
 
@@ -96,8 +96,8 @@ test "the move that leaves town has no guess" {
 data Witnessed { moved: Game, ordered: Game }
 
 // Returns the finished game, and its turns.
-fn witnessed(seed: Int) -> (Game, List<Witnessed>) {
-  seen = positions(seed)
+fn witnessed(sample: Sample) -> (Game, List<Witnessed>) {
+  seen = sample.positions(:whole_game)
   turns =
     seen[1..].chunks(2).map(pair => Witnessed { moved: pair[0], ordered: pair[pair.size - 1] })
   (seen[seen.size - 1], turns)
@@ -135,7 +135,7 @@ fn steps_between(a: Square, b: Square) -> Int {
 }
 
 test "the summary's table gives each turn as it happened" {
-  (played, turns) = witnessed(each(0..sample_games))
+  (played, turns) = witnessed(each(samples))
   lines = summary(played)
   expect lines[lines.size - turns.size - 1].words().list().join(" ")
     == "Turn Engine X Y Squares that fit Guess Off by Order"
@@ -178,9 +178,9 @@ fn route_mark(visited: Int?, has_barrier: Bool) -> Text? {
 }
 
 test "the summary's map shows the route, the barriers and the guesses, and nothing else" {
-  seed = each(0..sample_games)
-  (played, turns) = witnessed(seed)
-  start = positions(seed)[0].engine.at
+  sample = each(samples)
+  (played, turns) = witnessed(sample)
+  start = sample.positions(:whole_game)[0].engine.at
   lines = summary(played)
   expect_town(lines, played.known.town)
   guesses = turns.filter_map(turn => turn.guess())
@@ -192,7 +192,7 @@ test "the summary's map shows the route, the barriers and the guesses, and nothi
 }
 
 test "a frame tells what was heard, where the engine was, the guess and the order" {
-  (played, turns) = witnessed(each(0..sample_games))
+  (played, turns) = witnessed(each(samples))
   for index, turn in turns {
     lines = frame(played, index + 1)
     expect lines[1].starts_with("══ Replay: turn {index + 1} ")
@@ -220,9 +220,9 @@ test "a frame tells what was heard, where the engine was, the guess and the orde
 }
 
 test "a frame's map shows the turn as it happened, and nothing from a later one" {
-  seed = each(0..sample_games)
-  (played, turns) = witnessed(seed)
-  start = positions(seed)[0].engine.at
+  sample = each(samples)
+  (played, turns) = witnessed(sample)
+  start = sample.positions(:whole_game)[0].engine.at
   for index, turn in turns {
     (state, known, guessed) = (turn.moved.engine, turn.moved.known, turn.guess())
     barriers = turn.ordered.known.barriers
@@ -251,10 +251,11 @@ fn route_of(played: Game) -> List<Square> {
   [played.start.at] + played.turns.map(turn => turn.engine.at)
 }
 
-// Plays a game whose pursuers set every barrier that they can on the route behind the engine.
-fn trailed_game(seed: Int) -> Game {
-  var rng = random.new(seed)
-  var played = Game.at_random_start(town_for(seed), edit rng)
+// Plays a game in a sample's town, whose pursuers set every barrier that they can on the route
+// behind the engine.
+fn trailed_game(sample: Sample) -> Game {
+  var rng = random.new(sample.seed)
+  var played = Game.at_random_start(sample.town(), edit rng)
   while played.stage == :driving {
     played.drive(aimless_move(played, edit rng))
     if played.stage != :ordering { break }
@@ -302,8 +303,7 @@ fn expect_whole_route(played: Game) {
 
 test "wherever the barriers are, the replay shows every step of the route" {
   set_time_limit(120s)
-  first = each(0, home_games)
-  games = List.filled_by(home_games, index => trailed_game(first + index))
+  games = each(home_samples, away_samples).map(sample => trailed_game(sample))
   expect games.count(played => route_of(played).any(at => played.known.barriers.has(at))) >= 12
   for played in games { expect_whole_route(played) }
 }
@@ -323,8 +323,8 @@ test "a step with two digits is shown too, though a barrier is on it" {
 
 test "the line under a replay's map names each of @, * and ? just when the map shows it" {
   set_time_limit(120s)
-  seed = each(0..sample_games)
-  played = if seed % 3 == 0 { trailed_game(seed) } else { witnessed(seed).0 }
+  sample = each(samples)
+  played = if each(true, false) { trailed_game(sample) } else { sample.finished() }
   for index, turn in played.turns {
     if turn.engine.at.is_in_country() { continue }
     lines = frame(played, index + 1)

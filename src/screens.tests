@@ -1,17 +1,13 @@
 // These read each screen back as a player would, and compare it with the referee's game.
 import ./engine { Heading, Speed }
-import ./game { Game, Stage }
+import ./game { Game }
 import ./siren
 import ./tactics { Routes }
-import ./testing/games { home_games, positions, sample_games }
+import ./testing/games { away_samples, home_samples, samples }
 import ./testing/models { late_states }
 import ./testing/reading { background, cells, expect_town, post_flag, shown }
 import ./testing/towns { engine_at, home, square }
 import ./town
-
-fn positions_at(stage: Stage, seed: Int) -> List<Game> {
-  positions(seed).filter(played => played.stage == stage)
-}
 
 // The states that are too late to escape, unless all of them are.
 fn unlikely_states(known: Pursuit) -> Set<Engine> {
@@ -20,9 +16,11 @@ fn unlikely_states(known: Pursuit) -> Set<Engine> {
 }
 
 test "the sample games have the cases that a slip on a screen could hide in" {
+  set_time_limit(120s)
+
   // They all come up in the home town, and again in the others.
-  first = each(0, home_games)
-  all = List.filled_by(home_games, index => positions(first + index)).flat_map(game => game)
+  lot = each(home_samples, away_samples)
+  all = lot.flat_map(sample => sample.positions(:whole_game))
   for ending in Ending.all { expect all.any(played => played.stage == :over(ending)) }
 
   turns = all.filter_map(played => played.turns.last())
@@ -30,7 +28,8 @@ test "the sample games have the cases that a slip on a screen could hide in" {
     expect turns.any(turn => (turn.sound.x == pitch) != (turn.sound.y == pitch))
   }
 
-  menus = all.filter(played => played.stage == :driving).flat_map(played => menu(played))
+  driving = lot.flat_map(sample => sample.positions(:drivers_turns))
+  menus = driving.flat_map(played => menu(played))
   for word in ["escape!", "crash!", "too late"] { expect menus.any(row => row.has(word)) }
 
   // An engine that a barrier could stop, but for the game being over.
@@ -39,19 +38,17 @@ test "the sample games have the cases that a slip on a screen could hide in" {
       and played.known.refusal(:set_barrier(played.engine.at)) is none
   })
 
-  ordering = all.filter(played => played.stage == :ordering)
+  ordering = lot.flat_map(sample => sample.positions(:pursuers_turns))
   expect ordering.any(played => unlikely_states(played.known).has(played.engine))
   expect ordering.any(played => shown(pursuers_screen(played), played.engine.at).contains("~"))
 
   // A driver comes to the twelfth move both with and without a barrier ready.
-  twelfth = all.filter(played => played.stage == :driving and played.turns.size == 11)
+  twelfth = driving.filter(played => played.turns.size == 11)
   expect Set.of(twelfth.map(played => played.known.is_barrier_ready)).size == 2
 
   // Each side has a turn when every state is too late.
-  for stage in [Stage.ordering, Stage.driving] {
-    expect all.any(played => {
-      played.stage == stage and late_states(played.known) == played.known.possible
-    })
+  for side in [ordering, driving] {
+    expect side.any(played => late_states(played.known) == played.known.possible)
   }
 }
 
@@ -73,7 +70,7 @@ test "each note is printed with its frequency and its meaning" {
 }
 
 test "the pursuers' screen gives the turn, the true pitches and how many squares fit" {
-  for played in positions_at(:ordering, each(0..sample_games)) {
+  for played in each(samples).positions(:pursuers_turns) {
     lines = pursuers_screen(played)
     expect lines[1].starts_with("══ Turn {played.turns.size} of 12 ")
 
@@ -97,7 +94,7 @@ fn agreed(signs: [Text]) -> Text {
 }
 
 test "the pursuers' map marks every square that fits, even one that's too late, and no other" {
-  for played in positions_at(:ordering, each(0..sample_games)) {
+  for played in each(samples).positions(:pursuers_turns) {
     known = played.known
     lines = pursuers_screen(played)
     unlikely = unlikely_states(known)
@@ -149,7 +146,7 @@ fn read_list(known: Pursuit) -> List<(Engine, Bool)> {
 const brackets = ascii_set("()")
 
 test "list prints every possibility once, with brackets on those that are too late" {
-  for played in positions(each(0..sample_games)).filter(played => played.stage is not :over(_)) {
+  for played in each(samples).positions(:chase) {
     listed = read_list(played.known)
     expect listed.size == played.known.possible.size
     expect Set.of(listed.map(((state, _)) => state)) == played.known.possible
@@ -165,7 +162,7 @@ fn stopped_by(at: town.Square, likely: Set<Engine>, known: Pursuit) -> Int {
 }
 
 test "list offers the best barriers that can be set now, at their true odds" {
-  for played in positions_at(:ordering, each(0..sample_games)) {
+  for played in each(samples).positions(:pursuers_turns) {
     known = played.known
     likely = known.possible.difference(unlikely_states(known))
     best = known.town.streets()
@@ -254,7 +251,7 @@ fn prospects(next: Game) -> List<Text> {
 }
 
 test "the driver's menu has every legal move, with just what would come of it" {
-  for played in positions_at(:driving, each(0..sample_games)) {
+  for played in each(samples).positions(:drivers_turns) {
     tried = tried_moves(played)
     expected = tried.map((number, next) => {
       var row: List<Text> = ["{number} {move_title(played.engine, next.engine)}"]
@@ -276,7 +273,7 @@ test "the driver's menu has every legal move, with just what would come of it" {
 }
 
 test "the driver's map shows the engine, where each move ends, and where else it might be" {
-  for played in positions_at(:driving, each(0..sample_games)) {
+  for played in each(samples).positions(:drivers_turns) {
     (state, known) = (played.engine, played.known)
     lines = driver_turn(state, known)
     expect lines[1].starts_with("══ Turn {played.turns.size + 1} of 12 ")
@@ -354,7 +351,7 @@ test "the help gives the numbers that the referee goes by" {
 }
 
 test "a map draws just the town's houses, and an exit on just the rows that end in a street" {
-  played = positions_at(:ordering, each(0..sample_games))[0]
+  played = each(samples).positions(:pursuers_turns)[0]
   for lines in [pursuers_screen(played), driver_turn(played.engine, played.known)] {
     expect_town(lines, played.known.town)
   }

@@ -4,12 +4,10 @@ import ./atlas
 import ./chart
 import ./engine { Maneuver }
 import ./siren
-import ./testing/games {
-  after_driving, barrier_games, home_game, positions, pursuers_turns, sample_games, town_for,
-}
+import ./testing/games { Sample, after_driving, home_game, home_samples, samples, walled_samples }
 import ./testing/models { late_states, sure_squares }
 import ./testing/reading { cells, shown }
-import ./testing/towns { corridor, gateway, home, sample_towns, square }
+import ./testing/towns { corridor, gateway, home, sample_towns, square, three_starts }
 
 // ── Helpers ─────────────────────────────────────────────────────────────────────────────────────
 
@@ -37,7 +35,10 @@ fn sitting_at(played: Game, seed: Int = 1, viewer: Role = :watch) -> Session {
 }
 
 // The roles take turns at seeing the sample games' replays.
-fn viewer_of(seed: Int) -> Role { Role.all[seed % 3] }
+fn viewer_of(sample: Sample) -> Role {
+  position = samples.find(sample) else panic("it's one of the samples")
+  Role.all[position % Role.all.size]
+}
 
 // Drops the prompt from a reply.
 fn Session.told(edit self, line: Str) -> List<Text> {
@@ -124,9 +125,9 @@ test "each refused order is told its own reason" {
 }
 
 test "a pursuer's last order is followed by the whole route and the ending" {
-  seen = positions(each(0..sample_games))
-  last_turn = seen.last_where(played => played.stage == :ordering) else panic("they had a turn")
-  order = seen[seen.size - 1].orders[last_turn.orders.size]
+  sample = each(samples)
+  last_turn = sample.positions(:pursuers_turns).last() else panic("they had a turn")
+  order = sample.finished().orders[last_turn.orders.size]
   var sitting = sitting_at(last_turn)
   var told = sitting.told(command.spell(order))
   while sitting.game.stage == :ordering { told = sitting.told("wait") }
@@ -142,10 +143,10 @@ test "a driver's move is answered by the pursuers" {
 }
 
 test "a driver is told what the posts heard and what the pursuers did, and then sees the new turn" {
-  seen = positions(each(0..sample_games))
-  for index, before in seen {
-    if before.stage != :driving { continue }
-    moved = seen[index + 1]
+  sample = each(samples)
+  turns = sample.finished().turns
+  for index, before in sample.positions(:drivers_turns) {
+    moved = turns[index]
     var sitting = sitting_at(before)
     told = sitting.told("{command.number_of(maneuver_to(moved.engine, from: before.engine))}")
 
@@ -221,7 +222,7 @@ test "the twelfth screen says that it's the last move when no barrier is ready, 
 // ── The odds in list ────────────────────────────────────────────────────────────────────────────
 
 test "list gives the odds just when the game's next step could set a barrier" {
-  for played in positions(each(0..sample_games)).filter(played => played.stage is not :over(_)) {
+  for played in each(samples).positions(:chase) {
     is_order_next = played.stage == :ordering
     var sitting = sitting_at(played)
     odds: List<Text> = if is_order_next { [screens.barrier_odds(played.known)] } else { [] }
@@ -298,10 +299,10 @@ test "a driver's list has brackets too, when every state is too late" {
 }
 
 test "only a pursuer's screen says that there's no escape, and just when every state is too late" {
-  seed = each(0..sample_games)
-  for played in positions(seed) {
+  sample = each(samples)
+  for played in sample.positions(:whole_game) {
     is_due = played.stage == :ordering and late_states(played.known) == played.known.possible
-    var sitting = sitting_at(played, viewer: viewer_of(seed))
+    var sitting = sitting_at(played, viewer: viewer_of(sample))
     screen = sitting.told("map")
     expect screen.count(line => line == no_escape) == if is_due { 1 } else { 0 }
     if is_due {
@@ -355,7 +356,7 @@ test "list names a distant gate, on just the turns when a barrier is ready" {
 }
 
 test "list names the first five sure barriers after the odds, just when there are any" {
-  for played in pursuers_turns(each(0..barrier_games)) {
+  for played in each(samples + walled_samples).positions(:pursuers_turns) {
     sure = sure_squares(played.known).first_items(5).map(at => at.name())
     expected: List<Text> = if sure.is_empty() {
       []
@@ -390,9 +391,8 @@ test "the computer closes the only gate on turn 1, and wins" {
 
 test "the walled towns have the cases that a sure barrier could be missed in" {
   set_time_limit(120s)
-  turns = List
-    .filled_by(barrier_games - sample_games, index => pursuers_turns(sample_games + index))
-    .flat_map(game => game)
+  turns = walled_samples
+    .flat_map(sample => sample.positions(:pursuers_turns))
     .map(played => (played.known, sure_squares(played.known)))
   expect turns.count(((_, sure)) => not sure.is_empty()) >= 20
   expect turns.any(((_, sure)) => sure.size > 5)
@@ -408,8 +408,14 @@ test "the walled towns have the cases that a sure barrier could be missed in" {
 // ── Hints ───────────────────────────────────────────────────────────────────────────────────────
 
 test "a hint is what the computer would choose" {
-  for played in positions(each(0, 1, 2, 3, 26, 31, 34, 39))
-      .filter(played => played.stage is not :over(_)) {
+  elsewhere: List<Sample> = [
+    Sample(:three_starts, :fair, :computer, seed: 26),
+    Sample(:one_start, :computer, :random, seed: 31),
+    Sample(:maze, :fair, :computer, seed: 34),
+    Sample(:corners, :computer, :random, seed: 39),
+  ]
+
+  for played in each(home_samples[..4] + elsewhere).positions(:chase) {
     var rng = random.stream(1, 1 + played.turns.size)
     choice: Command = if played.stage == :ordering {
       :order(pursuer.choose(played.known, edit rng))
@@ -478,9 +484,9 @@ test "the replay goes to any turn that was played" {
 }
 
 test "the replay steps through the game that was played, and ends with who won" {
-  seed = each(0..sample_games)
-  played = positions(seed).last() else panic("a game has a start")
-  var sitting = sitting_at(played, viewer: viewer_of(seed))
+  sample = each(samples)
+  played = sample.finished()
+  var sitting = sitting_at(played, viewer: viewer_of(sample))
   expect sitting.told("map") == last_screen(played)
 
   last = played.turns.size
@@ -599,7 +605,7 @@ fn read_table(lines: [Text]) -> List<List<Text>> {
 }
 
 test "at every prompt of a chase, the log says what the replay will, as far as the player may know" {
-  seen = positions(each(0..sample_games))
+  seen = each(samples).positions(:whole_game)
   ended = seen[seen.size - 1]
   whole = read_table(replay.summary(ended).last_items(ended.turns.size + 1))
   for played in seen[1..seen.size - 1] {
@@ -619,22 +625,24 @@ test "at every prompt of a chase, the log says what the replay will, as far as t
 }
 
 test "in the replay, the log is the summary's table as far as the turn that was brought up" {
-  seed = each(0..sample_games)
-  played = positions(seed).last() else panic("a game has a start")
+  sample = each(samples)
+  played = sample.finished()
   last = played.turns.size
   whole = copy replay.summary(played).last_items(last + 1)
-  var sitting = sitting_at(played, viewer: viewer_of(seed))
+  var sitting = sitting_at(played, viewer: viewer_of(sample))
   expect sitting.told("log") == whole
 
-  for turn in [last, 1 + seed % last] {
+  some_turn = 1 + sample.seed % last
+  for turn in [last, some_turn] {
     _ = sitting.answer("{turn}")
     expect read_table(sitting.told("log")) == read_table(whole)[..turn]
   }
 }
 
 test "a log at every prompt changes no other reply, to the end of the replay" {
-  (role, seed) = (each(Role.all), each(2, 26, 44))
-  var sitting = opened(role, seed, town_for(seed)), undisturbed = opened(role, seed, town_for(seed))
+  role = each(Role.all)
+  (chosen, seed) = each((playable.home(), 2), (three_starts, 26), (atlas.numbered(44), 44))
+  var sitting = opened(role, seed, chosen), undisturbed = opened(role, seed, chosen)
   while not sitting.is_finished {
     expect sitting.answer("log").last_items(1) == undisturbed.prompt()
     line: Text = if sitting.game.stage is :over(_) { "" } else { sitting.advice() }
@@ -683,11 +691,22 @@ fn twin_of(real: Game, end: Engine) -> Game {
 test "a pursuer is told the same about two routes that sound the same, on every turn" {
   set_time_limit(120s)
   var orders_compared = 0
-  for seed in each([0, 1, 2, 3, 4, 5, 6, 7], [24, 25, 30, 31, 34, 38, 39, 42]) {
-    for real in positions(seed).filter(played => played.stage == :ordering) {
+  elsewhere: List<Sample> = [
+    Sample(:three_starts, :aimless, :computer, seed: 24),
+    Sample(:three_starts, :poor, :random, seed: 25),
+    Sample(:one_start, :fair, :computer, seed: 30),
+    Sample(:one_start, :computer, :random, seed: 31),
+    Sample(:maze, :fair, :computer, seed: 34),
+    Sample(:corners, :fair, :computer, seed: 38),
+    Sample(:corners, :computer, :random, seed: 39),
+    Sample(:numbered(42), :fair, :computer, seed: 42),
+  ]
+
+  for sample in each(copy home_samples[..8], elsewhere) {
+    for real in sample.positions(:pursuers_turns) {
       other = real.known.possible.keys().filter(state => state != real.engine).last() else continue
-      var first = sitting_at(real, seed)
-      var second = Session { ..first, game: twin_of(real, other), rng: random.new(seed + 1) }
+      var first = sitting_at(real, sample.seed)
+      var second = Session { ..first, game: twin_of(real, other), rng: random.new(sample.seed + 1) }
       too_far = if real.known.posts.x.distance(square("a1")) > 2 { "x a1" } else { "x t1" }
       for line in ["map", "list", "log", "hint", "help", "", "5", too_far, "where?"] {
         expect first.answer(line) == second.answer(line)
@@ -710,15 +729,15 @@ test "a pursuer is told the same about two routes that sound the same, on every 
 }
 
 test "a watched game is played by pursuers who are given only what they know" {
-  seed = each(0..sample_games)
-  var rng = random.new(seed)
-  var played = Game.at_random_start(town_for(seed), edit rng)
+  sample = each(samples)
+  var rng = random.new(sample.seed)
+  var played = Game.at_random_start(sample.town(), edit rng)
   while played.stage == :driving {
     played.drive(driver.choose(played.engine, played.known, edit rng))
     if played.stage == :ordering { played.give_order(pursuer.choose(played.known, edit rng)) }
   }
 
-  watched = opened(:watch, seed, town_for(seed)).game
+  watched = opened(:watch, sample.seed, sample.town()).game
   expect watched.orders == played.orders and watched.engine == played.engine
 }
 
@@ -740,10 +759,10 @@ test "whatever is typed gets an answer that fits in 80 columns" (
   role: Role,
   seed: Int,
   script: List<Typed>,
-  sample: u8,
+  pick: u8,
 ) {
   set_time_limit(120s)
-  var sitting = Session.new(role, seed, town_for(sample % sample_games), none)
+  var sitting = Session.new(role, seed, samples[pick % samples.size].town(), none)
   var printed = sitting.open()
   for typed in script {
     if sitting.is_finished { break }
