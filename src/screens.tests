@@ -4,7 +4,7 @@ import ./game { Game }
 import ./siren
 import ./tactics { Routes }
 import ./testing/games { away_samples, home_samples, samples }
-import ./testing/models { late_states }
+import ./testing/models { all_are_late, late_states }
 import ./testing/reading { background, cells, expect_town, post_flag, shown }
 import ./testing/towns { engine_at, home, square }
 import ./town
@@ -47,9 +47,7 @@ test "the sample games have the cases that a slip on a screen could hide in" {
   expect Set.of(twelfth.map(played => played.known.is_barrier_ready)).size == 2
 
   // Each side has a turn when every state is too late.
-  for side in [ordering, driving] {
-    expect side.any(played => late_states(played.known) == played.known.possible)
-  }
+  for side in [ordering, driving] { expect side.any(played => all_are_late(played.known)) }
 }
 
 fn pursuers_screen(played: Game) -> List<Text> {

@@ -5,7 +5,7 @@ import ./chart
 import ./engine { Maneuver }
 import ./siren
 import ./testing/games { Sample, after_driving, home_game, home_samples, samples, walled_samples }
-import ./testing/models { late_states, sure_squares }
+import ./testing/models { all_are_late, sure_squares }
 import ./testing/reading { cells, shown }
 import ./testing/towns { corridor, gateway, home, sample_towns, square, three_starts }
 
@@ -301,7 +301,7 @@ test "a driver's list has brackets too, when every state is too late" {
 test "only a pursuer's screen says that there's no escape, and just when every state is too late" {
   sample = each(samples)
   for played in sample.positions(:whole_game) {
-    is_due = played.stage == :ordering and late_states(played.known) == played.known.possible
+    is_due = played.stage == :ordering and all_are_late(played.known)
     var sitting = sitting_at(played, viewer: viewer_of(sample))
     screen = sitting.told("map")
     expect screen.count(line => line == no_escape) == if is_due { 1 } else { 0 }
@@ -402,7 +402,7 @@ test "the walled towns have the cases that a sure barrier could be missed in" {
   expect turns.any(((_, sure)) => not sure.first_items(5).map(at => at.row).is_sorted())
 
   // A barrier is ready, but there's no escape left for it to take away.
-  expect turns.any(((known, _)) => known.is_barrier_ready and late_states(known) == known.possible)
+  expect turns.any(((known, _)) => known.is_barrier_ready and all_are_late(known))
 }
 
 // ── Hints ───────────────────────────────────────────────────────────────────────────────────────
