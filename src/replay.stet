@@ -1,5 +1,5 @@
-// Shows a finished game, with the computer's guesses laid over the true route. Its table of turns
-// is also the log, which can be asked for sooner.
+// Shows a finished game: how it ended, and the computer's guesses laid over the true route. Its
+// table of turns is also the log, which can be asked for sooner.
 import ./chart { Chart }
 import ./command
 import ./engine { Engine }
@@ -127,4 +127,13 @@ pub fn frame(played: Game, number: Int) -> List<Text> {
     + [verdict(turn, picture)]
   if order is some(given) { lines.push(screens.order_line(given)) }
   lines
+}
+
+pub fn outcome(ending: game.Ending, last: Engine) -> Text {
+  match ending {
+    :escaped => "The siren fades into the country. The engine has escaped: the driver wins!"
+    :caught => "Clang! The barrier lands right on the engine at {last.at.name()}. The pursuers win!"
+    :crashed => "Crash! At {last.at.name()}, it can't brake or turn in time. The pursuers win!"
+    :wound_down => "The clockwork runs down at {last.at.name()}. The pursuers win!"
+  }
 }

@@ -338,3 +338,16 @@ test "the line under a replay's map names each of @, * and ? just when the map s
     expect whole[16].contains(mark) == whole[2..16].any(line => line.contains(mark))
   }
 }
+
+test "each ending says what happened, where, and who won" {
+  (ending, line) = each(
+    (
+      game.Ending.escaped,
+      "The siren fades into the country. The engine has escaped: the driver wins!",
+    ),
+    (game.Ending.caught, "Clang! The barrier lands right on the engine at g5. The pursuers win!"),
+    (game.Ending.crashed, "Crash! At g5, it can't brake or turn in time. The pursuers win!"),
+    (game.Ending.wound_down, "The clockwork runs down at g5. The pursuers win!"),
+  )
+  expect outcome(ending, towns.engine_at("g5", :east, 3)) == line
+}

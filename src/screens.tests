@@ -310,16 +310,6 @@ test "the driver's map shows the engine, where each move ends, and where else it
   }
 }
 
-test "each ending says what happened, where, and who won" {
-  (ending, line) = each(
-    (Ending.escaped, "The siren fades into the country. The engine has escaped: the driver wins!"),
-    (Ending.caught, "Clang! The barrier lands right on the engine at g5. The pursuers win!"),
-    (Ending.crashed, "Crash! At g5, it can't brake or turn in time. The pursuers win!"),
-    (Ending.wound_down, "The clockwork runs down at g5. The pursuers win!"),
-  )
-  expect outcome(ending, engine_at("g5", :east, 3)) == line
-}
-
 test order_line {
   :wait                        => "The pursuers wait."
   :move_post(:x, square("j4")) => "The pursuers move post X to j4."
@@ -333,19 +323,6 @@ test "a square with too many states for one line goes on to the next" {
   expect rows.map(row => (row.square.name(), row.states.size))
     == [("g5", 12), ("g5", 12), ("h5", 1)]
   expect rows.all(row => list_line(row, Set()).char_count() <= 80)
-}
-
-test "the help gives the numbers that the referee goes by" {
-  help = each(pursuer_help(), driver_help(), replay_help()).join(" ")
-  expect help.contains(
-    "past column {town.column_letter(town.width - 1)} within {pursuit.max_turns} moves"
-  )
-  expect help.contains("speed (1 to {engine.top_speed} squares) by 1")
-  expect help.contains("move a post up to {pursuit.walking_range} squares")
-  expect help.contains("barrier within {pursuit.barrier_range} squares of a post")
-  expect help.contains("{Pitch.steady.hertz} Hz as it passes, {Pitch.high.hertz} if it's nearing")
-  expect help.contains("{Pitch.very_high.hertz} by 3 or more")
-  expect help.contains("Leaving, that's {Pitch.low.hertz} and {Pitch.very_low.hertz}.")
 }
 
 test "a map draws just the town's houses, and an exit on just the rows that end in a street" {

@@ -6,6 +6,7 @@ import ./command { Command }
 import ./driver
 import ./engine { Engine }
 import ./game { Game }
+import ./help
 import ./outlook
 import ./playable { Playable }
 import ./pursuer
@@ -176,7 +177,7 @@ fn Session.obey_in_replay(edit self, typed: Command) -> List<Text> {
     :number(number) => @show_turn(number)
     :map => @screen()
     :log => @log()
-    :help => screens.replay_help()
+    :help => help.replay_help()
     :quit => @finish()
     :order(_) | :list | :hint => ["The chase is over."]
   }
@@ -191,7 +192,7 @@ fn Session.show_turn(edit self, number: Int) -> List<Text> {
 
 fn Session.outcome(self) -> List<Text> {
   :over(ending) = @game.stage else panic("the game isn't over")
-  ["", screens.outcome(ending, @game.engine)]
+  ["", replay.outcome(ending, @game.engine)]
 }
 
 fn Session.give_order(edit self, order: Order) -> List<Text> {
@@ -327,9 +328,9 @@ fn Session.barrier_advice(self) -> List<Text> {
 
 fn Session.help(self) -> List<Text> {
   match @role {
-    :pursue => screens.pursuer_help()
-    :drive => screens.driver_help()
-    :watch => screens.replay_help()
+    :pursue => help.pursuer_help()
+    :drive => help.driver_help()
+    :watch => help.replay_help()
   }
 }
 

@@ -62,7 +62,7 @@ fn maneuver_to(next: Engine, from: Engine) -> Maneuver {
 
 fn last_screen(played: Game) -> List<Text> {
   :over(ending) = played.stage else panic("the game isn't over")
-  replay.summary(played) + ["", screens.outcome(ending, played.engine)]
+  replay.summary(played) + ["", replay.outcome(ending, played.engine)]
 }
 
 // ── Pursuing ────────────────────────────────────────────────────────────────────────────────────
