@@ -1,8 +1,8 @@
 import ./driver
 import ./game { Game }
+import ./listing
 import ./plan
 import ./playable
-import ./screens
 import ./testing/games { home_game, samples, walled_samples }
 import ./testing/models { sure_squares }
 import ./testing/towns { home, north_lane_plan }
@@ -86,7 +86,7 @@ test "a sure barrier with the best odds stands, though it isn't among the first 
   }
 
   played.drive(:left)
-  expect screens.sure_barriers(played.known) == ["Sure to leave it no escape: g3, g4, g5, g6, g7."]
+  expect listing.sure_barriers(played.known) == ["Sure to leave it no escape: g3, g4, g5, g6, g7."]
   var rng = random.new(each(0..5))
   expect choose(played.known, edit rng) is :set_barrier(at) and at.name() is "g8" | "g9"
 }

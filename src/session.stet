@@ -7,6 +7,7 @@ import ./driver
 import ./engine { Engine }
 import ./game { Game }
 import ./help
+import ./listing
 import ./outlook
 import ./playable { Playable }
 import ./pursuer
@@ -112,14 +113,14 @@ pub fn Session.answer(edit self, line: Str) -> List<Text> {
 
   claim if command.parse(line) == :list and @game.stage == :ordering {
     result
-      == screens.possibilities(@game.known)
-        + [screens.barrier_odds(@game.known)]
-        + screens.sure_barriers(@game.known)
+      == listing.possibilities(@game.known)
+        + [listing.barrier_odds(@game.known)]
+        + listing.sure_barriers(@game.known)
         + @prompt()
   }
 
   claim if command.parse(line) == :list and @game.stage == :driving {
-    result == screens.possibilities(@game.known) + @prompt()
+    result == listing.possibilities(@game.known) + @prompt()
   }
 
   claim if command.parse(line) == :hint and @role == :pursue and @game.stage == :ordering {
@@ -161,7 +162,7 @@ fn Session.obey(edit self, typed: Command) -> List<Text> {
   match typed {
     :order(order) => if @role == :pursue { @give_order(order) } else { [not_understood] }
     :number(number) => if @role == :drive { @drive(number) } else { [not_understood] }
-    :list => screens.possibilities(@game.known) + @barrier_advice()
+    :list => listing.possibilities(@game.known) + @barrier_advice()
     :hint => [@hint()]
     :map => @screen()
     :log => @log()
@@ -323,7 +324,7 @@ fn Session.log(self) -> List<Text> {
 // A driver finds the odds that matter in the menu, as each move's risk.
 fn Session.barrier_advice(self) -> List<Text> {
   if @game.stage != :ordering { return [] }
-  [screens.barrier_odds(@game.known)] + screens.sure_barriers(@game.known)
+  [listing.barrier_odds(@game.known)] + listing.sure_barriers(@game.known)
 }
 
 fn Session.help(self) -> List<Text> {

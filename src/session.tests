@@ -225,10 +225,10 @@ test "list gives the odds just when the game's next step could set a barrier" {
   for played in each(samples).positions(:chase) {
     is_order_next = played.stage == :ordering
     var sitting = sitting_at(played)
-    odds: List<Text> = if is_order_next { [screens.barrier_odds(played.known)] } else { [] }
-    sure: List<Text> = if is_order_next { screens.sure_barriers(played.known) } else { [] }
+    odds: List<Text> = if is_order_next { [listing.barrier_odds(played.known)] } else { [] }
+    sure: List<Text> = if is_order_next { listing.sure_barriers(played.known) } else { [] }
     told = sitting.told("list")
-    expect told == screens.possibilities(played.known) + odds + sure
+    expect told == listing.possibilities(played.known) + odds + sure
     expect told.filter(line => line.contains("barrier") or line.contains("odds")) == odds
   }
 }
@@ -365,7 +365,7 @@ test "list names the first five sure barriers after the odds, just when there ar
     }
 
     var sitting = sitting_at(played)
-    after_odds = screens.possibilities(played.known).size + 1
+    after_odds = listing.possibilities(played.known).size + 1
     expect sitting.told("list")[after_odds..] == expected
   }
 }

@@ -38,3 +38,14 @@ pub fn sure_squares(known: Pursuit) -> List<Square> {
     all_are_late(after)
   })
 }
+
+// The states that are too late to escape, unless all of them are.
+pub fn unlikely_states(known: Pursuit) -> Set<Engine> {
+  late = late_states(known)
+  if late == known.possible { Set() } else { late }
+}
+
+// Counts the likely states that the referee would stop, if a barrier were set here.
+pub fn stopped_by(at: Square, likely: Set<Engine>, known: Pursuit) -> Int {
+  likely.count(state => state.fate(known.town, known.barriers + [at]) != :running)
+}

@@ -35,3 +35,7 @@ pub fn background(known: Pursuit, at: Square) -> Str {
 pub fn post_flag(known: Pursuit, at: Square) -> Str {
   if at == known.posts.x { "X" } else if at == known.posts.y { "Y" } else { " " }
 }
+
+pub fn percent(part: Int, whole: Int) -> Text {
+  "{(100.0 * (F64(part) / F64(whole))).to_fixed(0)}%"
+}
