@@ -59,7 +59,7 @@ pub proof fn no_escape_is_final(told: Game, later: Game) {
   require told.stage == :ordering
   require told.turns.size <= later.turns.size
   require identical(later.turns[..told.turns.size], told.turns)
-  claim if screens.says_no_escape(screens.pursuer_turn(told.true_sound(), told.known)) {
+  claim if pursuer_screen.says_no_escape(pursuer_screen.show(told.true_sound(), told.known)) {
     later.stage != :over(:escaped)
   }
 

@@ -6,9 +6,9 @@ import ./engine { Engine }
 import ./game { Game, Turn }
 import ./pursuer
 import ./pursuit { Order, Pursuit, Sound }
-import ./screens
 import ./tactics
 import ./town { Square }
+import ./wording
 
 // There's nothing to guess once the engine has left town.
 fn guess(turn: Turn) -> Square? {
@@ -83,7 +83,7 @@ pub fn summary(played: Game) -> List<Text> {
   mark_route(edit picture, played, played.turns.size, played.known.barriers)
   for square in played.turns.filter_map(turn => guess(turn)) { picture.flag(square, "*") }
 
-  screens.banner("The fog lifts")
+  wording.banner("The fog lifts")
     + picture.lines()
     + ["Numbers are the true route. * marks each square that the computer guessed."]
     + turn_table(entries(played, played.turns.size, shows_engine: true))
@@ -103,9 +103,9 @@ pub fn frame(played: Game, number: Int) -> List<Text> {
   require 1 <= number <= played.turns.size
   spec known = played.turns[number - 1].known
   claim result[2..4]
-    == screens.sound_lines(known.posts.sound_of(played.turns[number - 1].engine), known)
+    == wording.sound_lines(known.posts.sound_of(played.turns[number - 1].engine), known)
   claim if played.orders.get(number - 1) is some(given) {
-    result.last() == screens.order_line(given)
+    result.last() == wording.order_line(given)
   }
 
   turn = played.turns[number - 1]
@@ -121,11 +121,11 @@ pub fn frame(played: Game, number: Int) -> List<Text> {
   is_exact = guessed == turn.engine.at
   picture.mark(turn.engine.at, if is_exact { "@*" } else { "@{turn.engine.heading.arrow}" })
 
-  var lines = screens.banner("Replay: turn {number}")
-    + screens.sound_lines(turn.sound, turn.known)
+  var lines = wording.banner("Replay: turn {number}")
+    + wording.sound_lines(turn.sound, turn.known)
     + picture.lines()
     + [verdict(turn, picture)]
-  if order is some(given) { lines.push(screens.order_line(given)) }
+  if order is some(given) { lines.push(wording.order_line(given)) }
   lines
 }
 

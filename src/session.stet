@@ -4,6 +4,7 @@ part log_proof, no_escape, secrecy
 import random
 import ./command { Command }
 import ./driver
+import ./driver_screen
 import ./engine { Engine }
 import ./game { Game }
 import ./help
@@ -11,12 +12,13 @@ import ./listing
 import ./outlook
 import ./playable { Playable }
 import ./pursuer
+import ./pursuer_screen
 import ./pursuit { Order, Pursuit }
 import ./replay
-import ./screens
 import ./sure
 import ./tactics
 import ./town { Square, Town }
+import ./wording
 
 const not_understood: Text = "I don't understand that. Type help for the commands."
 
@@ -48,7 +50,7 @@ pub fn Session.open(edit self) -> List<Text> {
     @game.stage != :ordering and @game.engine == old @game.engine
   }
 
-  screens.banner("Chasing the Siren") + @help() + @play_on() + @prompt()
+  wording.banner("Chasing the Siren") + @help() + @play_on() + @prompt()
 }
 
 // The order or the move that a line asks for, if it's the player's to make now, and legal.
@@ -108,7 +110,7 @@ pub fn Session.answer(edit self, line: Str) -> List<Text> {
 
   // A pursuer is shown the engine's true sound, and the list as it now stands.
   claim if (order is not none or command.parse(line) == :map) and @game.stage == :ordering {
-    result == screens.pursuer_turn(@game.true_sound(), @game.known) + @prompt()
+    result == pursuer_screen.show(@game.true_sound(), @game.known) + @prompt()
   }
 
   claim if command.parse(line) == :list and @game.stage == :ordering {
@@ -148,11 +150,11 @@ pub fn Session.answer(edit self, line: Str) -> List<Text> {
   }
 
   prove if order is not none and @game.stage == :ordering {
-    reply == screens.pursuer_turn(@game.true_sound(), @game.known)
+    reply == pursuer_screen.show(@game.true_sound(), @game.known)
   }
 
   prove if typed == :map and @game.stage == :ordering {
-    reply == screens.pursuer_turn(@game.true_sound(), @game.known)
+    reply == pursuer_screen.show(@game.true_sound(), @game.known)
   }
 
   reply + @prompt()
@@ -200,7 +202,7 @@ fn Session.give_order(edit self, order: Order) -> List<Text> {
   claim if @role == :pursue
       and pursuit.is_legal_order(old @game.known, order)
       and @game.stage == :ordering {
-    result == screens.pursuer_turn(@game.true_sound(), @game.known)
+    result == pursuer_screen.show(@game.true_sound(), @game.known)
   }
 
   @game.give_order(order) catch refusal { return ["{refusal.message}"] }
@@ -209,7 +211,7 @@ fn Session.give_order(edit self, order: Order) -> List<Text> {
 
 fn Session.drive(edit self, number: Int) -> List<Text> {
   maneuver = command.numbered(number) else return ["The moves are numbered from 1 to 9."]
-  @game.drive(maneuver) catch _ { return [screens.why_illegal(@game.engine, maneuver)] }
+  @game.drive(maneuver) catch _ { return [driver_screen.why_illegal(@game.engine, maneuver)] }
   @play_on()
 }
 
@@ -279,20 +281,20 @@ fn Session.play_on(edit self) -> List<Text> {
 fn Session.pursuers_reply(self) -> List<Text> {
   turn = @game.turns.last() else return []
   order = @game.orders.get(@game.turns.size - 1) else return []
-  screens.sound_lines(turn.sound, turn.known) + [screens.order_line(order)]
+  wording.sound_lines(turn.sound, turn.known) + [wording.order_line(order)]
 }
 
 fn Session.screen(self) -> List<Text> {
   claim if @game.stage == :ordering {
-    result == screens.pursuer_turn(@game.true_sound(), @game.known)
+    result == pursuer_screen.show(@game.true_sound(), @game.known)
   }
 
   match @game.stage {
     :ordering => {
       turn = @game.turns.last() else panic("the engine moves first")
-      screens.pursuer_turn(turn.sound, @game.known)
+      pursuer_screen.show(turn.sound, @game.known)
     }
-    :driving => screens.driver_turn(@game.engine, @game.known)
+    :driving => driver_screen.show(@game.engine, @game.known)
     :over(_) => replay.summary(@game) + @outcome()
   }
 }

@@ -153,12 +153,12 @@ test "a driver is told what the posts heard and what the pursuers did, and then 
     after = sitting.game
     var expected = List<Text>()
     if after.orders.get(before.orders.size) is some(order) {
-      expected += screens.sound_lines(before.known.posts.hear(moved.engine), before.known)
-      expected.push(screens.order_line(order))
+      expected += wording.sound_lines(before.known.posts.hear(moved.engine), before.known)
+      expected.push(wording.order_line(order))
     }
 
     expected += if after.stage == :driving {
-      screens.driver_turn(moved.engine, after.known)
+      driver_screen.show(moved.engine, after.known)
     } else {
       last_screen(after)
     }

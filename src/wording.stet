@@ -1,0 +1,31 @@
+// The lines and the phrases that several screens share.
+import ./chart
+import ./pursuit { Order, Post, Pursuit, Sound }
+import ./siren { Pitch }
+
+pub fn banner(title: Str) -> List<Text> { ["", "══ {title} {"═".repeat(60 - title.char_count())}"] }
+
+fn hearing(post: Post, pitch: Pitch, known: Pursuit) -> Text {
+  "Post {chart.post_name(post)} at {known.posts.at(post).name()} hears {pitch.hertz} Hz, "
+    + "{pitch.title}: {pitch.meaning}."
+}
+
+pub fn sound_lines(sound: Sound, known: Pursuit) -> List<Text> {
+  claim result.size == 2
+  claim result[0].starts_with("Post X at {known.posts.x.name()} hears {sound.x.hertz} Hz")
+  claim result[1].starts_with("Post Y at {known.posts.y.name()} hears {sound.y.hertz} Hz")
+
+  [hearing(:x, sound.x, known), hearing(:y, sound.y, known)]
+}
+
+pub fn readiness(known: Pursuit) -> Str {
+  if known.is_barrier_ready { "A barrier is ready." } else { "No barrier this turn." }
+}
+
+pub fn order_line(order: Order) -> Text {
+  match order {
+    :wait => "The pursuers wait."
+    :move_post(post, to) => "The pursuers move post {chart.post_name(post)} to {to.name()}."
+    :set_barrier(at) => "The pursuers set a barrier at {at.name()}."
+  }
+}
