@@ -73,7 +73,6 @@ pub fn possibilities(known: Pursuit) -> List<Text> {
   [heading] + listed
 }
 
-// These hold only on the pursuers' turn. On the driver's, the engine moves before the next barrier.
 pub fn barrier_odds(known: Pursuit) -> Text {
   likely = Outlook.new(known).likely
   best = tactics.stopping_chances(likely, known.town, known.barriers)
@@ -89,12 +88,26 @@ pub fn barrier_odds(known: Pursuit) -> Text {
   "Best odds to stop it at once: {best.join(", ")}."
 }
 
-// One line, or none if no barrier is sure.
-pub fn sure_barriers(known: Pursuit) -> List<Text> {
+fn sure_line(squares: [Square]) -> Text {
+  "Sure to leave it no escape: {squares.first_items(5).map(at => at.name()).join(", ")}."
+}
+
+// The possibilities, and then where to set a barrier. A driver gets only the possibilities, since
+// the engine moves before the next barrier. The odds that matter then are the menu's risks.
+pub fn for_pursuer(known: Pursuit) -> List<Text> {
+  spec with_odds = possibilities(known) + [barrier_odds(known)]
+
+  // There's one line more just when a barrier is sure.
   claim if known.is_on_streets() {
-    result.is_empty() == every at: Square { not sure.is_sure(at, known) }
+    if any at: Square { sure.is_sure(at, known) } {
+      result == with_odds + [sure_line(sure.barriers(known))]
+    } else {
+      result == with_odds
+    }
   }
 
-  names = sure.barriers(known).first_items(5).map(at => at.name())
-  if names.is_empty() { [] } else { ["Sure to leave it no escape: {names.join(", ")}."] }
+  var lines = possibilities(known) + [barrier_odds(known)]
+  winning = sure.barriers(known)
+  if not winning.is_empty() { lines.push(sure_line(winning)) }
+  lines
 }

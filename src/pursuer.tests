@@ -86,7 +86,8 @@ test "a sure barrier with the best odds stands, though it isn't among the first 
   }
 
   played.drive(:left)
-  expect listing.sure_barriers(played.known) == ["Sure to leave it no escape: g3, g4, g5, g6, g7."]
+  expect listing.for_pursuer(played.known).last()
+    == "Sure to leave it no escape: g3, g4, g5, g6, g7."
   var rng = random.new(each(0..5))
   expect choose(played.known, edit rng) is :set_barrier(at) and at.name() is "g8" | "g9"
 }

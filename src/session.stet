@@ -114,11 +114,7 @@ pub fn Session.answer(edit self, line: Str) -> List<Text> {
   }
 
   claim if command.parse(line) == :list and @game.stage == :ordering {
-    result
-      == listing.possibilities(@game.known)
-        + [listing.barrier_odds(@game.known)]
-        + listing.sure_barriers(@game.known)
-        + @prompt()
+    result == listing.for_pursuer(@game.known) + @prompt()
   }
 
   claim if command.parse(line) == :list and @game.stage == :driving {
@@ -164,7 +160,7 @@ fn Session.obey(edit self, typed: Command) -> List<Text> {
   match typed {
     :order(order) => if @role == :pursue { @give_order(order) } else { [not_understood] }
     :number(number) => if @role == :drive { @drive(number) } else { [not_understood] }
-    :list => listing.possibilities(@game.known) + @barrier_advice()
+    :list => @list()
     :hint => [@hint()]
     :map => @screen()
     :log => @log()
@@ -323,10 +319,12 @@ fn Session.log(self) -> List<Text> {
   replay.turn_table(@logged())
 }
 
-// A driver finds the odds that matter in the menu, as each move's risk.
-fn Session.barrier_advice(self) -> List<Text> {
-  if @game.stage != :ordering { return [] }
-  [listing.barrier_odds(@game.known)] + listing.sure_barriers(@game.known)
+fn Session.list(self) -> List<Text> {
+  if @game.stage == :ordering {
+    listing.for_pursuer(@game.known)
+  } else {
+    listing.possibilities(@game.known)
+  }
 }
 
 fn Session.help(self) -> List<Text> {

@@ -60,6 +60,12 @@ fn maneuver_to(next: Engine, from: Engine) -> Maneuver {
   Maneuver.all.first_where(move => from.steered(move) == next) else panic("no move leads there")
 }
 
+// What a pursuer's list should have after the odds, by the slow model.
+fn sure_lines(known: Pursuit) -> List<Text> {
+  names = sure_squares(known).first_items(5).map(at => at.name())
+  if names.is_empty() { [] } else { ["Sure to leave it no escape: {names.join(", ")}."] }
+}
+
 fn last_screen(played: Game) -> List<Text> {
   :over(ending) = played.stage else panic("the game isn't over")
   replay.summary(played) + ["", replay.outcome(ending, played.engine)]
@@ -226,7 +232,7 @@ test "list gives the odds just when the game's next step could set a barrier" {
     is_order_next = played.stage == :ordering
     var sitting = sitting_at(played)
     odds: List<Text> = if is_order_next { [listing.barrier_odds(played.known)] } else { [] }
-    sure: List<Text> = if is_order_next { listing.sure_barriers(played.known) } else { [] }
+    sure: List<Text> = if is_order_next { sure_lines(played.known) } else { [] }
     told = sitting.told("list")
     expect told == listing.possibilities(played.known) + odds + sure
     expect told.filter(line => line.contains("barrier") or line.contains("odds")) == odds
@@ -357,16 +363,9 @@ test "list names a distant gate, on just the turns when a barrier is ready" {
 
 test "list names the first five sure barriers after the odds, just when there are any" {
   for played in each(samples + walled_samples).positions(:pursuers_turns) {
-    sure = sure_squares(played.known).first_items(5).map(at => at.name())
-    expected: List<Text> = if sure.is_empty() {
-      []
-    } else {
-      ["Sure to leave it no escape: {sure.join(", ")}."]
-    }
-
     var sitting = sitting_at(played)
     after_odds = listing.possibilities(played.known).size + 1
-    expect sitting.told("list")[after_odds..] == expected
+    expect sitting.told("list")[after_odds..] == sure_lines(played.known)
   }
 }
 
