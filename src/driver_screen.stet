@@ -12,7 +12,7 @@ fn choice_row(choice: Choice, offered: [Choice]) -> List<Text> {
   move = "{command.number_of(choice.maneuver)} {choice.maneuver.title}"
   if choice.fate == :escaped { return [move, "escape!"] }
 
-  place = "{choice.engine.at.name()} {chart.velocity(choice.engine)}"
+  place = wording.place(choice.engine)
   if choice.fate == :crashed { return [move, place, "crash!"] }
 
   alike = offered
@@ -21,7 +21,7 @@ fn choice_row(choice: Choice, offered: [Choice]) -> List<Text> {
   [
     move,
     place,
-    "{choice.sound.x.hertz} {choice.sound.y.hertz}",
+    wording.pitches(choice.sound),
     if alike.is_empty() { "-" } else { alike.join(" ") },
     "{choice.cover}",
     "{(100.0 * choice.risk).to_fixed(0)}%",

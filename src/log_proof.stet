@@ -9,8 +9,8 @@ pub proof fn replay_repeats_log(told: Session, later: Game, index: Size) {
   claim if told.logged() returns logged
       and replay.entries(later, later.turns.size, true) returns replayed
       and index < logged.size {
-    if replay.summary_row(logged[index], index) returns said
-        and replay.summary_row(replayed[index], index) returns shown {
+    if replay.table_row(logged[index], index) returns said
+        and replay.table_row(replayed[index], index) returns shown {
       said.size == shown.size and every column, cell in said { cell == "" or cell == shown[column] }
     }
   }

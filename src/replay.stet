@@ -3,16 +3,16 @@
 import ./chart { Chart }
 import ./command
 import ./engine { Engine }
-import ./game { Game, Turn }
+import ./game { Game }
 import ./pursuer
 import ./pursuit { Order, Pursuit, Sound }
 import ./tactics
 import ./town { Square }
 import ./wording
 
-// There's nothing to guess once the engine has left town.
-fn guess(turn: Turn) -> Square? {
-  if turn.engine.at.is_in_country() { none } else { pursuer.best_guess(turn.known) }
+// There's nothing to guess once the engine has left town. One that's still hidden hasn't.
+fn guess(engine: Engine?, known: Pursuit) -> Square? {
+  if engine is some(state) and state.at.is_in_country() { none } else { pursuer.best_guess(known) }
 }
 
 // Draws the barriers, and numbers the squares where the engine ended each of its first moves, from
@@ -46,7 +46,8 @@ pub fn entries(played: Game, turns: Size, shows_engine: Bool) -> List<Entry> {
   })
 }
 
-pub fn summary_row(entry: Entry, index: Size) -> List<Text> {
+// One turn's cells, in the log or under the replay's map of the whole route.
+pub fn table_row(entry: Entry, index: Size) -> List<Text> {
   claim if entry.engine?.at.is_in_country() != true {
     result[1]
         == (if entry.engine is some(state) {
@@ -58,12 +59,11 @@ pub fn summary_row(entry: Entry, index: Size) -> List<Text> {
       and result[6] == (if entry.order is some(order) { command.spell(order) } else { "" })
   }
 
-  if entry.engine is some(state) and state.at.is_in_country() { return ["{index + 1}", "escaped"] }
-  guessed = pursuer.best_guess(entry.known)
+  guessed = guess(entry.engine, entry.known) else return ["{index + 1}", "escaped"]
   [
     "{index + 1}",
-    if entry.engine is some(state) { "{state.at.name()} {chart.velocity(state)}" } else { "" },
-    "{entry.sound.x.hertz} {entry.sound.y.hertz}",
+    if entry.engine is some(state) { wording.place(state) } else { "" },
+    wording.pitches(entry.sound),
     "{tactics.squares_of(entry.known.possible).size}",
     guessed.name(),
     if entry.engine is some(state) { "{guessed.distance(state.at)}" } else { "" },
@@ -74,14 +74,16 @@ pub fn summary_row(entry: Entry, index: Size) -> List<Text> {
 // A heading, and a line for each turn.
 pub fn turn_table(turns: [Entry]) -> List<Text> {
   heads: List<Text> = ["Turn", "Engine", "X   Y", "Squares that fit", "Guess", "Off by", "Order"]
-  chart.columns([heads] + List.filled_by(turns.size, index => summary_row(turns[index], index)))
+  chart.columns([heads] + List.filled_by(turns.size, index => table_row(turns[index], index)))
 }
 
 // The whole game on one map, and a line for each turn.
 pub fn summary(played: Game) -> List<Text> {
   var picture = Chart.new(played.known.town)
   mark_route(edit picture, played, played.turns.size, played.known.barriers)
-  for square in played.turns.filter_map(turn => guess(turn)) { picture.flag(square, "*") }
+  for square in played.turns.filter_map(turn => guess(turn.engine, turn.known)) {
+    picture.flag(square, "*")
+  }
 
   wording.banner("The fog lifts")
     + picture.lines()
@@ -89,11 +91,10 @@ pub fn summary(played: Game) -> List<Text> {
     + turn_table(entries(played, played.turns.size, shows_engine: true))
 }
 
-fn verdict(turn: Turn, picture: Chart) -> Text {
-  guessed = guess(turn) else return "The engine has left town."
-  miss = guessed.distance(turn.engine.at)
+fn verdict(state: Engine, guessed: Square, picture: Chart) -> Text {
+  miss = guessed.distance(state.at)
   how_close = if miss == 0 { "dead on" } else { "{miss.with_noun("square", "squares")} off" }
-  "The engine (@) is at {turn.engine.at.name()} {chart.velocity(turn.engine)}. "
+  "The engine (@) is at {wording.place(state)}. "
     + "The guess (*) is {guessed.name()}, {how_close}."
     + if picture.shows("?") { " ? fits too." } else { "" }
 }
@@ -116,15 +117,21 @@ pub fn frame(played: Game, number: Int) -> List<Text> {
   if order is some(:set_barrier(at)) { barriers.push(at) }
   mark_route(edit picture, played, number - 1, barriers)
 
-  guessed = guess(turn)
+  guessed = guess(turn.engine, turn.known)
   if guessed is some(square) { picture.mark(square, "*") }
   is_exact = guessed == turn.engine.at
   picture.mark(turn.engine.at, if is_exact { "@*" } else { "@{turn.engine.heading.arrow}" })
 
+  caption: Text = if guessed is some(square) {
+    verdict(turn.engine, square, picture)
+  } else {
+    "The engine has left town."
+  }
+
   var lines = wording.banner("Replay: turn {number}")
     + wording.sound_lines(turn.sound, turn.known)
     + picture.lines()
-    + [verdict(turn, picture)]
+    + [caption]
   if order is some(given) { lines.push(wording.order_line(given)) }
   lines
 }

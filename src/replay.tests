@@ -295,7 +295,7 @@ fn expect_whole_route(played: Game) {
     lines = frame(played, index + 1)
     so_far = route[..index + 1]
     barriers = played.turns.get(index + 1)?.known.barriers else played.known.barriers
-    for at in so_far.filter(at => at != turn.engine.at and guess(turn) != at) {
+    for at in so_far.filter(at => at != turn.engine.at and guess(turn.engine, turn.known) != at) {
       expect_step(lines, at, so_far, barriers)
     }
   }

@@ -1,9 +1,16 @@
 // The lines and the phrases that several screens share.
 import ./chart
+import ./engine { Engine }
 import ./pursuit { Order, Post, Pursuit, Sound }
 import ./siren { Pitch }
 
 pub fn banner(title: Str) -> List<Text> { ["", "══ {title} {"═".repeat(60 - title.char_count())}"] }
+
+// An engine's square, heading and speed, as in "c5 →2".
+pub fn place(state: Engine) -> Text { "{state.at.name()} {chart.velocity(state)}" }
+
+// What the two posts heard, as in "494 440". It fits under a table's "X   Y".
+pub fn pitches(sound: Sound) -> Text { "{sound.x.hertz} {sound.y.hertz}" }
 
 fn hearing(post: Post, pitch: Pitch, known: Pursuit) -> Text {
   "Post {chart.post_name(post)} at {known.posts.at(post).name()} hears {pitch.hertz} Hz, "
