@@ -32,24 +32,13 @@ fn print_lines(lines: [Text]) {
   for line in lines { Console.print(line) }
 }
 
-// A town to play in, and what to type after --town in a shell to play there again.
+// A town to play in, and its number or its file's name. The home town has neither.
 data Chosen { playable: Playable, name: Text? }
 
 fn read_town(path: Path) -> Playable {
   var file = io.reader(path)
   _ = file.fill(plan.telling_bytes)
   playable.check(plan.read(file.buffered()))
-}
-
-const plain_characters =
-  ascii_set_where(c => c is 'a'..='z' | 'A'..='Z' | '0'..='9' | '.' | '_' | '-' | '/')
-
-// Spells a file's name so that a POSIX shell passes it on whole, and it doesn't look like an
-// option.
-fn shell_word(name: Str) -> Text {
-  path: Text = if name.starts_with("-") { "./{name}" } else { name }
-  if path.bytes.all(byte => plain_characters.has(byte)) { return path }
-  "'{path.replace("'", `'\''`)}'"
 }
 
 type NoName {}
@@ -71,7 +60,7 @@ fn choose_town(option: cli.Setting?) -> Chosen {
     return numbered_town(atlas.Number.of(number) else fail NoSuchNumber {})
   }
 
-  Chosen { playable: read_town("{given.setting()}"), name: shell_word(name) }
+  Chosen { playable: read_town("{given.setting()}"), name: name }
 }
 
 fn refuse(reason: Str) -> u8 { io.report(2, "siren: {system.unquoted_line(reason)}") }

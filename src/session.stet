@@ -15,6 +15,7 @@ import ./pursuer
 import ./pursuer_screen
 import ./pursuit { Order, Pursuit }
 import ./replay
+import ./shell
 import ./sure
 import ./tactics
 import ./town { Square, Town }
@@ -28,7 +29,7 @@ pub type Role = pursue | drive | watch
 pub type Session {
   role: Role,
   seed: Int,
-  town_name: Text?,  // What to give --town to play here again, unless it wasn't given.
+  town_name: Text?,  // The town's number or its file's name. The home town has neither.
   rng: random.Rng,
   game: Game,
   replayed: Size = 0,  // The turn that the replay showed last, or 0.
@@ -356,7 +357,7 @@ fn Session.hint(self) -> Text {
 
 fn Session.finish(edit self) -> List<Text> {
   @is_finished = true
-  town_option: Text = if @town_name is some(name) { " --town {name}" } else { "" }
+  town_option: Text = if @town_name is some(name) { " --town {shell.word(name)}" } else { "" }
   ["To play this game again, use --seed {@seed}{town_option}."]
 }
 
