@@ -1,6 +1,8 @@
 // These tests run the real main on a simulated machine.
 import shlex
 import server/scenarios { run_command, start_command, write_file }
+import ./atlas
+import ./playable
 import ./testing/towns {
   home, maze, maze_plan, north_lane_plan, one_start, one_start_plan, three_starts,
   three_starts_plan,

@@ -1,7 +1,7 @@
 // A plan is a town as text: a line for each row, north first, and a character for each square.
-import ./chart
 import ./pursuit { Post }
 import ./town { Square, Town, height, width }
+import ./town_fault { TownFault }
 
 // The town that's played in unless another is chosen.
 const home_plan: Str = """
@@ -23,31 +23,6 @@ pub const home: Town = read(home_plan) catch _ { panic("the home town's plan is 
 // A longer text has its first wrong line within this many bytes, so the rest needn't be read.
 pub const telling_bytes = height * (width + 2) + 1
 
-// What can be wrong with a town. Lines are numbered from 1, and playable.check finds the last two.
-pub type Fault =
-  | missing_line(Int)
-  | wrong_character(Int)
-  | wrong_length(Int)
-  | extra_line
-  | missing_post(Post)
-  | repeated_post(Post)
-  | no_start
-  | no_escape(Square)
-
-pub fn Fault.message(self) -> Text {
-  match self {
-    :missing_line(number) => "line {number} is missing: a plan has {height} lines"
-    :wrong_character(number) => "line {number} has a character that isn't . # X or Y"
-    :wrong_length(number) => "line {number} isn't {width} characters long"
-    :extra_line => "line {height + 1} is extra: a plan has {height} lines"
-    :missing_post(post) => "post {chart.post_name(post)} is missing"
-    :repeated_post(post) => "post {chart.post_name(post)} is there more than once"
-    :no_start => "there's no start: column a has only houses"
-    :no_escape(start) =>
-      "the engine couldn't escape from {start.name()} within {pursuit.max_turns} moves"
-  }
-}
-
 // Unlike Str.lines, this takes any bytes, and doesn't overlook a byte-order mark.
 fn lines_of(text: [u8]) -> List<[u8]> {
   var lines = List<[u8]>(), rest = text
@@ -68,15 +43,15 @@ fn check_lines(lines: [[u8]]) {
   claim succeeds == (lines.size == 11 and every line in lines { is_sound_line(line) })
 
   for row in 0..height {
-    line = lines.get(row) else fail Fault.missing_line(row + 1)
+    line = lines.get(row) else fail TownFault.missing_line(row + 1)
     if line.first_items(width).any(byte => byte is not '.' | '#' | 'X' | 'Y') {
-      fail Fault.wrong_character(row + 1)
+      fail TownFault.wrong_character(row + 1)
     }
 
-    if line.size != width { fail Fault.wrong_length(row + 1) }
+    if line.size != width { fail TownFault.wrong_length(row + 1) }
   }
 
-  if lines.size > height { fail Fault.extra_line }
+  if lines.size > height { fail TownFault.extra_line }
 }
 
 fn find_post(lines: [[u8]], post: Post, letter: u8) -> Square {
@@ -90,9 +65,9 @@ fn find_post(lines: [[u8]], post: Post, letter: u8) -> Square {
   }
 
   match found {
-    [] => fail Fault.missing_post(post)
+    [] => fail TownFault.missing_post(post)
     [only] => only
-    else => fail Fault.repeated_post(post)
+    else => fail TownFault.repeated_post(post)
   }
 }
 

@@ -1,9 +1,10 @@
 // Decides whether a town may be played in. A game can only begin in one that has passed.
 import ./engine
-import ./plan { Fault }
+import ./plan
 import ./pursuit
 import ./tactics { Routes }
 import ./town { Town, height }
+import ./town_fault { TownFault }
 
 // Whether the engine, starting on this row, could escape within 12 moves if no barrier were set.
 pub spec fn can_escape_from(town: Town, row: Int) -> Bool {
@@ -41,12 +42,12 @@ pub fn check(town: Town) -> Playable {
       and every row in 0..at.row { not is_dead_end(town, row) }
   }
 
-  if town.start_rows().is_empty() { fail Fault.no_start }
+  if town.start_rows().is_empty() { fail TownFault.no_start }
   routes = Routes.new(town, [])
   for row in 0..height {
     start = engine.starting_on(row)
     if start.at.is_house(town) { continue }
-    if routes.spare_turns(start, pursuit.max_turns) is none { fail Fault.no_escape(start.at) }
+    if routes.spare_turns(start, pursuit.max_turns) is none { fail TownFault.no_escape(start.at) }
   }
 
   Playable { town }
