@@ -71,6 +71,14 @@ fn find_post(lines: [[u8]], post: Post, letter: u8) -> Square {
   }
 }
 
+spec fn has_only_drawn_houses(houses: [[Bool; width]; height], lines: [[u8]]) -> Bool {
+  every row in 0..height {
+    every column in 0..width {
+      if houses[row][column] { lines.get(row)?.get(column) == '#' }
+    }
+  }
+}
+
 // Fails with the first wrong line, or else with what's wrong with post X, or else with post Y.
 pub fn read(text: [u8]) -> Town {
   claim if succeeds { result.has_room_for_posts() }
@@ -79,7 +87,13 @@ pub fn read(text: [u8]) -> Town {
   check_lines(lines)
   var houses = [[false; width]; height]
   for row in 0..height {
-    for column in 0..width { houses[row][column] = lines[row][column] == '#' }
+    invariant has_only_drawn_houses(houses, lines)
+
+    for column in 0..width {
+      invariant has_only_drawn_houses(houses, lines)
+
+      houses[row][column] = lines[row][column] == '#'
+    }
   }
 
   Town { houses, post_x: find_post(lines, :x, 'X'), post_y: find_post(lines, :y, 'Y') }
