@@ -103,10 +103,6 @@ pub fn Engine.tracks(self) -> List<Square> {
 
 // Returns the engine after a maneuver, or none if that's beyond its limits or the way is blocked.
 pub fn Engine.driven(self, maneuver: Maneuver, town: Town, barriers: [Square]) -> Engine? {
-  claim if result is some(next) {
-    obeys_limits(self, next) and next.tracks().all(square => square.is_drivable(town, barriers))
-  }
-
   claim if @steered(maneuver) is some(next) {
     result == if is_legal_move(self, next, town, barriers) { next } else { none }
   }
@@ -132,16 +128,13 @@ spec fn maneuver_between(before: Engine, after: Engine) -> Maneuver {
 
 // Lists every state that the engine can be in after one more move.
 pub fn Engine.next_states(self, town: Town, barriers: [Square]) -> List<Engine> {
-  claim every maneuver: Maneuver {
-    if @driven(maneuver, town, barriers) is some(next) { result.has(next) }
-  }
-
   claim every next: Engine {
     result.has(next) == is_legal_move(self, next, town, barriers)
   } by {
     prove if obeys_limits(self, next) { @steered(maneuver_between(self, next)) == next }
   }
 
+  // Each of those legal moves has a maneuver, so a driver can really make it.
   claim every next in result {
     any maneuver: Maneuver { @driven(maneuver, town, barriers) == next }
   }

@@ -36,13 +36,9 @@ pub type Game {
       and turn.sound.y == siren.true_pitch(turn.engine, turn.known.posts.y)
   }
 
-  // The turns are the engine's whole route, and each move on it was within the limits.
+  // The turns are the engine's whole route. Each move on it was within the limits, and went through
+  // no house, no wall, and no barrier that stood at the time.
   claim @engine == state_after(@start, @turns, @turns.size)
-  claim every index, turn in @turns {
-    engine.obeys_limits(state_after(@start, @turns, index), turn.engine)
-  }
-
-  // None of them went through a house, a wall, or a barrier that stood at the time.
   claim every index, turn in @turns {
     engine.is_legal_move(
       state_after(@start, @turns, index),
@@ -72,9 +68,11 @@ pub type Game {
     pursuit.is_carried_out(@turns[index].known, order, known_after(index + 1, @turns, @known))
   }
 
+  // Until a turn's order is given, the pursuers know just what that turn records.
   claim if @orders.size < @turns.size { identical(@known, @turns[@orders.size].known) }
 
-  // No two turns running have a barrier.
+  // No two turns running have a barrier. The claims above come to this only by way of the flag
+  // is_barrier_ready, so this one stays to give the rule in a player's terms.
   claim every index in 1..@orders.size {
     @orders[index - 1] is not :set_barrier(_) or @orders[index] is not :set_barrier(_)
   }
@@ -91,8 +89,6 @@ pub type Game {
       @stage is not :over(_)
     }
   }
-
-  claim @turns.size < 12 or @stage is :over(_)
 
   // While the chase is on, every possibility is on a street, where a map can show it.
   claim if @stage is not :over(_) { @known.is_on_streets() }
@@ -193,9 +189,6 @@ pub fn Game.drive(edit self, maneuver: Maneuver) {
   require @stage == :driving
   claim fails == ((old @engine).driven(maneuver, old @known.town, old @known.barriers) is none)
   claim if fails { identical(self, old self) }
-  claim if succeeds {
-    @engine.tracks().all(square => square.is_drivable(@known.town, @known.barriers))
-  }
 
   // The move that was asked for is made and recorded, and the past isn't rewritten.
   claim if succeeds { @engine == (old @engine).steered(maneuver) }

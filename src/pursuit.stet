@@ -1,6 +1,6 @@
 // All that the pursuers know and own: the town, their posts, their barriers and their list of
 // possibilities. The true engine isn't here, so code that's given only a Pursuit can't peek at it.
-import ./engine { Engine, Fate, Maneuver }
+import ./engine { Engine, Fate }
 import ./siren { Pitch }
 import ./town { Square, Town }
 
@@ -86,18 +86,10 @@ pub fn Pursuit.turns_left(self) -> Int { max_turns - @turn }
 
 // Returns every state that the engine may be in after its next move, whatever that sounds like.
 pub fn Pursuit.forecast(self) -> Set<Engine> {
-  claim every before in @possible {
-    every maneuver: Maneuver {
-      if before.driven(maneuver, @town, @barriers) is some(next) { result.has(next) }
-    }
-  }
-
   claim every next: Engine {
     result.has(next)
       == any before in @possible { engine.is_legal_move(before, next, @town, @barriers) }
   }
-
-  claim every next in result { @town.is_open(next.at.column, next.at.row, @barriers) }
 
   var ahead = Set<Engine>()
   for before in @possible { ahead.extend(before.next_states(@town, @barriers)) }
@@ -110,16 +102,6 @@ pub fn Pursuit.listen(edit self, sound: Sound) {
     @possible.has(state) == ((old self).forecast().has(state) and @posts.sound_of(state) == sound)
   }
 
-  // No legal move that makes this sound is ever ruled out.
-  claim every before in old @possible {
-    every next: Engine {
-      if engine.is_legal_move(before, next, @town, @barriers) and @posts.sound_of(next) == sound {
-        @possible.has(next)
-      }
-    }
-  }
-
-  claim every state in @possible { @town.is_open(state.at.column, state.at.row, @barriers) }
   claim @turn == old @turn + 1 and @posts == old @posts and @barriers == old @barriers
   claim @is_barrier_ready == old @is_barrier_ready and @town == old @town
 
@@ -187,23 +169,11 @@ pub fn Pursuit.refusal(self, order: Order) -> Refusal? {
 }
 
 pub fn Pursuit.carry_out(edit self, order: Order) {
+  // An order is carried out just if it's legal, as `refusal` claims, and nothing else changes.
   claim fails == ((old self).refusal(order) is not none)
   claim if fails { identical(self, old self) }
   claim identical(@possible, old @possible) and @turn == old @turn
   claim if succeeds { is_carried_out(old self, order, self) }
-
-  // A barrier is never set two orders running.
-  claim if succeeds { @is_barrier_ready == (@barriers == old @barriers) }
-  claim (old @is_barrier_ready) or @barriers == old @barriers
-
-  // Only one thing changes: a post walks a short way, or a barrier is added near a post.
-  claim is_within(@posts.x, old @posts.x, 2) and is_within(@posts.y, old @posts.y, 2)
-  claim @posts.x == old @posts.x or @posts.y == old @posts.y
-  claim @barriers == old @barriers
-    or (order is :set_barrier(at)
-      and @barriers == old @barriers + [at]
-      and @posts == old @posts
-      and (is_within(at, @posts.x, 2) or is_within(at, @posts.y, 2)))
 
   if @refusal(order) is some(reason) { fail reason }
   match order {
