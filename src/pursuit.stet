@@ -105,7 +105,9 @@ pub fn Pursuit.listen(edit self, sound: Sound) {
   claim @turn == old @turn + 1 and @posts == old @posts and @barriers == old @barriers
   claim @is_barrier_ready == old @is_barrier_ready and @town == old @town
 
-  @possible = @forecast().filter(next => @posts.hear(next) == sound)
+  ahead = @forecast()
+  @possible = ahead.filter(next => @posts.hear(next) == sound)
+  prove every state in @possible { ahead.has(state) and @posts.hear(state) == sound }
   @turn += 1
 }
 

@@ -12,7 +12,8 @@ spec fn sound_alike(a: Game, b: Game) -> Bool {
     and game.sounds_of(a.turns) == game.sounds_of(b.turns)
 }
 
-proof fn know_the_same(a: Game, b: Game) {
+// In two such games, the pursuers now know the same, and have just heard the same.
+proof fn same_knowledge_now(a: Game, b: Game) {
   claim if sound_alike(a, b) {
     identical(a.known, b.known)
       and a.true_sound() == b.true_sound()
@@ -20,7 +21,8 @@ proof fn know_the_same(a: Game, b: Game) {
   }
 }
 
-proof fn knew_the_same(a: Game, b: Game) {
+// They also heard and knew the same on every turn so far, which is what the log tells of.
+proof fn same_history(a: Game, b: Game) {
   claim if sound_alike(a, b) {
     every index, turn in a.turns {
       identical(turn.known, b.turns[index].known) and turn.sound == b.turns[index].sound
@@ -41,7 +43,7 @@ pub fn opening_hides_engine(
   var b = Session.new(:pursue, seed_b, chosen, name)
   told_a = a.open()
   told_b = b.open()
-  proof know_the_same(a.game, b.game)
+  proof same_knowledge_now(a.game, b.game)
   proof_only(not sound_alike(a.game, b.game) or told_a == told_b)
 }
 
@@ -63,9 +65,9 @@ pub fn reply_hides_engine(edit a: Session, edit b: Session, line: Str) -> ProofO
   told_b = b.answer(line)
 
   spec are_alike = were_alike and sound_alike(a.game, b.game)
-  proof know_the_same(a.game, b.game)
+  proof same_knowledge_now(a.game, b.game)
   prove if are_alike and typed is some(:log) { told_a == told_b } by {
-    knew_the_same(a.game, b.game)
+    same_history(a.game, b.game)
   }
 
   prove if are_alike and typed is some(:quit) { told_a == told_b }
@@ -77,7 +79,7 @@ pub fn computer_ignores_engine(edit a: Session, edit b: Session) -> ProofOnly<Bo
   claim result
 
   spec were_alike = sound_alike(a.game, b.game) and identical(a.rng, b.rng)
-  proof know_the_same(a.game, b.game)
+  proof same_knowledge_now(a.game, b.game)
   a.play_computer()
   b.play_computer()
   proof_only(not were_alike or a.game.orders == b.game.orders)

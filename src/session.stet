@@ -1,5 +1,5 @@
 // One sitting at the game: takes each line that the player types, and returns the lines to print.
-part log_proof, no_escape, secrecy
+part log_proof, no_escape, secrecy, session_rules
 
 import random
 import ./command { Command }
@@ -54,106 +54,19 @@ pub fn Session.open(edit self) -> List<Text> {
   wording.banner("Chasing the Siren") + @help() + @play_on() + @prompt()
 }
 
-// The order or the move that a line asks for, if it's the player's to make now, and legal.
-spec fn accepted_order(sitting: Session, typed: Command?) -> Order? {
-  if sitting.role != :pursue or sitting.game.stage != :ordering { return none }
-  some(:order(order)) = typed else return none
-  if pursuit.is_legal_order(sitting.game.known, order) { order } else { none }
-}
-
-spec fn accepted_move(sitting: Session, typed: Command?) -> Engine? {
-  if sitting.role != :drive or sitting.game.stage != :driving { return none }
-  some(:number(number)) = typed else return none
-  sitting.game.engine.driven(
-    try command.numbered(number),
-    sitting.game.known.town,
-    sitting.game.known.barriers,
-  )
-}
-
-// The order of a computer that's given no engine. A claim can't make a call that edits, so this
-// does.
-fn blind_order(known: Pursuit, rng: random.Rng) -> Order {
-  var noise = copy rng
-  pursuer.choose(known, edit noise)
-}
-
+// Each claim names a rule in session_rules.stet.
 pub fn Session.answer(edit self, line: Str) -> List<Text> {
-  spec order = accepted_order(old self, command.parse(line))
-  spec moved = accepted_move(old self, command.parse(line))
-
-  claim @role == old @role
-  claim if old @game.stage is not :over(_) {
-    @is_finished == (old @is_finished or command.parse(line) == :quit)
-  }
-
-  // A question, a mistake or a refusal changes neither the game nor what the computer will do.
-  claim if order is none and moved is none {
-    identical(@game, old @game) and identical(@rng, old @rng)
-  }
-
-  // A legal order or move is made as it was typed, and takes just one turn.
-  claim if order is some(given) {
-    @game.orders == old @game.orders + [given] and @game.stage != :driving
-  }
-
-  claim if moved is some(next) {
-    @game.engine == next
-      and @game.turns.size == old @game.turns.size + 1
-      and @game.stage != :ordering
-  }
-
-  // The computer answers a driver from what the pursuers know, and its own random numbers.
-  claim if moved is not none and @game.orders != old @game.orders {
-    @game.orders
-      == old @game.orders + [blind_order(@game.turns[@game.turns.size - 1].known, old @rng)]
-  }
-
-  // A pursuer is shown the engine's true sound, and the list as it now stands.
-  claim if (order is not none or command.parse(line) == :map) and @game.stage == :ordering {
-    result == pursuer_screen.show(@game.true_sound(), @game.known) + @prompt()
-  }
-
-  claim if command.parse(line) == :list and @game.stage == :ordering {
-    result == listing.for_pursuer(@game.known) + @prompt()
-  }
-
-  claim if command.parse(line) == :list and @game.stage == :driving {
-    result == listing.possibilities(@game.known) + @prompt()
-  }
-
-  claim if command.parse(line) == :hint and @role == :pursue and @game.stage == :ordering {
-    result == [@hint()] + @prompt()
-  }
-
-  // The log and the map change nothing at all, not even the replay's turn.
-  claim if command.parse(line) is some(:log | :map) { identical(self, old self) }
-  claim if command.parse(line) == :log { result == @log() + @prompt() }
-
-  // A refused order gets the referee's reason, and nothing more.
-  claim if @role == :pursue
-      and old @game.stage == :ordering
-      and order is none
-      and command.parse(line) is some(:order(given)) {
-    @game.known.refusal(given) is some(reason) and result == ["{reason.message}"] + @prompt()
-  }
+  spec asked = command.parse(line)
+  claim goes_on_until_quit(old self, asked, self)
+  claim asking_is_free(old self, asked, self)
+  claim gives_the_order(old self, asked, self)
+  claim makes_the_move(old self, asked, self)
+  claim shows_the_turn(old self, asked, self, result)
+  claim answers_the_question(asked, self, result)
+  claim explains_a_refusal(old self, asked, self, result)
 
   typed = command.parse(line) else return [not_understood] + @prompt()
   reply = if @game.stage is :over(_) { @obey_in_replay(typed) } else { @obey(typed) }
-
-  // The prover finds the claim about an order much sooner from here.
-  prove if order is some(given) {
-    typed == :order(given) and @game.orders == old @game.orders + [given]
-  }
-
-  prove if order is not none and @game.stage == :ordering {
-    reply == pursuer_screen.show(@game.true_sound(), @game.known)
-  }
-
-  prove if typed == :map and @game.stage == :ordering {
-    reply == pursuer_screen.show(@game.true_sound(), @game.known)
-  }
-
   reply + @prompt()
 }
 
@@ -233,16 +146,6 @@ fn Session.is_computers_turn(self) -> Bool {
     :ordering => @role != :pursue
     :over(_) => false
   }
-}
-
-// Whether the computer has given the order that was due, if any, and the engine hasn't moved since.
-spec fn has_answered(before: Session, after: Session) -> Bool {
-  identical(after.game.turns, before.game.turns)
-    and if before.game.stage == :ordering {
-      after.game.orders == before.game.orders + [blind_order(before.game.known, before.rng)]
-    } else {
-      after.game.orders == before.game.orders
-    }
 }
 
 // Plays the computer's moves, and shows where that leaves the player.
