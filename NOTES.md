@@ -39,8 +39,8 @@ These are the ones that neither SPEC.md nor README.md gives.
 - The end of the input quits, with exit code 0.
 
 ### The screens
-- States that are too late stay on the list, and so do those that are bound to crash later, which
-  count as too late. Either side's `list` has them in brackets, even if that's every state.
+- States that are too late stay on the list, even those that are bound to crash later. Either side's
+  `list` has them in brackets, even if that's every state.
 - When every state is too late, the pursuers' map has arrows in place of `~`. A driver, a watcher
   and the replay never get the line that says that the engine can no longer escape.
 - Guesses and odds go by just the likely states, and treat those as equally likely. A tiny chance is
@@ -78,8 +78,9 @@ These are the ones that neither SPEC.md nor README.md gives.
   a start has no escape. Of several wrong lines, the first is named.
 - A plan's lines end in LF or CRLF, and the last needs no ending. A blank twelfth line is extra, and
   a byte-order mark, a lone CR or a small `x` makes its line wrong.
-- `--town 007` is town 7, and `-3` and `New` name files. `new` doesn't go by the seed. An empty
-  value is refused in every role, with exit code 2 and "--town needs a number, new or a file's name".
+- `--town 007` is town 7, and `-3` and `New` name files. `new` doesn't go by the seed.
+- An empty `--town` is refused in every role, with exit code 2 and "--town needs a number, new or a
+  file's name".
 - A numbered town depends on its number alone, and the posts' squares vary from one to another.
 - `plan` prints the town with LF endings and nothing else, reads no input, and ignores a seed. The
   saved plan gives the same game as its town, but for the last line.

@@ -84,29 +84,24 @@ test "a game without a seed gets a new one, which plays it again" with scenarios
   })
 }
 
-const readme_screen: Str = """
-  Post X at i5 hears 494 Hz, high: approaching.
-  Post Y at k9 hears 494 Hz, high: approaching.
-       a  b  c  d  e  f  g  h  i  j  k  l  m  n  o  p  q  r  s  t
-     ┌────────────────────────────────────────────────────────────
-   1 │ ·  ·  ·  ·  ·  ·  ·  ·  ·  ·  ·  ·  ·  ·  ·  ·  ·  ·  ·  ·  »
-   2 │ ·  ·  · ██████ ·  ·  ·  ·  ·  ·  · ██████ ·  ·  ·  ·  ·  ·  »
-   3 │ ·  ·  · ██████ ·  ·  · ███ ·  ·  · ██████ ·  ·  · ███ ·  ·  »
-   4 │ ·  ·  ·  ·  ·  →2 ·  · ███ ·  ·  ·  ·  ·  ·  ·  · ███ ·  ·  »
-   5 │ ·  ·  ·  ·  ↘1 ·  ## · X·  ·  ·  ·  ·  ·  ·  ·  ·  ·  ·  ·  »
-   6 │ ·  ·  ·  · ██████ ·  ·  ·  · █████████ ·  ·  · ██████ ·  ·  »
-   7 │ ·  ·  ·  ·  ·  →2 →2 ·  ·  ·  ·  ·  ·  ·  ·  ·  ·  ·  ·  ·  »
-   8 │ ·  ·  ·  ·  ·  →2 →2 · ███ ·  ·  ·  ·  ·  ·  ·  ·  ·  ·  ·  »
-   9 │ ·  ·  · ██████ ·  ↗2 · ███ · Y·  · ██████ ·  ·  · ███ ·  ·  »
-  10 │ ·  ·  · ██████ ↗1 ·  ·  ·  ·  ·  · ██████ ·  ·  · ███ ·  ·  »
-  11 │ ·  ·  ·  ·  →2 ·  ·  ·  ·  ·  ·  ·  ·  ·  ·  ·  ·  ·  ·  ·  »
-     └────────────────────────────────────────────────────────────
-  9 squares fit what you've heard. No barrier this turn.
-  """
+const readme: [u8] = embed "../README.md"
 
-test "the README's example is what's printed, houses and all" with scenarios {
+// The README's indented paragraphs, without their indent.
+fn readme_blocks() -> List<Text> {
+  readme.utf8_lossy()
+    .split_text("\n\n")
+    .filter(paragraph => paragraph.starts_with("    "))
+    .map(block => block.lines().map(line => "{line[4..]}\n").join(""))
+}
+
+test "the README's examples run as they're shown, houses and all" with scenarios {
+  arguments = each("--seed 4", "--seed 354")
+  blocks = readme_blocks()
+  command = blocks.find("tmp/siren {arguments}\n") else panic("the README has this example")
+  (typed, printed) = (blocks[command + 1], blocks[command + 2])
   with_tool(() => {
-    expect run_command("--seed 4", input: "x i5\nwait\nb g5\n").stdout.contains(readme_screen)
+    result = run_command(arguments, input: typed)
+    expect result.exit_code == 0 and result.stdout.ends_with(printed)
   })
 }
 
