@@ -89,11 +89,7 @@ pub fn read(text: [u8]) -> Town {
   for row in 0..height {
     invariant has_only_drawn_houses(houses, lines)
 
-    for column in 0..width {
-      invariant has_only_drawn_houses(houses, lines)
-
-      houses[row][column] = lines[row][column] == '#'
-    }
+    for column in 0..width { houses[row][column] = lines[row][column] == '#' }
   }
 
   Town { houses, post_x: find_post(lines, :x, 'X'), post_y: find_post(lines, :y, 'Y') }

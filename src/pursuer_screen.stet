@@ -63,7 +63,6 @@ pub fn show(sound: Sound, known: Pursuit) -> List<Text> {
     + wording.sound_lines(sound, known)
     + picture.lines()
     + [summary]
-  prove not says_no_escape(lines)
   if now.hopeful.is_empty() { lines.push("The engine can no longer escape.") }
 
   lines

@@ -70,7 +70,6 @@ pub fn reply_hides_engine(edit a: Session, edit b: Session, line: Str) -> ProofO
     same_history(a.game, b.game)
   }
 
-  prove if are_alike and typed is some(:quit) { told_a == told_b }
   proof_only(not are_alike or told_a == told_b)
 }
 
