@@ -3,10 +3,7 @@ import shlex
 import server/scenarios { run_command, start_command, write_file }
 import ./atlas
 import ./playable
-import ./testing/towns {
-  home, maze, maze_plan, north_lane_plan, one_start, one_start_plan, three_starts,
-  three_starts_plan,
-}
+import ./testing/towns { maze_plan, north_lane_plan, one_start_plan, three_starts_plan }
 
 fn with_tool(scene: fn()) { scenarios.run(main, autostart: false, scene) }
 

@@ -2,7 +2,7 @@ import random
 import ./pursuit { Pursuit }
 import ./testing/models { late_states }
 import ./testing/towns { maze, one_start, square, three_starts }
-import ./town { Square, height, width }
+import ./town { height, width }
 
 fn with_houses(town: Town, names: Str) -> Town {
   var built = town
